@@ -1,0 +1,163 @@
+// A notice, the text format that it's written in, and the part of it that applies to one person.
+import json { Json }
+import smtp
+
+// The name of a notice, a person or a group. It's safe as a file's name, and has one spelling.
+pub type Name = Text where is_name(it), "must be lower-case letters, digits, '.', '-' and '_'"
+
+pub fn is_name(text: Str) -> Bool {
+  text.get(0) is some('a'..='z' | '0'..='9')
+    and text.bytes.all(byte => byte is 'a'..='z' | '0'..='9' | '.' | '-' | '_')
+}
+
+// A section with no groups is for everyone.
+pub data Section { groups: List<Name> = [], text: Text }
+
+pub data Notice {
+  name: Name,
+  subject: Text,
+  sender_name: Text = "",
+  sender_address: Text,
+  sections: Map<Text, Section>,  // by heading, in the order that they were written
+}
+
+pub Notice is Json
+
+// The text of each section that applies to one person, by heading.
+pub type View = Map<Text, Text>
+
+fn Section.applies_to(self, groups: [Name]) -> Bool {
+  @groups.is_empty() or @groups.any(group => groups.has(group))
+}
+
+pub spec fn is_meant_for(section: Section, groups: [Name]) -> Bool {
+  section.groups.size == 0 or any group in groups { section.groups.has(group) }
+}
+
+pub fn Notice.view(self, groups: [Name]) -> View {
+  // A person sees every section that's meant for them, as it was written, and no other.
+  claim every heading: Text {
+    if @sections.get(heading) is some(section) and is_meant_for(section, groups) {
+      result.get(heading) == section.text
+    } else {
+      not result.has(heading)
+    }
+  }
+
+  var view = View()
+  for heading, section in @sections {
+    if section.applies_to(groups) { view[heading] = section.text }
+  }
+
+  view
+}
+
+pub table Problem   | message: Str {
+  unknown_header    | "expected 'Notice:', 'Subject:', 'From:' or a heading that starts with '## '"
+  repeated_header   | "this header was already given"
+  missing_header    | "'Notice:', 'Subject:' and 'From:' must all come before the first section"
+  bad_name          | "a name must be lower-case letters, digits, '.', '-' and '_'"
+  bad_sender        | "expected an address, or a name and then an <address>"
+  bad_heading       | "expected '## Heading' or '## Heading [group, group]'"
+  repeated_heading  | "another section has this heading"
+  empty_section     | "this section has no text"
+  control_character | "the line has a control character"
+}
+
+pub data ParseError { line_number: Int, problem: Problem }
+
+// Reads a notice in the format that README.md describes.
+pub fn parse(text: Str) -> Notice {
+  lines = text.trim_prefix("\u{feff}").lines()
+  for index, line in lines {
+    if line.bytes.any(byte => byte != '\t' and (byte < ' ' or byte == 0x7f)) {
+      fail error_at(index, :control_character)
+    }
+  }
+
+  var start = next_heading(lines, 0)
+  var notice = parse_headers(lines[..start])
+  while start < lines.size {
+    end = next_heading(lines, start + 1)
+    (heading, groups) = parse_heading(lines[start]) catch problem { fail error_at(start, problem) }
+    if notice.sections.has(heading) { fail error_at(start, :repeated_heading) }
+    body = tidy(lines[start + 1..end])
+    if body.is_empty() { fail error_at(start, :empty_section) }
+    notice.sections[heading] = Section { groups, text: body }
+    start = end
+  }
+
+  notice
+}
+
+fn error_at(index: Int, problem: Problem) -> ParseError {
+  ParseError { line_number: index + 1, problem }
+}
+
+// A line that's nearly a heading counts as one, and is then refused. Taking it for text would send
+// the section below it to the readers of the section above.
+fn next_heading(lines: [Str], from: Int) -> Int {
+  for index in from..lines.size {
+    line = lines[index].trim()
+    if line.starts_with("##") and not line.starts_with("###") { return index }
+    if line.starts_with("#") and line.ends_with("]") { return index }
+  }
+
+  lines.size
+}
+
+fn parse_headers(lines: [Str]) -> Notice {
+  var name: Name? = none, subject: Text? = none, sender: (Text, Text)? = none
+  for index, line in lines {
+    if line.is_blank() { continue }
+    (key, some(rest)) = line.cut(':') else fail error_at(index, :unknown_header)
+    value = rest.replace("\t", " ")
+    match key {
+      "Notice" if name is none => name = Name.of(value.trim()) else fail error_at(index, :bad_name)
+      "Subject" if subject is none => if not value.is_blank() { subject = value.trim() }
+      "From" if sender is none => {
+        sender = parse_sender(value.trim()) else fail error_at(index, :bad_sender)
+      }
+      "Notice" | "Subject" | "From" => fail error_at(index, :repeated_header)
+      else => fail error_at(index, :unknown_header)
+    }
+  }
+
+  (some(given_name), some(given_subject), some((sender_name, sender_address))) =
+    (name, subject, sender) else fail error_at(lines.size, :missing_header)
+  Notice { name: given_name, subject: given_subject, sender_name, sender_address, sections: Map() }
+}
+
+// Returns the name and the address in "Name <address>", or in a bare address.
+fn parse_sender(text: Str) -> (Text, Text)? {
+  (name, address) = match text.cut_last('<') {
+    (before, some(rest)) => (before.trim().trim_chars("\""), try rest.strip_suffix(">"))
+    (_, none) => ("", text)
+  }
+
+  _ = try smtp.Address.parse(address)
+  (name, address)
+}
+
+// Brackets can only hold the groups, so that a slip in them can't open a section to everyone.
+fn parse_heading(line: Str) -> (Text, List<Name>) {
+  rest = line.strip_prefix("## ") else fail Problem.bad_heading
+  (before, bracketed) = rest.trim().cut('[')
+  heading = before.trim()
+  if heading.is_empty() or heading.contains("]") { fail Problem.bad_heading }
+
+  var groups = List<Name>()
+  if bracketed is some(inside) {
+    listed = inside.strip_suffix("]") else fail Problem.bad_heading
+    for group in listed.split(',') {
+      groups.push(Name.of(group.trim()) else fail Problem.bad_name)
+    }
+  }
+
+  (heading, groups)
+}
+
+// Drops the space that a reader can't see, so that changing it doesn't cause a correction.
+fn tidy(lines: [Str]) -> Text {
+  lines.map(line => line.trim_end()).join("\n").trim_chars("\n")
+}

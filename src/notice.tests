@@ -1,0 +1,68 @@
+const headers = "Notice: leave\nSubject: Annual leave\nFrom: Human Resources <hr@example.com>\n"
+
+const body =
+  "\n## Booking\nAsk first.\n\n### Summer\n  Ask early.\n\n## Cover [depot, drivers]\nFind cover.\n"
+
+test "a notice has headers and sections" {
+  expect parse(headers + body) == Notice {
+    name: "leave",
+    subject: "Annual leave",
+    sender_name: "Human Resources",
+    sender_address: "hr@example.com",
+    sections: Map.of_pairs([
+      ("Booking", Section { text: "Ask first.\n\n### Summer\n  Ask early." }),
+      ("Cover", Section { groups: ["depot", "drivers"], text: "Find cover." }),
+    ]),
+  }
+}
+
+test "line endings, trailing spaces and a byte-order mark don't change a notice" {
+  plain = headers + body
+  expect parse("\u{feff}" + plain.replace("\n", " \r\n") + "\r\n\r\n") == parse(plain)
+}
+
+test "a person sees the sections for everyone, and those for any of their groups" {
+  leave = parse(headers + body)
+  expect leave.view([]).keys() == ["Booking"]
+  expect leave.view(["office"]).keys() == ["Booking"]
+  expect leave.view(["office", "drivers"]).keys() == ["Booking", "Cover"]
+}
+
+test "a slip in a heading is refused, and doesn't open its section to everyone" {
+  (heading, problem) = each(
+    ("##Pay [managers]", Problem.bad_heading),
+    ("# Pay [managers]", Problem.bad_heading),
+    ("### Pay [managers]", Problem.bad_heading),
+    (" ## Pay [managers]", Problem.bad_heading),
+    ("## Pay [managers", Problem.bad_heading),
+    ("## Pay managers]", Problem.bad_heading),
+    ("## Pay [managers] now", Problem.bad_heading),
+    ("## [managers]", Problem.bad_heading),
+    ("## Pay []", Problem.bad_name),
+    ("## Pay [Managers]", Problem.bad_name),
+    ("## Booking [managers]", Problem.repeated_heading),
+  )
+  expect parse("{headers}## Booking\nAsk.\n{heading}\nSecret.\n") fails ParseError {
+    line_number: 6,
+    problem,
+  }
+}
+
+test "other mistakes are refused with their line" {
+  expect parse("") fails ParseError { line_number: 1, problem: :missing_header }
+  expect parse("Notice: ../x") fails ParseError { line_number: 1, problem: :bad_name }
+  expect parse("From: nobody") fails ParseError { line_number: 1, problem: :bad_sender }
+  expect parse(headers + "Hello.") fails ParseError { line_number: 4, problem: :unknown_header }
+  expect parse(headers + "Notice: b") fails ParseError { line_number: 4, problem: :repeated_header }
+  expect parse(headers + "## A\n\n") fails ParseError { line_number: 4, problem: :empty_section }
+  expect parse("Subject: a\rBcc: b") fails ParseError {
+    line_number: 1,
+    problem: :control_character,
+  }
+}
+
+test "a damaged notice is read or refused, and never causes a panic" (at: u16, inserted: Text) {
+  whole = headers + body
+  cut = Int(at) % whole.size
+  _ = parse(whole[..cut] + inserted + whole[cut..]) catch ParseError(_) { return }
+}
