@@ -1,0 +1,62 @@
+// The names of our files in a Maildir, and what a name says about whether its file was opened.
+//
+// A message that we send is a letter. A reader may rename its file, or link it under several names,
+// and each of those is a copy. They all begin with the letter's name.
+
+pub type Place = tmp | new | cur
+
+pub type State =
+  | unread
+  | opened
+  | held  // in tmp/, where no reader looks: not yet delivered, or withdrawn
+
+pub data Copy {
+  subfolder: Text = "",  // empty for the inbox, or else like ".Archive/"
+  place: Place,
+  letter: Text,
+  suffix: Text = "",  // what follows the letter's name, such as ":2,S"
+}
+
+const ending = ".errata"
+const held_suffix = ".held"
+
+// A Maildir name is a time, something unique and a host. The tag is the same in every letter of a
+// notice, which is how they're told from other mail without reading any.
+pub fn letter_name(now: Moment, tag: Str, unique: Str) -> Text {
+  "{now.seconds()}.{tag}_{unique}{ending}"
+}
+
+pub fn held_copy(letter: Str) -> Copy { Copy { place: :tmp, letter, suffix: held_suffix } }
+
+// Returns none unless the file is one of the letters that have this tag.
+pub fn recognize(tag: Str, subfolder: Str, place: Place, file_name: Str) -> Copy? {
+  (_, some(rest)) = file_name.cut('.') else return none
+  if not rest.starts_with(tag) { return none }
+  (stem, some(suffix)) = file_name.cut_text(ending) else return none
+
+  // Anything else in tmp/ belongs to a reader that's in the middle of moving it.
+  if place is :tmp and suffix != held_suffix { return none }
+  Copy { subfolder, place, letter: "{stem}{ending}", suffix }
+}
+
+pub fn Copy.path(self) -> Text { "{@subfolder}{@place.name}/{@letter}{@suffix}" }
+
+pub fn Copy.state(self) -> State {
+  // Only a file in tmp/ is taken for our own to delete.
+  claim (result is :held) == (@place is :tmp)
+
+  // A file that's flagged as seen is never taken for unread.
+  claim if @suffix.cut(':') is (_, some(info)) and info.has('S') { result is not :unread }
+
+  // A file that's as we delivered it is unread.
+  claim if @place is :new and @suffix.is_empty() { result is :unread }
+
+  if @place is :tmp { return :held }
+
+  // Servers add fields before the colon, such as ",U=17".
+  (fields, info) = @suffix.cut(':')
+  if not fields.is_empty() and not fields.starts_with(",") { return :opened }
+  flags = info else return if @place is :new { :unread } else { :opened }
+  was_acted_on = flags.has('S') or flags.has('R') or flags.has('P')
+  if flags.starts_with("2,") and not was_acted_on { :unread } else { :opened }
+}

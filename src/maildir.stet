@@ -1,0 +1,104 @@
+// One person's live Maildir. Its reader takes no lock, and may rename any file at any time.
+import file_details
+import io
+import tasks
+import ./copies { Copy, Place }
+
+// Its owner may have planted links in it, and an io.Folder follows none.
+pub type Maildir { top: io.Folder }
+
+// Longer than a tick of the clock that stamps files on Linux.
+const stamp_tick = 50ms
+
+const max_listings = 100
+
+pub fn Maildir.open(mail: io.Folder, path: Str) -> Maildir { Maildir { top: mail.subfolder(path) } }
+
+// A folder that letters can be in.
+data Shelf { subfolder: Text, place: Place, stat: io.Stat }
+
+fn Shelf.path(self) -> Text { "{@subfolder}{@place.name}" }
+
+// Each new/ comes before its cur/, so a listing can't miss a file that moves from one to the other.
+fn Maildir.shelves(self) -> List<Shelf> {
+  var shelves = List<Shelf>()
+  for place in Place.all {
+    stat = @top.stat(place.name) else fail @top.error(place.name, :missing)
+    shelves.push(Shelf { subfolder: "", place, stat })
+  }
+
+  for name in @top.list_names() {
+    if not name.starts_with(".") or @top.stat(name)?.kind != :folder { continue }
+    for place in [Place.new, Place.cur] {
+      if @top.stat("{name}/{place.name}") is some(stat) and stat.kind is :folder {
+        shelves.push(Shelf { subfolder: "{name}/", place, stat })
+      }
+    }
+  }
+
+  shelves
+}
+
+fn Maildir.list(self, shelves: [Shelf], tag: Str) -> List<Copy> {
+  var found = List<Copy>()
+  for shelf in shelves {
+    for name in @top.list_names(shelf.path()) {
+      if copies.recognize(tag, shelf.subfolder, shelf.place, name) is some(one) { found.push(one) }
+    }
+  }
+
+  found
+}
+
+// Finds the copies of the letters that have this tag. A listing can miss a file that's renamed
+// while it runs, so an expected letter is left out only if no folder changed during the listing.
+pub fn Maildir.find(self, tag: Str, expected: [Text]) -> List<Copy> {
+  var shelves = @shelves(), is_settled = false
+  for _ in 0..max_listings {
+    found = @list(shelves, tag)
+    if expected.all(letter => found.any(one => one.letter == letter)) { return found }
+
+    afterward = @shelves()
+    if is_settled and afterward == shelves { return found }
+
+    // Two changes in one tick leave the same stamp, so let the tick of the last one pass.
+    shelves = afterward
+    recently = Clock.now() - stamp_tick
+    is_settled = shelves.all(shelf => shelf.stat.modified.moment() < recently)
+      or tasks.sleep(stamp_tick) is :woke
+  }
+
+  fail @top.error("", :busy)
+}
+
+// Writes a letter to tmp/, with the owner and permissions of the Maildir.
+pub fn Maildir.hold(self, letter: Str, message: [u8]) {
+  path = copies.held_copy(letter).path()
+  file = @top.create_new(path, replacing: none, mode: 0o600)
+  if not file_details.copy_permissions(@top, file, mask: 0o660) { fail file.error(:denied) }
+  file.add(message)
+  file.sync()
+  @top.sync("tmp")
+}
+
+// Puts a held letter where the reader will see it.
+pub fn Maildir.release(self, letter: Str) {
+  @top.rename(copies.held_copy(letter).path(), Copy { place: :new, letter }.path())
+}
+
+// Races the reader for an unread copy, and returns true if it's now held. Both rename the same
+// name, and the kernel lets only one succeed, so a copy that has just been opened can't be taken.
+pub fn Maildir.withdraw(self, unread: Copy) -> Bool {
+  proved require unread.state() is :unread
+
+  held = copies.held_copy(unread.letter)
+  @top.rename(unread.path(), held.path()) catch io.Error { reason: :missing, .. } { return false }
+  true
+}
+
+pub fn Maildir.discard(self, held: Copy) {
+  proved require held.state() is :held
+
+  // If a power cut brings it back, the next visit discards it again.
+  @top.remove(held.path(), durable: false)
+}
