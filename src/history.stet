@@ -1,0 +1,81 @@
+// What one person has been sent of one notice, and what became of each letter.
+import json { Json }
+import ./copies { Copy, State }
+import ./notice { Name }
+
+pub type Version = Int where it >= 1
+
+pub type Fate =
+  | moving  // saved before we deliver or withdraw it, in case we're killed
+  | unread
+  | opened
+  | withdrawn  // taken back unread, or never delivered
+  | deleted    // it was delivered, and was gone before we saw it opened
+  | lost       // it vanished while it was moving, so it may never have arrived
+
+pub data Letter {
+  name: Text,
+  version: Version,
+  groups: List<Name>,      // the person's groups at the time, which chose its sections
+  corrects: Text? = none,  // the name of the letter that it builds on, unless it's the whole notice
+  fate: Fate,
+}
+
+pub data History { letters: List<Letter> = [] }  // oldest first
+
+pub History is Json { is_saved = true }
+
+// A letter's new fate, from its last one and the state of its file, which is none if it has no
+// file.
+table next_fate(fate: Fate, seen: State?) -> Fate {
+  :opened | _             => :opened
+  _       | some(:opened) => :opened
+  _       | some(:unread) => :unread
+  _       | some(:held)   => :withdrawn
+  :moving | none          => :lost
+  :unread | none          => :deleted
+  _       | none          => fate
+}
+
+pub fn has_copy(found: [Copy], letter: Str, state: State) -> Bool {
+  found.any(one => one.letter == letter and one.state() == state)
+}
+
+// Of a letter's copies, the one that the reader got furthest with counts.
+fn furthest_state(found: [Copy], letter: Str) -> State? {
+  if has_copy(found, letter, :opened) { return :opened }
+  if has_copy(found, letter, :unread) { return :unread }
+  if has_copy(found, letter, :held) { :held } else { none }
+}
+
+// Returns the history with each letter's fate brought up to date from a listing of the Maildir.
+pub fn History.observe(self, found: [Copy]) -> History {
+  claim result.letters.size == @letters.size
+  claim every index, letter in @letters {
+    result.letters[index] == Letter { ..letter, fate: result.letters[index].fate }
+  }
+
+  // A letter counts as opened once a copy has been seen opened, for good, and for no other reason.
+  claim every index, letter in @letters {
+    (result.letters[index].fate is :opened)
+      == (letter.fate is :opened or has_copy(found, letter.name, :opened))
+  }
+
+  History {
+    letters: @letters.map(letter => Letter {
+      ..letter,
+      fate: next_fate(letter.fate, furthest_state(found, letter.name)),
+    }),
+  }
+}
+
+// The letters whose absence from a listing would change their fate.
+pub fn History.expected(self) -> List<Text> {
+  @letters.filter(letter => letter.fate is :moving | :unread).map(letter => letter.name)
+}
+
+pub fn History.set_fate(edit self, name: Str, fate: Fate) {
+  for edit letter in @letters {
+    if letter.name == name { letter.fate = fate }
+  }
+}
