@@ -1,0 +1,143 @@
+// Decides the next thing to do in one person's Maildir. It touches no file.
+import ./copies { Copy }
+import ./history { History, Letter, has_copy }
+import ./notice { Name, Notice, View }
+
+// Every version of a notice, oldest first.
+pub type Versions = List<Notice> where it.size >= 1
+
+pub fn newest(versions: Versions) -> read Notice { versions[versions.size - 1] }
+
+// The sections that a letter's reader knows, once they've read it and those that it builds on.
+pub fn view_after(letter: Letter, versions: Versions) -> View {
+  versions[letter.version - 1].view(letter.groups)
+}
+
+// The latest letter that the person has read, or may have.
+pub fn last_read(past: History) -> Letter? {
+  claim every index, letter in past.letters {
+    if letter.fate is :opened {
+      any later in index..past.letters.size { result == past.letters[later] }
+    }
+  }
+
+  claim if result is some(last) { last.fate is not (:moving | :unread | :withdrawn) }
+
+  past.letters.last_where(letter => letter.fate is :opened | :deleted | :lost)
+}
+
+// A copy that the person has yet to open. One that they've marked unread again isn't waiting.
+pub fn is_waiting(one: Copy, found: [Copy], past: History) -> Bool {
+  one.state() is :unread
+    and not has_copy(found, one.letter, :opened)
+    and not past.letters.any(letter => letter.name == one.letter and letter.fate is :opened)
+}
+
+pub type Need = nothing | whole | correction(to: Letter)
+
+// What the person needs to read, leaving aside any letter that's waiting for them.
+pub fn need(past: History, versions: Versions, groups: [Name]) -> Need {
+  // A correction builds on the last letter, only if that was surely opened and is out of date.
+  claim if result is :correction(base) {
+    last_read(past) == base
+      and base.fate is :opened
+      and view_after(base, versions) != newest(versions).view(groups)
+  }
+
+  // Someone who opened the last letter is never sent the whole notice again.
+  claim if last_read(past) is some(last) and last.fate is :opened { result is not :whole }
+
+  // Someone needs nothing exactly when they've already had all that applies to them.
+  claim (result is :nothing) == match last_read(past) {
+    none => newest(versions).view(groups).is_empty()
+    some(last) =>
+      last.fate is not :lost and view_after(last, versions) == newest(versions).view(groups)
+  }
+
+  wanted = newest(versions).view(groups)
+  last = last_read(past) else return if wanted.is_empty() { :nothing } else { :whole }
+  if last.fate is :lost { return :whole }
+  if view_after(last, versions) == wanted { return :nothing }
+  if last.fate is :opened { :correction(last) } else { :whole }
+}
+
+// Whether a letter is the one that would be sent now.
+fn is_current(letter: Letter, needed: Need, versions: Versions, groups: [Name]) -> Bool {
+  has_right_base = match needed {
+    :nothing => false
+    :whole => letter.corrects is none
+    :correction(base) => letter.corrects == base.name
+  }
+
+  has_right_base
+    and letter.version == versions.size
+    and view_after(letter, versions) == newest(versions).view(groups)
+}
+
+pub type Step = withdraw(Copy) | send(corrects: Letter?) | rest
+
+// `past` has to have observed `found`.
+pub fn next_step(past: History, found: [Copy], versions: Versions, groups: [Name]) -> Step {
+  // Nothing is withdrawn that the listing or the history shows was opened.
+  claim if result is :withdraw(taken) {
+    found.has(taken)
+      and taken.state() is :unread
+      and (every one in found { one.letter != taken.letter or one.state() is not :opened })
+      and (every letter in past.letters {
+        letter.name != taken.letter or letter.fate is not :opened
+      })
+  }
+
+  // A letter is sent only when none is waiting, and it's the one that the person needs.
+  claim if result is :send(corrects) {
+    (every one in found { not is_waiting(one, found, past) }) and match corrects {
+      none => need(past, versions, groups) is :whole
+      some(base) => need(past, versions, groups) == :correction(base)
+    }
+  }
+
+  // At rest, at most one letter is waiting.
+  claim if result is :rest {
+    every one in found {
+      every other in found {
+        if is_waiting(one, found, past) and is_waiting(other, found, past) {
+          one.letter == other.letter
+        }
+      }
+    }
+  }
+
+  // At rest, a waiting letter leads from what the person has read to the newest version.
+  claim if result is :rest {
+    every one in found {
+      if is_waiting(one, found, past) {
+        any letter in past.letters {
+          letter.name == one.letter
+            and letter.version == versions.size
+            and view_after(letter, versions) == newest(versions).view(groups)
+            and (letter.corrects is none or letter.corrects == last_read(past)?.name)
+        }
+      }
+    }
+  }
+
+  // At rest, a letter is waiting exactly when the person needs one.
+  claim if result is :rest {
+    (any one in found { is_waiting(one, found, past) })
+      == (need(past, versions, groups) is not :nothing)
+  }
+
+  needed = need(past, versions, groups)
+  waiting = found.filter(one => is_waiting(one, found, past))
+  kept = past.letters.last_where(letter => {
+    waiting.any(one => one.letter == letter.name) and is_current(letter, needed, versions, groups)
+  })
+
+  if waiting.first_where(one => one.letter != kept?.name) is some(stale) { return :withdraw(stale) }
+  if kept is not none { return :rest }
+  match needed {
+    :nothing => :rest
+    :whole => :send(none)
+    :correction(base) => :send(base)
+  }
+}
