@@ -1,0 +1,120 @@
+// The folder that senders share:
+//
+//     staff.csv                      written by hand
+//     notices/NOTICE.json            every version of a notice
+//     people/PERSON/NOTICE.TAG.json  a person's history of it; the folder is also their lock
+import codec
+import io
+import json { Json }
+import ./history { History }
+import ./notice { Name, Notice }
+import ./plan { Versions }
+import ./staff { Person }
+
+pub data Office { folder: Path }
+
+// A file that can be read, but doesn't make sense.
+pub data BadFile { path: Text, why: Text }
+
+// The tag is random, so that no other notice has it, even one of the same name in another office.
+data Published { tag: Name, versions: Versions }
+
+Published is Json { is_saved = true }
+
+fn Office.staff_file(self) -> Path { "{@folder}/staff.csv" }
+fn Office.notice_file(self, name: Str) -> Path { "{@folder}/notices/{name}.json" }
+
+fn decode<T: Json + Owned>(path: Path, saved: [u8]) -> T {
+  json.decode_saved<T>(saved) catch e { fail BadFile { path: "{path}", why: "{e}" } }
+}
+
+pub fn random_name() -> Text { codec.hex(Random.bytes(8)) }
+
+pub fn Office.staff(self) -> List<Person> {
+  staff.parse(io.read_text(@staff_file())) catch staff.ListError(e) {
+    fail BadFile { path: "{@staff_file()}", why: e.message }
+  }
+}
+
+pub fn Office.notice_names(self) -> List<Text> {
+  files = io.list_names("{@folder}/notices") catch io.Error { reason: :missing, .. } { return [] }
+  files
+    .filter_map(file => file.strip_suffix(".json"))
+    .filter(name => notice.is_name(name))
+    .map(name => "{name}")
+}
+
+// Makes the draft the newest version of its notice, unless it already is. Senders take turns here.
+pub fn Office.publish(self, draft: Notice) {
+  io.make_folders("{@folder}/notices")
+  path = @notice_file(draft.name)
+  new_tag = random_name()
+  io.update(path, contents => {
+    var published = if contents is some(saved) {
+      decode<Published>(path, saved)
+    } else {
+      Published { tag: new_tag, versions: [draft] }
+    }
+
+    // `==` ignores the order of the sections.
+    latest = plan.newest(published.versions)
+    if latest != draft or latest.sections.keys() != draft.sections.keys() {
+      published.versions.push(draft)
+    }
+
+    json.encode(published).into_bytes()
+  })
+}
+
+// A notice and the staff list, as they were at one time.
+pub type Snapshot {
+  pub readonly name: Text,
+  pub readonly tag: Name,
+  pub readonly versions: Versions,
+  pub readonly people: List<Person>,
+  stamp: Stamp,
+}
+
+// A notice's file only grows, so its size says whether there's a new version.
+data Stamp { notice_size: Int?, staff: io.Stat? }
+
+fn Office.stamp(self, name: Str) -> Stamp {
+  Stamp { notice_size: io.stat(@notice_file(name))?.size, staff: io.stat(@staff_file()) }
+}
+
+pub fn Office.snapshot(self, name: Str) -> Snapshot {
+  stamp = @stamp(name)  // This comes first, so that a change during the reads shows later.
+  path = @notice_file(name)
+  Published { tag, versions } = decode<Published>(path, io.read(path))
+
+  // Its sender may have been killed before it synced. A power cut mustn't undo a version once it
+  // has been mailed, or its number would be used again.
+  io.sync_parent(path)
+  Snapshot { name, tag, versions, people: @staff(), stamp }
+}
+
+// One person's history of one notice. Every other run stays out of their mail until it's dropped.
+pub type Record { pub readonly history: History, path: Path, _lock: io.Lock }
+
+// Waits for a turn with this person. Returns none if the snapshot is out of date by then, since a
+// slow sender could otherwise put an older version, or older groups, in place of a newer sender's.
+pub fn Office.take_turn(self, snapshot: Snapshot, person: Person) -> Record? {
+  folder: Path = "{@folder}/people/{person.name}"
+  io.make_folders(folder)
+  lock = io.lock("{folder}/")
+  if @stamp(snapshot.name) != snapshot.stamp { return none }
+
+  path: Path = "{folder}/{snapshot.name}.{snapshot.tag}.json"
+  past = decode<History>(path, io.read(path)) catch io.Error { reason: :missing, .. } { History {} }
+  if past.letters.any(letter => letter.version > snapshot.versions.size) {
+    fail BadFile { path: "{path}", why: "it has a version that the notice doesn't" }
+  }
+
+  Record { history: past, path, _lock: lock }
+}
+
+pub fn Record.save(edit self, take updated: History) {
+  if updated == @history { return }
+  io.save(@path, json.encode(updated))
+  @history = updated
+}

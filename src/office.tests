@@ -1,0 +1,68 @@
+import system { FakeDisk }
+import ./history { Letter }
+
+with Fs, Disk, FileInfo, FileControl = FakeDisk.new()
+
+const staff_list = "name,address,folder,groups\nann,ann@example.com,ann,\n"
+
+fn draft(sections: Str) -> Notice {
+  notice.parse("Notice: leave\nSubject: Leave\nFrom: hr@example.com\n{sections}")
+}
+
+fn office_with_notice() -> Office {
+  Fs.files["hr/staff.csv"] = staff_list.bytes
+  office = Office { folder: "hr" }
+  expect office.notice_names().is_empty()
+  office.publish(draft("## A\na\n## B\nb"))
+  office
+}
+
+fn Office.anns_turn(self, snapshot: Snapshot) -> Record? {
+  @take_turn(snapshot, snapshot.people[0])
+}
+
+test "only a draft that differs from the newest version adds one" {
+  office = office_with_notice()
+  first = office.snapshot("leave")
+  office.publish(draft("## A\na\n## B\nb"))
+  expect office.anns_turn(first) is not none
+  office.publish(draft("## B\nb\n## A\na"))
+  office.publish(draft("## A\na\n## B\nb"))
+  third = office.snapshot("leave")
+  expect third.versions.size == 3 and third.tag == first.tag
+  expect office.notice_names() == ["leave"]
+}
+
+test "a snapshot gets no turn after a new version or a new staff list" {
+  office = office_with_notice()
+  snapshot = office.snapshot("leave")
+  if each(true, false) {
+    office.publish(draft("## A\nc"))
+  } else {
+    io.save("hr/staff.csv", staff_list.replace("ann,\n", "ann,depot\n"))
+  }
+
+  expect office.anns_turn(snapshot) is none
+}
+
+test "a history is kept between turns, and refused if it's ahead of its notice" {
+  office = office_with_notice()
+  snapshot = office.snapshot("leave")
+  version = each(1, 2)
+  past = History { letters: [Letter { name: "x", version, groups: [], fate: :opened }] }
+  var record = office.anns_turn(snapshot) else panic("nothing has changed")
+  record.save(past)
+  _ = take record
+  if version == 1 {
+    expect office.anns_turn(snapshot)?.history == past
+  } else {
+    expect office.anns_turn(snapshot) fails BadFile { .. }
+  }
+}
+
+test "a damaged notice isn't overwritten" {
+  office = office_with_notice()
+  io.save("hr/notices/leave.json", "damaged")
+  expect office.publish(draft("## A\nc")) fails BadFile { .. }
+  expect io.read_text("hr/notices/leave.json") == "damaged"
+}
