@@ -74,8 +74,12 @@ pub fn History.expected(self) -> List<Text> {
   @letters.filter(letter => letter.fate is :moving | :unread).map(letter => letter.name)
 }
 
-pub fn History.set_fate(edit self, name: Str, fate: Fate) {
-  for edit letter in @letters {
-    if letter.name == name { letter.fate = fate }
+pub fn History.with_fate(self, name: Str, fate: Fate) -> History {
+  History {
+    letters: @letters.map(letter => if letter.name == name {
+      Letter { ..letter, fate }
+    } else {
+      letter
+    }),
   }
 }

@@ -68,8 +68,11 @@ pub fn Maildir.find(self, tag: Str, expected: [Text]) -> List<Copy> {
       or tasks.sleep(stamp_tick) is :woke
   }
 
-  fail @top.error("", :busy)
+  fail @busy()
 }
+
+// The failure for a Maildir that keeps changing.
+pub fn Maildir.busy(self) -> io.Error { @top.error("", :busy) }
 
 // Writes a letter to tmp/, with the owner and permissions of the Maildir.
 pub fn Maildir.hold(self, letter: Str, message: [u8]) {

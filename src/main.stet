@@ -1,25 +1,96 @@
 import cli
 import io
 import system
-import ./notice
+import ./notice { Name, Notice }
+import ./office { BadFile, Office }
+import ./sender { Outcome }
+import ./staff
 
-// Checks a notice, and lists its sections.
-data Options { file: cli.File }
+// Sends policy notices to Maildir folders, swaps the unread copies and corrects the opened ones.
+data Options {
+  office: cli.File,  // the folder that has staff.csv, where versions and histories are kept
+  mail: cli.File,    // the folder that everyone's Maildir is under
+  command: Command,
+}
 
-Options is cli.Cli { file as "FILE" }
+type Command =
+  | send(file: cli.File)    // publish a notice's new version, and deliver it
+  | deliver(notice: Name?)  // bring everyone up to date, for one notice or for all
+
+Options is cli.Cli {
+  office as "--office DIR", mail as "--mail DIR", command as "COMMAND"
+}
+
+fn complain(message: Str) { Log.line("errata: {system.unquoted_line(message)}") }
+
+fn read_draft(path: Path) -> Notice {
+  notice.parse(io.read_text(path)) catch notice.ParseError(e) {
+    fail BadFile { path: "{path}", why: "line {e.line_number}: {e.problem.message}" }
+  }
+}
+
+// A group with nobody in it is allowed, but is more likely a typing mistake.
+fn warn_of_empty_groups(draft: Notice, people: [staff.Person]) {
+  for heading, section in draft.sections {
+    for group in section.groups {
+      if not people.any(person => person.groups.has(group)) {
+        complain("warning: '{heading}' is for the group {group}, which nobody is in")
+      }
+    }
+  }
+}
+
+// Returns true if everyone was reached.
+fn deliver(desk: Office, mail: io.Folder, name: Str) -> Bool {
+  summary = sender.deliver(desk, mail, name)
+  for person, why in summary.failures { complain("{name}: {person}: {why}") }
+
+  var counts = List<Text>()
+  for outcome in Outcome.all {
+    count = summary.outcomes.values().count(had => had == outcome)
+    if count > 0 { counts.push("{count} {outcome.name}") }
+  }
+
+  if not summary.failures.is_empty() { counts.push("{summary.failures.size} failed") }
+  if counts.is_empty() { counts.push("nobody is on the staff list") }
+  Console.print("{name}, version {summary.version}: {counts.join(", ")}")
+  summary.failures.is_empty()
+}
+
+// Calls `work` for the chosen notice, or else for every one. Returns true if it always did.
+fn for_each_notice<E>(desk: Office, chosen: Name?, work: fn(Str) -> Bool fails E) -> Bool {
+  if chosen is some(name) { return work(name) }
+  var is_complete = true
+  for name in desk.notice_names() {
+    if not work(name) { is_complete = false }
+  }
+
+  is_complete
+}
+
+fn run(options: Options) -> Bool {
+  // These come first, so that nothing is published if either is wrong.
+  desk = Office { folder: options.office.path() }
+  people = desk.staff()
+  mail = io.Folder.open_to_edit(options.mail.path())
+
+  match options.command {
+    :send(file) => {
+      draft = read_draft(file.path())
+      warn_of_empty_groups(draft, people)
+      desk.publish(draft)
+      deliver(desk, mail, draft.name)
+    }
+    :deliver(chosen) => for_each_notice(desk, chosen, name => deliver(desk, mail, name))
+  }
+}
 
 fn main() -> u8 {
   options = cli.read<Options>("errata") catch e { return cli.report(e) }
-  draft = notice.parse(io.read_text(options.file.path())) catch e {
-    return match e {
-      notice.ParseError(mistake) => io.report(
-        2,
-        "errata: line {mistake.line_number}: {system.unquoted_line(mistake.problem.message)}",
-      )
-      io.Error(reason) => io.report(2, "errata: {reason}")
-    }
+  is_complete = run(options) catch e {
+    complain("{e}")
+    return 2
   }
 
-  for heading, _ in draft.sections { Console.print(heading) }
-  0
+  if is_complete { 0 } else { 1 }
 }

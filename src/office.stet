@@ -6,6 +6,7 @@
 import codec
 import io
 import json { Json }
+import system
 import ./history { History }
 import ./notice { Name, Notice }
 import ./plan { Versions }
@@ -15,6 +16,10 @@ pub data Office { folder: Path }
 
 // A file that can be read, but doesn't make sense.
 pub data BadFile { path: Text, why: Text }
+
+pub BadFile is Shown {
+  fn text(self) -> LogLine { system.unquoted_line("{@path}: {@why}") }
+}
 
 // The tag is random, so that no other notice has it, even one of the same name in another office.
 data Published { tag: Name, versions: Versions }

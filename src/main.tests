@@ -1,0 +1,137 @@
+// These tests run the real main on a simulated machine.
+import server/scenarios { CommandResult, read_file, remove_file, write_file }
+import ./workplace {
+  errata, files_in, flag_unread, hire, make_folder, move, open_unread, send, text_of, unread_of,
+  waiting_for, write_draft,
+}
+
+const first = "## Days\n20\n## Keys [depot]\nAsk.\n"
+const more_days = "## Days\n25\n## Keys [depot]\nAsk.\n"
+const new_keys = "## Days\n20\n## Keys [depot]\nCode 1.\n"
+
+// Ann works in the depot and Bo doesn't. Both have the first version, unread.
+fn after_first_version(scene: fn()) {
+  scenarios.run(main, autostart: false, () => {
+    hire([("ann", "depot"), ("bo", "")])
+    expect send(first) == "leave, version 1: 2 delivered\n"
+    scene()
+  })
+}
+
+test "each person gets their own sections, and sending again changes nothing" with scenarios {
+  after_first_version(() => {
+    expect waiting_for("ann") == "## Days\n\n20\n\n## Keys\n\nAsk.\n"
+    expect waiting_for("bo") == "## Days\n\n20\n"
+    had = unread_of("ann")
+    expect send(first) == "leave, version 1: 2 unchanged\n"
+    expect unread_of("ann") == had
+  })
+}
+
+test "an unread copy is swapped, and an opened one is corrected" with scenarios {
+  after_first_version(() => {
+    opened = open_unread("ann")[0]
+    text = text_of(opened)
+    if each(true, false) { _ = flag_unread("bo", "") }
+    expect send(more_days) == "leave, version 2: 1 swapped, 1 corrected\n"
+    expect waiting_for("ann").ends_with("you.\n\n## Changed: Days\n\n25\n\nIt used to say:\n> 20\n")
+    expect waiting_for("bo").ends_with("earlier one.\n\n## Days\n\n25\n")
+    expect text_of(opened) == text
+    expect files_in("bo/tmp").is_empty()
+  })
+}
+
+test "nobody is corrected about someone else's section" with scenarios {
+  after_first_version(() => {
+    _ = open_unread("ann") + open_unread("bo")
+    expect send(new_keys) == "leave, version 2: 1 corrected, 1 unchanged\n"
+    expect unread_of("bo").is_empty()
+  })
+}
+
+test "an unread correction is replaced by one from the version that was opened" with scenarios {
+  after_first_version(() => {
+    _ = open_unread("ann") + open_unread("bo")
+    _ = send(more_days)
+    expect send(new_keys) == "leave, version 3: 1 corrected, 1 withdrawn\n"
+    expect waiting_for("ann").starts_with("You opened version 1 ")
+    expect not waiting_for("ann").contains("Days")
+    expect unread_of("bo").is_empty()
+  })
+}
+
+test "an unread copy is withdrawn from a subfolder, and other mail is left alone" with scenarios {
+  after_first_version(() => {
+    make_folder("mail/bo/.Later/new")
+    filed = unread_of("bo")[0]
+    expect move(filed, filed.replace("/new/", "/.Later/new/"))
+    others = ["mail/bo/new/1.M2P3.host", "mail/bo/tmp/1.M4P5.host", "mail/bo/new/1.0_0.errata"]
+    for path in others { write_file(path, "hello") }
+    expect send(more_days) == "leave, version 2: 2 swapped\n"
+    expect files_in("bo/.Later/new").is_empty()
+    for path in others { expect read_file(path) == "hello" }
+  })
+}
+
+test "a deleted copy is sent again only when its sections change, and then whole" with scenarios {
+  after_first_version(() => {
+    remove_file(unread_of("bo")[0])
+    expect send(new_keys) == "leave, version 2: 1 swapped, 1 unchanged\n"
+    expect send(more_days) == "leave, version 3: 1 delivered, 1 swapped\n"
+    expect waiting_for("bo").starts_with("This is version 3 ")
+  })
+}
+
+test "deliver catches up with the staff list" with scenarios {
+  after_first_version(() => {
+    _ = open_unread("bo")
+    hire([("ann", ""), ("bo", "depot"), ("cy", "")])
+    expect errata(each("deliver", "deliver leave"))
+      == CommandResult { stdout: "leave, version 1: 1 delivered, 1 swapped, 1 corrected\n" }
+    expect not waiting_for("ann").contains("Keys")
+    expect waiting_for("bo").ends_with("## New: Keys\n\nAsk.\n")
+  })
+}
+
+test "one broken Maildir doesn't stop the others" with scenarios {
+  after_first_version(() => {
+    expect move("mail/ann", "mail/away")
+    write_draft("draft", more_days)
+    expect errata("send draft") == CommandResult {
+      exit_code: 1,
+      stdout: "leave, version 2: 1 swapped, 1 failed\n",
+      stderr: "errata: leave: ann: \"mail/ann\": no such file or folder\n",
+    }
+
+    expect move("mail/away", "mail/ann")
+    expect errata("deliver").stdout == "leave, version 2: 1 swapped, 1 unchanged\n"
+  })
+}
+
+test "a mistake in the input publishes nothing" with scenarios {
+  after_first_version(() => {
+    write_draft("bad", "## Days\n")
+    expect errata("send bad")
+      == CommandResult { exit_code: 2, stderr: "errata: bad: line 4: this section has no text\n" }
+    write_draft("good", more_days)
+    write_file("hr/staff.csv", "name,address,folder,groups\nann,nobody,ann,\n")
+    expect errata("send good") == CommandResult {
+      exit_code: 2,
+      stderr: "errata: hr/staff.csv: ann has an invalid address\n",
+    }
+
+    hire([("ann", "depot")])
+    expect errata("deliver").stdout == "leave, version 1: 1 unchanged\n"
+    expect errata("deliver travel").exit_code == 2
+  })
+}
+
+test "a group that nobody is in gets a warning" with scenarios {
+  after_first_version(() => {
+    write_draft("draft", "## Keys [depto]\nAsk.\n")
+    expect errata("send draft") == CommandResult {
+      stdout: "leave, version 2: 2 withdrawn\n",
+      stderr: "errata: warning: 'Keys' is for the group depto, which nobody is in\n",
+    }
+  })
+}

@@ -1,0 +1,121 @@
+// Brings each person's Maildir up to the newest version of a notice.
+import io
+import tasks
+import ./copies { Copy }
+import ./history { Fate, Letter }
+import ./maildir { Maildir }
+import ./message
+import ./office { Office, Record, Snapshot, random_name }
+import ./plan
+import ./staff { Person }
+
+// A visit mostly waits for the disk to sync, so several go on at once.
+pub const visits_at_once = 16
+
+// A reader who never stops renaming a letter mustn't hold a sender up for good.
+const max_steps = 100
+
+pub type Outcome =
+  | delivered  // they got the whole notice
+  | swapped    // they got it in place of an unread letter
+  | corrected  // they got a correction, perhaps in place of an unread one
+  | withdrawn  // they no longer need their unread letter
+  | unchanged
+
+pub data Summary {
+  version: Int,
+  outcomes: Map<Text, Outcome>,  // by person
+  failures: Map<Text, Text>,
+}
+
+// One person's failure doesn't stop the others. If the notice or the staff list changes on the way,
+// this starts again, which does nothing to those who are up to date.
+pub fn deliver(desk: Office, mail: io.Folder, name: Str) -> Summary {
+  var outcomes = Map<Text, Outcome>()
+  loop {
+    snapshot = desk.snapshot(name)
+    attempts = tasks.map(snapshot.people, max_tasks: visits_at_once, person => {
+      attempt(desk, mail, snapshot, person)
+    })
+
+    var failures = Map<Text, Text>()
+    for index, person in snapshot.people {
+      match attempts[index] {
+        :done(:unchanged) => _ = outcomes.get_or_insert(person.name, :unchanged)
+        :done(outcome) => outcomes[person.name] = outcome
+        :failed(why) => failures[person.name] = why
+        :out_of_date => {}
+      }
+    }
+
+    if not attempts.has(:out_of_date) {
+      return Summary { version: snapshot.versions.size, outcomes, failures }
+    }
+  }
+}
+
+type Attempt = done(Outcome) | failed(Text) | out_of_date
+
+fn attempt(desk: Office, mail: io.Folder, snapshot: Snapshot, person: Person) -> Attempt {
+  {
+    var record = desk.take_turn(snapshot, person) else return :out_of_date
+    Attempt.done(visit(Maildir.open(mail, person.folder), edit record, snapshot, person))
+  } catch e {
+    :failed("{e}")
+  }
+}
+
+// The order of the steps lets a later run finish from wherever this one is killed. A letter is
+// saved as moving before its file moves, and a held file is kept until its letter's fate has been
+// saved.
+fn visit(maildir: Maildir, edit record: Record, snapshot: Snapshot, person: Person) -> Outcome {
+  var has_withdrawn = false
+  for _ in 0..max_steps {
+    found = maildir.find(snapshot.tag, record.history.expected())
+    record.save(record.history.observe(found))
+    for one in found {
+      if one.state() is :held { maildir.discard(one) }
+    }
+
+    match plan.next_step(record.history, found, snapshot.versions, person.groups) {
+      :withdraw(stale) => {
+        // Whether we win or lose, the next listing says what became of it.
+        save_fate(edit record, stale.letter, :moving)
+        if maildir.withdraw(stale) { has_withdrawn = true }
+      }
+      :send(base) => {
+        send(maildir, edit record, snapshot, person, base)
+        return if base is not none {
+          :corrected
+        } else if has_withdrawn {
+          :swapped
+        } else {
+          :delivered
+        }
+      }
+      :rest => return if has_withdrawn { :withdrawn } else { :unchanged }
+    }
+  }
+
+  fail maildir.busy()
+}
+
+fn send(maildir: Maildir, edit record: Record, snapshot: Snapshot, person: Person, base: Letter?) {
+  now = Clock.now()
+  letter = Letter {
+    name: copies.letter_name(now, snapshot.tag, random_name()),
+    version: snapshot.versions.size,
+    groups: person.groups,
+    corrects: base?.name,
+    fate: :moving,
+  }
+
+  maildir.hold(letter.name, message.write(letter, base, snapshot.versions, person.address, now))
+  record.save(history.History { letters: record.history.letters + [letter] })
+  maildir.release(letter.name)
+  save_fate(edit record, letter.name, :unread)
+}
+
+fn save_fate(edit record: Record, letter: Str, fate: Fate) {
+  record.save(record.history.with_fate(letter, fate))
+}

@@ -1,0 +1,83 @@
+// Helpers that play the staff and their mail programs on a simulated machine.
+import io
+import server/scenarios { CommandResult, main_host, read_file, run_command, write_file }
+
+pub const folders = "--office hr --mail mail"
+
+pub fn errata(command: Str) -> CommandResult { run_command("{folders} {command}") }
+
+// Lists each person with their groups, and gives them a Maildir.
+pub fn hire(people: [(Str, Str)]) {
+  var list = "name,address,folder,groups\n"
+  for (name, groups) in people {
+    list.add("{name},{name}@example.com,{name},{groups}\n")
+    for place in ["tmp", "new", "cur"] { make_folder("mail/{name}/{place}") }
+  }
+
+  write_file("hr/staff.csv", list)
+}
+
+fn path_of(text: Str) -> Path {
+  Path.inside(".", text) else panic("a test's paths are relative")
+}
+
+pub fn make_folder(path: Str) {
+  main_host().run_function(() => io.make_folders(path_of(path)))
+}
+
+pub fn write_draft(file: Str, sections: Str) {
+  write_file(file, "Notice: leave\nSubject: Leave\nFrom: hr@example.com\n{sections}")
+}
+
+// Sends a version, and returns what the sender printed.
+pub fn send(sections: Str) -> Text {
+  write_draft("draft", sections)
+  ran = errata("send draft")
+  expect ran.exit_code == 0
+  ran.stdout
+}
+
+// The paths of the files in a folder such as "ann/new".
+pub fn files_in(folder: Str) -> List<Text> {
+  main_host()
+    .run_function(() => io.list_names(path_of("mail/{folder}")))
+    .map(name => "mail/{folder}/{name}")
+}
+
+pub fn text_of(path: Str) -> Text { read_file(path) else panic("{path} is missing") }
+
+// Returns false if the file is gone.
+pub fn move(from: Str, to: Str) -> Bool {
+  main_host().run_function(() => {
+    io.rename(path_of(from), path_of(to), durable: false) catch io.Error { reason: :missing, .. } {
+      return false
+    }
+
+    true
+  })
+}
+
+// The messages that a mail program would show as unread.
+pub fn unread_of(person: Str) -> List<Text> {
+  files_in("{person}/new") + files_in("{person}/cur").filter(path => not path.ends_with("S"))
+}
+
+// Renames each unread message as a mail program does, and returns the new paths.
+pub fn flag_unread(person: Str, flags: Str) -> List<Text> {
+  var renamed = List<Text>()
+  for path in unread_of(person) {
+    to = "{path.cut(':').0.replace("/new/", "/cur/")}:2,{flags}"
+    if move(path, to) { renamed.push(to) }
+  }
+
+  renamed
+}
+
+pub fn open_unread(person: Str) -> List<Text> { flag_unread(person, "S") }
+
+// The body of a person's one unread message.
+pub fn waiting_for(person: Str) -> Text {
+  unread = unread_of(person)
+  expect unread.size == 1
+  text_of(unread[0]).cut_text("\n\n").1 else panic("a message has a body")
+}
