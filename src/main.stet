@@ -3,6 +3,7 @@ import io
 import system
 import ./notice { Name, Notice }
 import ./office { BadFile, Office }
+import ./report
 import ./sender { Outcome }
 import ./staff
 
@@ -16,6 +17,7 @@ data Options {
 type Command =
   | send(file: cli.File)    // publish a notice's new version, and deliver it
   | deliver(notice: Name?)  // bring everyone up to date, for one notice or for all
+  | report(notice: Name?)   // show who has opened which version
 
 Options is cli.Cli {
   office as "--office DIR", mail as "--mail DIR", command as "COMMAND"
@@ -57,6 +59,14 @@ fn deliver(desk: Office, mail: io.Folder, name: Str) -> Bool {
   summary.failures.is_empty()
 }
 
+// Returns true if everyone's mail could be checked.
+fn print_report(desk: Office, mail: io.Folder, name: Str) -> Bool {
+  made = report.make(desk, mail, name)
+  for person, why in made.failures { complain("{name}: {person}: {why}") }
+  Console.print(made.text)
+  made.failures.is_empty()
+}
+
 // Calls `work` for the chosen notice, or else for every one. Returns true if it always did.
 fn for_each_notice<E>(desk: Office, chosen: Name?, work: fn(Str) -> Bool fails E) -> Bool {
   if chosen is some(name) { return work(name) }
@@ -82,6 +92,7 @@ fn run(options: Options) -> Bool {
       deliver(desk, mail, draft.name)
     }
     :deliver(chosen) => for_each_notice(desk, chosen, name => deliver(desk, mail, name))
+    :report(chosen) => for_each_notice(desk, chosen, name => print_report(desk, mail, name))
   }
 }
 

@@ -135,3 +135,62 @@ test "a group that nobody is in gets a warning" with scenarios {
     }
   })
 }
+
+test "the report shows who has opened which version" with scenarios {
+  after_first_version(() => {
+    hire([("ann", "depot"), ("bo", ""), ("cy", ""), ("di", ""), ("ed", "")])
+    _ = open_unread("ann") + open_unread("bo")
+    _ = send(more_days)
+    _ = open_unread("ann")
+    remove_file(unread_of("di")[0])
+    hire([("ann", "depot"), ("bo", ""), ("cy", ""), ("di", ""), ("ed", ""), ("flo", "")])
+    expect move("mail/ed", "mail/away")
+    shown = errata(each("report", "report leave"))
+    expect shown.stdout == """
+      leave, version 2: Leave
+      PERSON  OPENED  UNREAD          STATUS
+      ann     1, 2    -               up to date
+      bo      1       2 (correction)  yet to read
+      cy      -       2               yet to read
+      di      -       -               deleted, perhaps unread
+      ed      ?       ?               couldn't be checked
+      flo     -       -               needs delivery
+
+
+      """
+    expect shown.exit_code == 1 and shown.stderr.starts_with("errata: leave: ed: ")
+    expect unread_of("flo").is_empty()
+  })
+}
+
+test "the report tells a notice that doesn't apply from one that hasn't changed" with scenarios {
+  after_first_version(() => {
+    _ = open_unread("ann")
+    _ = send("## Days [depot]\n20\n## Keys [depot]\nAsk.\n")
+    expect errata("report").stdout.lines()[2..4]
+      == ["ann     1       -       up to date", "bo      -       -       doesn't apply"]
+  })
+}
+
+test "a letter that a report saw opened stays opened, deleted or marked unread" with scenarios {
+  after_first_version(() => {
+    remove_later = open_unread("ann")[0]
+    mark_later = open_unread("bo")[0]
+    expect errata("report").exit_code == 0
+    remove_file(remove_later)
+    expect move(mark_later, mark_later.trim_suffix("S"))
+    expect send(more_days) == "leave, version 2: 2 corrected\n"
+    expect read_file(mark_later.trim_suffix("S")) is not none
+  })
+}
+
+test "each notice has its own letters" with scenarios {
+  after_first_version(() => {
+    write_file("other", "Notice: pay\nSubject: Pay\nFrom: hr@example.com\n## Day\nFriday\n")
+    expect errata("send other").stdout == "pay, version 1: 2 delivered\n"
+    _ = send(more_days)
+    expect unread_of("ann").size == 2
+    expect errata("deliver").stdout
+      == "leave, version 2: 2 unchanged\npay, version 1: 2 unchanged\n"
+  })
+}

@@ -1,16 +1,13 @@
 // Brings each person's Maildir up to the newest version of a notice.
 import io
-import tasks
 import ./copies { Copy }
 import ./history { Fate, Letter }
 import ./maildir { Maildir }
 import ./message
 import ./office { Office, Record, Snapshot, random_name }
 import ./plan
+import ./rounds
 import ./staff { Person }
-
-// A visit mostly waits for the disk to sync, so several go on at once.
-pub const visits_at_once = 16
 
 // A reader who never stops renaming a letter mustn't hold a sender up for good.
 const max_steps = 100
@@ -28,19 +25,19 @@ pub data Summary {
   failures: Map<Text, Text>,
 }
 
-// One person's failure doesn't stop the others. If the notice or the staff list changes on the way,
-// this starts again, which does nothing to those who are up to date.
+// If the notice or the staff list changes on the way, this starts again, which does nothing to
+// those who are up to date.
 pub fn deliver(desk: Office, mail: io.Folder, name: Str) -> Summary {
   var outcomes = Map<Text, Outcome>()
   loop {
     snapshot = desk.snapshot(name)
-    attempts = tasks.map(snapshot.people, max_tasks: visits_at_once, person => {
-      attempt(desk, mail, snapshot, person)
+    visits = rounds.visit_everyone(desk, mail, snapshot, (person, maildir, edit record) => {
+      visit(maildir, edit record, snapshot, person)
     })
 
     var failures = Map<Text, Text>()
     for index, person in snapshot.people {
-      match attempts[index] {
+      match visits[index] {
         :done(:unchanged) => _ = outcomes.get_or_insert(person.name, :unchanged)
         :done(outcome) => outcomes[person.name] = outcome
         :failed(why) => failures[person.name] = why
@@ -48,20 +45,9 @@ pub fn deliver(desk: Office, mail: io.Folder, name: Str) -> Summary {
       }
     }
 
-    if not attempts.has(:out_of_date) {
+    if not visits.has(:out_of_date) {
       return Summary { version: snapshot.versions.size, outcomes, failures }
     }
-  }
-}
-
-type Attempt = done(Outcome) | failed(Text) | out_of_date
-
-fn attempt(desk: Office, mail: io.Folder, snapshot: Snapshot, person: Person) -> Attempt {
-  {
-    var record = desk.take_turn(snapshot, person) else return :out_of_date
-    Attempt.done(visit(Maildir.open(mail, person.folder), edit record, snapshot, person))
-  } catch e {
-    :failed("{e}")
   }
 }
 

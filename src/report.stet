@@ -1,0 +1,99 @@
+// Who has opened which version of a notice.
+import io
+import unicode
+import ./copies { Copy }
+import ./history { History, Letter, Version }
+import ./maildir { Maildir }
+import ./office { Office, Record, Snapshot }
+import ./plan { Versions }
+import ./rounds
+import ./staff { Person }
+
+table Status  | words: Str {
+  up_to_date  | "up to date"
+  waiting     | "yet to read"
+  deleted     | "deleted, perhaps unread"
+  unaffected  | "doesn't apply"
+  undelivered | "needs delivery"
+}
+
+data Row { opened: List<Version>, unread: List<Letter>, status: Status }
+
+fn opened_versions(past: History) -> List<Version> {
+  claim every version: Version {
+    result.has(version)
+      == any letter in past.letters { letter.fate is :opened and letter.version == version }
+  }
+
+  var versions = List<Version>()
+  for letter in past.letters {
+    if letter.fate is :opened { versions.push_unique(letter.version) }
+  }
+
+  versions
+}
+
+fn status_of(past: History, found: [Copy], versions: Versions, person: Person) -> Status {
+  if plan.next_step(past, found, versions, person.groups) is not :rest { return :undelivered }
+  if plan.need(past, versions, person.groups) is not :nothing { return :waiting }
+  last = plan.last_read(past) else return :unaffected
+  if last.fate is :opened { :up_to_date } else { :deleted }
+}
+
+// What's seen is saved, so that a letter still counts as opened after its reader deletes it.
+fn visit(maildir: Maildir, edit record: Record, snapshot: Snapshot, person: Person) -> Row {
+  found = maildir.find(snapshot.tag, record.history.expected())
+  record.save(record.history.observe(found))
+  Row {
+    opened: opened_versions(record.history),
+    unread: record.history.letters.filter(letter => letter.fate is :unread),
+    status: status_of(record.history, found, snapshot.versions, person),
+  }
+}
+
+fn cell(items: [Text]) -> Text {
+  if items.is_empty() { "-" } else { items.join(", ") }
+}
+
+fn Row.cells(self) -> List<Text> {
+  unread = @unread.map(letter => {
+    if letter.corrects is none { "{letter.version}" } else { "{letter.version} (correction)" }
+  })
+
+  [cell(@opened.map(version => "{version}")), cell(unread), @status.words]
+}
+
+pub data Report { text: Text, failures: Map<Text, Text> }
+
+pub fn make(desk: Office, mail: io.Folder, name: Str) -> Report {
+  // A report changes nobody's mail.
+  claim never uses files except [files.read, Office.snapshot, Office.take_turn, Record.save]
+
+  loop {
+    snapshot = desk.snapshot(name)
+    visits = rounds.visit_everyone(desk, mail, snapshot, (person, maildir, edit record) => {
+      visit(maildir, edit record, snapshot, person)
+    })
+
+    if not visits.any(result => result is :out_of_date) { return tabulate(snapshot, visits) }
+  }
+}
+
+fn tabulate(snapshot: Snapshot, visits: [rounds.Visit<Row>]) -> Report {
+  var rows: List<List<Text>> = [["PERSON", "OPENED", "UNREAD", "STATUS"]]
+  var failures = Map<Text, Text>()
+  for index, person in snapshot.people {
+    match visits[index] {
+      :done(row) => rows.push([person.name] + row.cells())
+      :failed(why) => {
+        rows.push([person.name, "?", "?", "couldn't be checked"])
+        failures[person.name] = why
+      }
+      :out_of_date => panic("an unfinished round is started again")
+    }
+  }
+
+  title =
+    "{snapshot.name}, version {snapshot.versions.size}: {plan.newest(snapshot.versions).subject}"
+  Report { text: "{title}\n{unicode.format_table(rows, [])}", failures }
+}

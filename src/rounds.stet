@@ -1,0 +1,31 @@
+// Takes a turn with everyone on the staff list.
+import io
+import tasks
+import ./maildir { Maildir }
+import ./office { Office, Record, Snapshot }
+import ./staff { Person }
+
+// A visit mostly waits for the disk to sync, so several go on at once.
+const visits_at_once = 16
+
+pub type Visit<T> =
+  | done(T)
+  | failed(why: Text)
+  | out_of_date  // the notice or the staff list has changed, so start again with a new snapshot
+
+// Returns a result for each of the snapshot's people. One person's failure doesn't stop the others.
+pub fn visit_everyone<T: Owned, E: Shown>(
+  desk: Office,
+  mail: io.Folder,
+  snapshot: Snapshot,
+  visit: concurrent fn(Person, Maildir, edit Record) -> T fails E,
+) -> List<Visit<T>> {
+  tasks.map(snapshot.people, max_tasks: visits_at_once, person => {
+    {
+      var record = desk.take_turn(snapshot, person) else return Visit<T>.out_of_date
+      Visit<T>.done(visit(person, Maildir.open(mail, person.folder), edit record))
+    } catch e {
+      :failed("{e}")
+    }
+  })
+}
