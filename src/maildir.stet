@@ -71,6 +71,12 @@ pub fn Maildir.find(self, tag: Str, expected: [Text]) -> List<Copy> {
   fail @busy()
 }
 
+// Makes the renames so far durable. tmp/ is last, so that a power cut can't lose a letter.
+pub fn Maildir.sync(self) {
+  shelves = @shelves()
+  for shelf in reverse shelves { @top.sync(shelf.path()) }
+}
+
 // The failure for a Maildir that keeps changing.
 pub fn Maildir.busy(self) -> io.Error { @top.error("", :busy) }
 
@@ -102,6 +108,5 @@ pub fn Maildir.withdraw(self, unread: Copy) -> Bool {
 pub fn Maildir.discard(self, held: Copy) {
   proved require held.state() is :held
 
-  // If a power cut brings it back, the next visit discards it again.
-  @top.remove(held.path(), durable: false)
+  @top.remove(held.path())
 }

@@ -67,7 +67,13 @@ pub data Report { text: Text, failures: Map<Text, Text> }
 
 pub fn make(desk: Office, mail: io.Folder, name: Str) -> Report {
   // A report changes nobody's mail.
-  claim never uses files except [files.read, Office.snapshot, Office.take_turn, Record.save]
+  claim never uses files except [
+    files.read,
+    Maildir.sync,
+    Office.snapshot,
+    Office.take_turn,
+    Record.save,
+  ]
 
   loop {
     snapshot = desk.snapshot(name)

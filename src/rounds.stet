@@ -23,7 +23,11 @@ pub fn visit_everyone<T: Owned, E: Shown>(
   tasks.map(snapshot.people, max_tasks: visits_at_once, person => {
     {
       var record = desk.take_turn(snapshot, person) else return Visit<T>.out_of_date
-      Visit<T>.done(visit(person, Maildir.open(mail, person.folder), edit record))
+      maildir = Maildir.open(mail, person.folder)
+
+      // A run that was killed during a move may not have synced it, and we're about to rely on it.
+      if record.history.letters.any(letter => letter.fate is :moving) { maildir.sync() }
+      Visit<T>.done(visit(person, maildir, edit record))
     } catch e {
       :failed("{e}")
     }

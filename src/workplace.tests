@@ -49,9 +49,7 @@ pub fn text_of(path: Str) -> Text { read_file(path) else panic("{path} is missin
 // Returns false if the file is gone.
 pub fn move(from: Str, to: Str) -> Bool {
   main_host().run_function(() => {
-    io.rename(path_of(from), path_of(to), durable: false) catch io.Error { reason: :missing, .. } {
-      return false
-    }
+    io.rename(path_of(from), path_of(to)) catch io.Error { reason: :missing, .. } { return false }
 
     true
   })

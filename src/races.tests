@@ -1,0 +1,166 @@
+// Senders racing a reader, each other and failures.
+import sim
+import tasks
+import server/scenarios { power_loss, read_file, remove_file, write_file }
+import ./main
+import ./readers { Beliefs, Reader }
+import ./workplace { errata, flag_unread, hire, send, text_of, unread_of, write_draft }
+
+// More than a send makes, which each test that uses it checks.
+const file_operations = 250
+
+// Longer than a send takes. A second sender may wait for the paused one, so the pause has to end.
+const longest_pause = 500ms
+
+fn days(count: Int) -> Text { "## Days\n{count}\n## Keys [depot]\nCode {count}.\n" }
+fn believing(count: Int) -> Beliefs { Map.of_pairs([("Days", "{count}")]) }
+
+// Ann has version 2 waiting, either whole or as a correction. The files 30 and 40 are later drafts.
+fn with_letter_waiting(scene: fn(edit Reader)) {
+  scenarios.run(main.main, autostart: false, () => {
+    var ann = Reader { name: "ann" }
+    hire([("ann", ""), ("bo", "depot")])
+    _ = send(days(10))
+    if each(true, false) { ann.open_mail() }
+    _ = send(days(20))
+    for count in [30, 40] { write_draft("{count}", days(count)) }
+    scene(edit ann)
+  })
+}
+
+// Runs a command, and pauses it for `meanwhile` before each of its file operations in turn. If it
+// has fewer, `meanwhile` runs afterward.
+fn interrupt<T: Owned>(command: Str, meanwhile: concurrent fn() -> T) -> T {
+  operation = each(1..=file_operations)
+  (ran, result) =
+    sim.pause_at_file_operation(operation, longest_pause, () => errata(command), _ => meanwhile())
+  expect (ran.exit_code, ran.stderr) == (0, "")
+  if operation == file_operations { expect result is none }
+  result else meanwhile()
+}
+
+test "a reader can open a letter at any moment of a send" with scenarios {
+  set_time_limit(120s)
+  with_letter_waiting((edit ann) => {
+    after_opening = interrupt("send 30", () => {
+      var reading = copy ann
+      reading.open_mail()
+      reading
+    })
+
+    after_opening.expect_led_to(believing(30), 3)
+  })
+}
+
+test "a mail program can move a letter to cur/ at any moment of a send" with scenarios {
+  set_time_limit(120s)
+  with_letter_waiting((edit ann) => {
+    _ = interrupt("send 30", () => flag_unread("ann", ""))
+    ann.expect_led_to(believing(30), 3)
+  })
+}
+
+test "a reader can be halfway through a link and unlink at any moment of a send" with scenarios {
+  set_time_limit(120s)
+  with_letter_waiting((edit ann) => {
+    (after_opening, old_names) = interrupt("send 30", () => {
+      var reading = copy ann
+      unread = unread_of("ann")
+      reading.open_mail()
+      for path in unread {
+        write_file(path, text_of(path.replace("/new/", "/cur/") + ":2,S"))
+      }
+
+      (reading, unread)
+    })
+
+    for path in old_names { remove_file(path) }
+    after_opening.expect_led_to(believing(30), 3)
+  })
+}
+
+test "a reader who deletes a letter at any moment isn't sent a correction to it" with scenarios {
+  set_time_limit(120s)
+  with_letter_waiting((edit _ann) => {
+    deleted = interrupt("send 30", () => unread_of("ann").map(path => {
+      text = text_of(path)
+      remove_file(path)
+      text
+    }))
+
+    if deleted.any(text => text.contains("(version 2)")) {
+      expect unread_of("ann").map(path => text_of(path).contains("\nSubject: Leave (version 3)\n"))
+        == [true]
+    } else {
+      expect unread_of("ann").size + deleted.size == 1
+    }
+  })
+}
+
+// Whichever draft was published last.
+fn newest_days() -> Int {
+  saved = text_of("hr/notices/leave.json")
+  if saved.cut_text("Code 30.").1 is some(later) and not later.contains("Code 40.") {
+    30
+  } else {
+    40
+  }
+}
+
+test "a second sender can start at any moment of a send" with scenarios {
+  set_time_limit(120s)
+  with_letter_waiting((edit ann) => {
+    expect interrupt("send 30", () => errata("send 40")).exit_code == 0
+    ann.expect_led_to(believing(newest_days()), 4)
+  })
+}
+
+test "a slow sender doesn't bring back someone's old groups" with scenarios {
+  set_time_limit(120s)
+  with_letter_waiting((edit ann) => {
+    hire([("ann", "depot"), ("bo", "depot")])
+    second = interrupt("send 30", () => {
+      hire([("ann", ""), ("bo", "depot")])
+      errata("deliver")
+    })
+
+    expect second.exit_code == 0
+    ann.expect_led_to(believing(30), 3)
+  })
+}
+
+test "two senders, a report and a reader can all run at once" with scenarios {
+  set_time_limit(120s)
+  with_letter_waiting((edit ann) => {
+    reading_delay = each(20ms, 60ms, 150ms)
+    (first, second, report, after_opening) = simulate(
+      only: [],
+      () => tasks.all(
+        () => errata("send 30"),
+        () => errata("send 40"),
+        () => errata("report"),
+        () => {
+          var reading = copy ann
+          _ = tasks.sleep(reading_delay)
+          reading.open_mail()
+          reading
+        },
+      ),
+    )
+
+    expect [first, second, report].all(ran => ran.exit_code == 0)
+    after_opening.expect_led_to(believing(newest_days()), 4)
+  })
+}
+
+test "after a kill, a power cut or a failing disk, sending again finishes the job" with scenarios {
+  set_time_limit(120s)
+  with_letter_waiting((edit ann) => {
+    _ = simulate(() => errata("send 30"))
+    expect unread_of("ann").size <= 1
+    if each(true, false) { ann.open_mail() }
+    expect errata("send 30").exit_code == 0
+    power_loss()
+    ann.expect_led_to(believing(30), 3)
+  })
+}
