@@ -1,0 +1,60 @@
+#!/usr/bin/env python3
+"""A large staff, and a large Maildir whose reader keeps renaming a letter while it's listed."""
+import os
+import subprocess
+import time
+from pathlib import Path
+
+ERRATA = [os.environ["PROGRAM"], "--office", "hr", "--mail", "mail"]
+STAFF = int(os.environ.get("STAFF", 1000))
+OTHER_MAIL = 30_000
+
+
+def write_draft(days):
+    filler = "".join(f"## Section {n}\n{'Some words of policy. ' * 20}\n" for n in range(50))
+    headers = "Notice: leave\nSubject: Leave\nFrom: hr@example.com\n"
+    Path("draft").write_text(f"{headers}## Days\n{days}\n{filler}")
+
+
+def run(*command):
+    began = time.monotonic()
+    output = subprocess.run(ERRATA + list(command), check=True, capture_output=True, text=True)
+    print(f"{command[0]}: {time.monotonic() - began:.1f} s")
+    return output.stdout
+
+
+def hire(names):
+    rows = "".join(f"{name},{name}@example.com,{name},\n" for name in names)
+    Path("hr/staff.csv").write_text("name,address,folder,groups\n" + rows)
+
+
+names = [f"p{n}" for n in range(STAFF)]
+Path("hr").mkdir()
+hire(names)
+for name in names:
+    for place in ["tmp", "new", "cur"]:
+        Path("mail", name, place).mkdir(parents=True)
+for n in range(OTHER_MAIL):
+    Path(f"mail/p0/cur/{n}.M{n}P1.host:2,S").touch()
+
+write_draft(20)
+assert run("send", "draft") == f"leave, version 1: {STAFF} delivered\n"
+for name in names[1::2]:
+    (letter,) = Path("mail", name, "new").iterdir()
+    letter.rename(f"mail/{name}/cur/{letter.name}:2,S")
+write_draft(25)
+half = STAFF // 2
+assert run("send", "draft") == f"leave, version 2: {half} swapped, {half} corrected\n"
+assert run("report").count("yet to read") == STAFF
+
+# A listing of a large folder takes many system calls, and misses a file that's renamed between
+# them. A letter that's missed mustn't be taken for deleted.
+hire(["p0"])
+(letter,) = Path("mail/p0/new").iterdir()
+for _ in range(10):
+    report = subprocess.Popen(ERRATA + ["report"], stdout=subprocess.PIPE, text=True)
+    for flags in ["F", "", "T", "FT"] * 25:
+        letter = letter.rename(f"mail/p0/cur/{letter.name.split(':')[0]}:2,{flags}")
+        time.sleep(0.001)
+    assert "yet to read" in report.communicate()[0]
+assert len(os.listdir("mail/p0/cur")) == OTHER_MAIL + 1
