@@ -5,3 +5,5 @@ limits src/main.stet
   may read args
   may edit $--office, $--mail
   only src/main, src/maildir, src/office may use files
+  only src/sender may use src/maildir.Maildir.withdraw, src/maildir.Maildir.discard
+  only src/sender may use src/maildir.Maildir.hold, src/maildir.Maildir.release

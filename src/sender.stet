@@ -55,6 +55,11 @@ pub fn deliver(desk: Office, mail: io.Folder, name: Str) -> Summary {
 // saved as moving before its file moves, and a held file is kept until its letter's fate has been
 // saved.
 fn visit(maildir: Maildir, edit record: Record, snapshot: Snapshot, person: Person) -> Outcome {
+  // Nothing is withdrawn or sent unless the latest plan said so.
+  claim before Maildir.withdraw(_, taken) { last plan.next_step returned :withdraw(taken) }
+  claim before send(_, _, _, _, base) { last plan.next_step returned :send(base) }
+  claim send.calls.size <= 1
+
   var has_withdrawn = false
   for _ in 0..max_steps {
     found = maildir.find(snapshot.tag, record.history.expected())
