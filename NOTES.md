@@ -14,3 +14,15 @@
 5. I'm never sent the text of a section that doesn't apply to me.
 6. Senders that run together, or are killed and run again, break none of these rules.
 7. The report says that I opened a version only if I did.
+
+## Other rules
+- An unread message is swapped at each new version, even if that person's sections are the same.
+- An unread message is withdrawn with no replacement if the change is undone, or if nothing in the notice applies to that person any more.
+- A new subject, sender or order of sections makes a new version, but no correction. Line endings and trailing spaces make neither.
+- When two senders publish at once, each gets its own version, and the later one is the newest.
+- An unread message that was filed in a subfolder or flagged as trash is swapped too, and the new one goes to the inbox.
+- A mail program that gives a message a wholly new name has, as far as we can tell, deleted it.
+- A message that vanishes while a sender is moving it may never have arrived, so the whole notice is sent again.
+- Someone who's taken off the staff list is no longer visited or reported, and their mail stays as it is.
+- A Maildir that's missing isn't created. That person fails, as does one whose Maildir keeps changing through 100 tries.
+- A line that looks like a mistyped heading is refused, so that a restricted section can't become part of the one above it.
