@@ -82,6 +82,13 @@ pub fn Maildir.busy(self) -> io.Error { @top.error("", :busy) }
 
 // Writes a letter to tmp/, with the owner and permissions of the Maildir.
 pub fn Maildir.hold(self, letter: Str, message: [u8]) {
+  // The message and its name are on the disk before the history can mention the letter.
+  claim if succeeds {
+    io.File.add(_, message) returned _
+      and (after io.File.add returned _ { io.File.sync returned _ })
+      and (after io.Folder.create_new returned _ { io.Folder.sync(_, "tmp") returned _ })
+  }
+
   path = copies.held_copy(letter).path()
   file = @top.create_new(path, replacing: none, mode: 0o600)
   if not file_details.copy_permissions(@top, file, mask: 0o660) { fail file.error(:denied) }

@@ -27,6 +27,12 @@ test "a letter is delivered through tmp/, and can be taken back while it's unrea
   expect maildir.paths().is_empty()
 }
 
+test "a held letter outlasts a power cut, whole" {
+  empty_maildir().hold(letter, "Hello")
+  Disk.restart(each(0..10))
+  expect io.read_text("mail/ann/tmp/{letter}.held") == "Hello"
+}
+
 test "a reader who renames first keeps the letter" {
   maildir = maildir_with_letter()
   unread = maildir.find("tag", [])[0]

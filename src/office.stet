@@ -88,6 +88,11 @@ fn Office.stamp(self, name: Str) -> Stamp {
 }
 
 pub fn Office.snapshot(self, name: Str) -> Snapshot {
+  // The versions are synced after they're read, so no power cut can take one of them back.
+  claim if succeeds {
+    io.read returned _ and after io.read(file) returned _ { io.sync_parent(file) returned _ }
+  }
+
   stamp = @stamp(name)  // This comes first, so that a change during the reads shows later.
   path = @notice_file(name)
   Published { tag, versions } = decode<Published>(path, io.read(path))
@@ -104,6 +109,11 @@ pub type Record { pub readonly history: History, path: Path, _lock: io.Lock }
 // Waits for a turn with this person. Returns none if the snapshot is out of date by then, since a
 // slow sender could otherwise put an older version, or older groups, in place of a newer sender's.
 pub fn Office.take_turn(self, snapshot: Snapshot, person: Person) -> Record? {
+  // The history is synced after it's read, so no power cut can take it back either.
+  claim if succeeds and result is not none {
+    after io.read(file) returned _ { io.sync_parent(file) returned _ }
+  }
+
   folder: Path = "{@folder}/people/{person.name}"
   io.make_folders(folder)
   lock = io.lock("{folder}/")
@@ -115,6 +125,9 @@ pub fn Office.take_turn(self, snapshot: Snapshot, person: Person) -> Record? {
     fail BadFile { path: "{path}", why: "it has a version that the notice doesn't" }
   }
 
+  // The run that saved it may have been killed before it synced. If we discarded a withdrawn file
+  // and a power cut then undid that save, the letter would look lost.
+  io.sync_parent(path)
   Record { history: past, path, _lock: lock }
 }
 
