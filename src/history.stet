@@ -61,6 +61,19 @@ pub fn History.observe(self, found: [Copy]) -> History {
       == (letter.fate is :opened or has_copy(found, letter.name, :opened))
   }
 
+  // A letter is newly given up as deleted or lost only if it was expected, and has no file at all.
+  claim every index, letter in @letters {
+    if result.letters[index].fate is :deleted | :lost and result.letters[index] != letter {
+      @expected().has(letter.name) and every one in found { one.letter != letter.name }
+    }
+  }
+
+  // A letter counts as unread exactly when it has an unread copy, and was never seen opened.
+  claim every index, letter in @letters {
+    (result.letters[index].fate is :unread)
+      == (has_copy(found, letter.name, :unread) and result.letters[index].fate is not :opened)
+  }
+
   History {
     letters: @letters.map(letter => Letter {
       ..letter,
@@ -71,6 +84,15 @@ pub fn History.observe(self, found: [Copy]) -> History {
 
 // The letters whose absence from a listing would change their fate.
 pub fn History.expected(self) -> List<Text> {
+  claim every letter in @letters {
+    if next_fate(letter.fate, none) != letter.fate { result.has(letter.name) }
+  }
+
+  // Nobody waits for a letter that's already accounted for.
+  claim every name in result {
+    any letter in @letters { letter.name == name and letter.fate is :moving | :unread }
+  }
+
   @letters.filter(letter => letter.fate is :moving | :unread).map(letter => letter.name)
 }
 

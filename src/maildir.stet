@@ -50,25 +50,50 @@ fn Maildir.list(self, shelves: [Shelf], tag: Str) -> List<Copy> {
   found
 }
 
+spec fn has_all(found: [Copy], letters: [Text]) -> Bool {
+  every letter in letters {
+    any one in found { one.letter == letter }
+  }
+}
+
 // Finds the copies of the letters that have this tag. A listing can miss a file that's renamed
 // while it runs, so an expected letter is left out only if no folder changed during the listing.
 pub fn Maildir.find(self, tag: Str, expected: [Text]) -> List<Copy> {
+  claim if succeeds { last Maildir.list(_, _, tag) returned result }
+
+  // It gives up on a letter only after a listing that began once the stamps had settled, and that
+  // left them as they were.
+  claim if succeeds and not has_all(result, expected) {
+    last settle(settled) returned true
+      and last Maildir.list(_, listed) returned _
+      and last Maildir.shelves returned latest
+      and latest == settled
+      and latest == listed
+      and (after settle returned _ { Maildir.list called })
+      and (after Maildir.list returned _ { Maildir.shelves called })
+  }
+
   var shelves = @shelves(), is_settled = false
   for _ in 0..max_listings {
+    invariant if is_settled { last settle(stamps) returned true and stamps == shelves }
+
     found = @list(shelves, tag)
     if expected.all(letter => found.any(one => one.letter == letter)) { return found }
 
     afterward = @shelves()
     if is_settled and afterward == shelves { return found }
-
-    // Two changes in one tick leave the same stamp, so let the tick of the last one pass.
     shelves = afterward
-    recently = Clock.now() - stamp_tick
-    is_settled = shelves.all(shelf => shelf.stat.modified.moment() < recently)
-      or tasks.sleep(stamp_tick) is :woke
+    is_settled = settle(shelves)
   }
 
   fail @busy()
+}
+
+// Two changes in one tick leave the same stamp, so this lets the tick of the last one pass. Returns
+// false if the wait was cut short.
+fn settle(shelves: [Shelf]) -> Bool {
+  recently = Clock.now() - stamp_tick
+  shelves.all(shelf => shelf.stat.modified.moment() < recently) or tasks.sleep(stamp_tick) is :woke
 }
 
 // Makes the renames so far durable. tmp/ is last, so that a power cut can't lose a letter.

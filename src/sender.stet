@@ -1,7 +1,7 @@
 // Brings each person's Maildir up to the newest version of a notice.
 import io
 import ./copies { Copy }
-import ./history { Fate, Letter }
+import ./history { Fate, History, Letter }
 import ./maildir { Maildir }
 import ./message
 import ./office { Office, Record, Snapshot, random_name }
@@ -60,6 +60,23 @@ fn visit(maildir: Maildir, edit record: Record, snapshot: Snapshot, person: Pers
   claim before send(_, _, _, _, base) { last plan.next_step returned :send(base) }
   claim send.calls.size <= 1
 
+  // It succeeds only once the plan has nothing left to do, or its letter has gone out.
+  claim if succeeds { last plan.next_step returned :rest or send returned _ }
+  claim if succeeds and result is :unchanged | :withdrawn { send never called }
+  claim if succeeds and result is :unchanged { Maildir.withdraw never returned true }
+
+  // Each plan comes from the latest listing, which waited for every letter that was expected.
+  claim before Maildir.find(_, tag, awaited) {
+    tag == snapshot.tag and last History.expected returned awaited
+  }
+
+  claim before plan.next_step(past, found, versions, groups) {
+    last Maildir.find returned found
+      and last History.observe(_, found) returned past
+      and identical(versions, snapshot.versions)
+      and groups == person.groups
+  }
+
   var has_withdrawn = false
   for _ in 0..max_steps {
     found = maildir.find(snapshot.tag, record.history.expected())
@@ -102,7 +119,7 @@ fn send(maildir: Maildir, edit record: Record, snapshot: Snapshot, person: Perso
   }
 
   maildir.hold(letter.name, message.write(letter, base, snapshot.versions, person.address, now))
-  record.save(history.History { letters: record.history.letters + [letter] })
+  record.save(History { letters: record.history.letters + [letter] })
   maildir.release(letter.name)
   save_fate(edit record, letter.name, :unread)
 }

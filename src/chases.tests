@@ -1,0 +1,179 @@
+// A reader whose renames come at the worst moments: just before a folder is listed, or just after.
+import file_details
+import io
+import system { At, FakeDisk, FileTime }
+import tasks
+import ./maildir { Maildir }
+import ./notice
+import ./office { Office }
+import ./report
+import ./sender { Summary }
+
+with Fs, Disk, FileInfo, FileControl = FakeDisk.new()
+
+const shelves = ["cur", ".Later/cur"]
+
+// The clock that stamps her folders is as coarse as a sender allows for, since this disk takes
+// longer than Linux's tick to list them.
+const tick_ms = 50
+
+// More than a sender's patience.
+const endless = 1_000
+
+port Dodges {
+  wins_race() -> Bool
+  dodges_listing() -> Bool
+}
+
+// The reader wins this many races, and then dodges this many listings.
+shared type Stamina { races: Int = 0, listings: Int = 0 }
+
+Stamina is Dodges {
+  fn wins_race(edit self) -> Bool {
+    if @races == 0 { return false }
+    @races -= 1
+    true
+  }
+
+  fn dodges_listing(edit self) -> Bool {
+    if @races > 0 or @listings == 0 { return false }
+    @listings -= 1
+    true
+  }
+}
+
+// A disk on which Ann dodges a listing by moving her letter to the other shelf, and wins a race by
+// flagging or unflagging it.
+data Dodger {}
+
+Dodger is Fs {
+  forward begin, read, write, list_with_stat, stat_path, prefetch, mkdir, mkdir_above
+  forward rename, remove
+
+  fn list(self, at: At) -> Fs.list {
+    if not is_shelf_in_use(at) { return Fs.list(at) }
+    if Dodges.dodges_listing() { change_shelf() }
+    listed = Fs.list(at)
+    if Dodges.wins_race() { toggle_flag() }
+    listed
+  }
+}
+
+fn is_shelf_in_use(at: At) -> Bool { at is :below(_, names) and names == shelf_in_use().bytes }
+
+fn shelf_in_use() -> Text {
+  names = io.list_names("mail/ann/cur") catch e { panic("{e}") }
+  if names.is_empty() { shelves[1] } else { shelves[0] }
+}
+
+fn move_all(from: Str, to: Str, renamed: fn(Str) -> Text) {
+  {
+    top = io.Folder.open_to_edit("mail/ann")
+    for name in top.list_names(from) {
+      top.rename("{from}/{name}", "{to}/{renamed(name)}", durable: false)
+    }
+
+    stamp = FileTime.of(Moment.from_ms(Clock.now().ms() / tick_ms * tick_ms))
+    for folder in [from, to] { file_details.set_metadata(top, folder, modified: stamp) }
+  } catch e {
+    panic("{e}")
+  }
+}
+
+fn change_shelf() {
+  from = shelf_in_use()
+  move_all(from, if from == shelves[0] { shelves[1] } else { shelves[0] }, name => name)
+}
+
+fn toggle_flag() {
+  shelf = shelf_in_use()
+  move_all(shelf, shelf, name => if name.ends_with("F") {
+    name.trim_suffix("F")
+  } else {
+    "{name}F"
+  })
+}
+
+fn desk() -> Office { Office { folder: "hr" } }
+
+fn publish(days: Int) {
+  desk()
+    .publish(notice.parse("Notice: leave\nSubject: Leave\nFrom: hr@example.com\n## Days\n{days}"))
+}
+
+fn deliver() -> Summary {
+  sender.deliver(desk(), io.Folder.open_to_edit("mail"), "leave")
+}
+
+fn anns_row() -> Text {
+  report.make(desk(), io.Folder.open_to_edit("mail"), "leave").text.lines()[2]
+}
+
+// Ann has opened version 1, and has the correction to version 2 in cur/, unread.
+fn leave_correction_unread() {
+  Fs.files["hr/staff.csv"] = "name,address,folder,groups\nann,ann@example.com,ann,\n".bytes
+  top = io.Folder.open_or_create("mail/ann")
+  for folder in ["tmp", "new", "cur", ".Later/cur", ".Trash/cur"] { top.make_folders(folder) }
+
+  publish(10)
+  _ = deliver()
+  move_all("new", ".Trash/cur", name => "{name}:2,S")
+  publish(20)
+  _ = deliver()
+  move_all("new", "cur", name => "{name}:2,")
+}
+
+fn unread_subjects() -> List<Text> {
+  var subjects = List<Text>()
+  for path, contents in Fs.files {
+    if not path.starts_with("mail/") or path.ends_with("S") { continue }
+    subjects.append(contents.utf8_lossy()
+      .lines()
+      .filter_map(line => { "{try line.strip_prefix("Subject: ")}" }))
+  }
+
+  subjects
+}
+
+test "a letter that dodges listings is found, even if its folders keep their stamps" {
+  leave_correction_unread()
+  maildir = Maildir.open(io.Folder.open_to_edit("mail"), "ann")
+  tag = desk().snapshot("leave").tag
+  letter = io.list_names("mail/ann/cur")[0].trim_suffix(":2,")
+
+  // If the dodges fall in the same tick as this move, they leave the same stamps.
+  _ = tasks.sleep(1ms * each(0, 10, 20, 30, 40))
+  change_shelf()
+  with Dodges = Stamina { listings: each(0..=9) }, Fs = Dodger {} {
+    expect maildir.find(tag, [letter]).any(found => found.letter == letter)
+  }
+}
+
+test "a letter that dodges a report's listings isn't taken for deleted" {
+  leave_correction_unread()
+  with Dodges = Stamina { listings: each(0..=9) }, Fs = Dodger {} {
+    expect anns_row() == "ann     1       2 (correction)  yet to read"
+  }
+}
+
+test "a letter that dodges listings after it wins a race isn't taken for lost" {
+  leave_correction_unread()
+  publish(30)
+  with Dodges = Stamina { races: each(1, 2), listings: each(0..=9) }, Fs = Dodger {} {
+    expect deliver().outcomes.get("ann") == :corrected
+  }
+
+  expect unread_subjects() == ["Correction: Leave (version 3)"]
+}
+
+test "a sender that can't catch a stale letter says so, and the next one finishes" {
+  leave_correction_unread()
+  publish(30)
+  (races, listings) = each((endless, 0), (0, endless))
+  summary = with Dodges = Stamina { races, listings }, Fs = Dodger {} { deliver() }
+  expect summary.outcomes.is_empty() and summary.failures.keys() == ["ann"]
+  expect unread_subjects() == ["Correction: Leave (version 2)"]
+
+  expect deliver().outcomes.get("ann") == :corrected
+  expect unread_subjects() == ["Correction: Leave (version 3)"]
+}
