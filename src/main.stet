@@ -44,6 +44,10 @@ fn warn_of_empty_groups(draft: Notice, people: [staff.Person]) {
 
 // Returns true if everyone was reached.
 fn deliver(desk: Office, mail: io.Folder, name: Str) -> Bool {
+  claim if succeeds {
+    last sender.deliver(_, _, name) returned summary and result == summary.failures.is_empty()
+  }
+
   summary = sender.deliver(desk, mail, name)
   for person, why in summary.failures { complain("{name}: {person}: {why}") }
 
@@ -79,6 +83,18 @@ fn for_each_notice<E>(desk: Office, chosen: Name?, work: fn(Str) -> Bool fails E
 }
 
 fn run(options: Options) -> Bool {
+  // It says that all is well exactly when no notice failed for anyone.
+  claim if succeeds {
+    result == (deliver never returned false and print_report never returned false)
+  }
+
+  // No notice is skipped, whatever became of the earlier ones.
+  claim if succeeds and options.command is :deliver(none) {
+    after Office.notice_names returned names {
+      every name in names { deliver(name: name) called }
+    }
+  }
+
   // These come first, so that nothing is published if either is wrong.
   desk = Office { folder: options.office.path() }
   people = desk.staff()

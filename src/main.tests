@@ -1,5 +1,5 @@
 // These tests run the real main on a simulated machine.
-import server/scenarios { CommandResult, read_file, remove_file, write_file }
+import server/scenarios { CommandResult, main_host, read_file, remove_file, write_file }
 import ./workplace {
   errata, files_in, flag_unread, hire, make_folder, move, open_unread, send, text_of, unread_of,
   waiting_for, write_draft,
@@ -172,6 +172,15 @@ test "the report tells a notice that doesn't apply from one that hasn't changed"
   })
 }
 
+test "someone who deleted their last correction unread isn't up to date" with scenarios {
+  after_first_version(() => {
+    _ = open_unread("ann")
+    _ = send(more_days)
+    remove_file(unread_of("ann")[0])
+    expect errata("report").stdout.lines()[2] == "ann     1       -       deleted, perhaps unread"
+  })
+}
+
 test "a letter that a report saw opened stays opened, deleted or marked unread" with scenarios {
   after_first_version(() => {
     remove_later = open_unread("ann")[0]
@@ -192,5 +201,37 @@ test "each notice has its own letters" with scenarios {
     expect unread_of("ann").size == 2
     expect errata("deliver").stdout
       == "leave, version 2: 2 unchanged\npay, version 1: 2 unchanged\n"
+  })
+}
+
+test "one broken Maildir doesn't keep the later notices from the others" with scenarios {
+  after_first_version(() => {
+    write_file("other", "Notice: pay\nSubject: Pay\nFrom: hr@example.com\n## Day\nFriday\n")
+    expect errata("send other").exit_code == 0
+    hire([("ann", "depot"), ("bo", ""), ("cy", "")])
+    expect move("mail/ann/cur", "mail/ann/away")
+    complaint = "ann: \"mail/ann/cur\": no such file or folder\n"
+    stderr = "errata: leave: {complaint}errata: pay: {complaint}"
+    counts = "version 1: 1 delivered, 1 unchanged, 1 failed\n"
+    expect errata("deliver")
+      == CommandResult { exit_code: 1, stdout: "leave, {counts}pay, {counts}", stderr }
+    expect unread_of("cy").size == 2
+
+    shown = errata("report")
+    expect (shown.exit_code, shown.stderr) == (1, stderr)
+    expect shown.stdout.count("cy      -       1       yet to read\n") == 2
+  })
+}
+
+test "a failure for one notice isn't hidden by a later one that succeeds" with scenarios {
+  after_first_version(() => {
+    history = main_host().run_function(() => io.list_names("hr/people/ann"))[0]
+    write_file("hr/people/ann/{history}", "damaged")
+    write_file("other", "Notice: pay\nSubject: Pay\nFrom: hr@example.com\n## Day\nFriday\n")
+    expect errata("send other").exit_code == 0
+    ran = errata(each("deliver", "report"))
+    expect ran.exit_code == 1 and ran.stderr.lines().size == 1
+    expect ran.stderr.starts_with("errata: leave: ann: hr/people/ann/{history}: ")
+    expect ran.stdout.contains("pay, version 1: ") and unread_of("ann").size == 2
   })
 }

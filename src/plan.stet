@@ -16,18 +16,27 @@ pub fn view_after(letter: Letter, versions: Versions) -> View {
 // The latest letter that the person has read, or may have.
 pub fn last_read(past: History) -> Letter? {
   claim every index, letter in past.letters {
-    if letter.fate is :opened {
+    if letter.fate is :opened | :deleted | :lost {
       any later in index..past.letters.size { result == past.letters[later] }
     }
   }
 
-  claim if result is some(last) { last.fate is not (:moving | :unread | :withdrawn) }
+  claim if result is some(last) {
+    past.letters.has(last) and last.fate is not (:moving | :unread | :withdrawn)
+  }
 
   past.letters.last_where(letter => letter.fate is :opened | :deleted | :lost)
 }
 
 // A copy that the person has yet to open. One that they've marked unread again isn't waiting.
 pub fn is_waiting(one: Copy, found: [Copy], past: History) -> Bool {
+  claim result
+    == (one.state() is :unread
+      and (every other in found { other.letter != one.letter or other.state() is not :opened })
+      and (every letter in past.letters {
+        letter.name != one.letter or letter.fate is not :opened
+      }))
+
   one.state() is :unread
     and not has_copy(found, one.letter, :opened)
     and not past.letters.any(letter => letter.name == one.letter and letter.fate is :opened)

@@ -34,6 +34,32 @@ fn opened_versions(past: History) -> List<Version> {
 }
 
 fn status_of(past: History, found: [Copy], versions: Versions, person: Person) -> Status {
+  spec wanted = versions[versions.size - 1].view(person.groups)
+  spec is_any_waiting = any one in found { plan.is_waiting(one, found, past) }
+
+  // Nobody is called up to date unless a letter that they opened has all of their newest sections.
+  claim if result is :up_to_date {
+    any letter in past.letters {
+      letter.fate is :opened and plan.view_after(letter, versions) == wanted
+    }
+  }
+
+  // With nothing waiting, the last letter that they may have read decides it.
+  claim if not is_any_waiting {
+    result == match plan.last_read(past) {
+      none => if wanted.is_empty() { Status.unaffected } else { Status.undelivered }
+      some(last) => if last.fate is :lost or plan.view_after(last, versions) != wanted {
+        Status.undelivered
+      } else if last.fate is :opened {
+        Status.up_to_date
+      } else {
+        Status.deleted
+      }
+    }
+  }
+
+  claim if is_any_waiting { result is :waiting | :undelivered }
+
   if plan.next_step(past, found, versions, person.groups) is not :rest { return :undelivered }
   if plan.need(past, versions, person.groups) is not :nothing { return :waiting }
   last = plan.last_read(past) else return :unaffected
@@ -42,6 +68,18 @@ fn status_of(past: History, found: [Copy], versions: Versions, person: Person) -
 
 // What's seen is saved, so that a letter still counts as opened after its reader deletes it.
 fn visit(maildir: Maildir, edit record: Record, snapshot: Snapshot, person: Person) -> Row {
+  // The row comes from a listing that waited for every letter that was expected, and is saved.
+  claim before Maildir.find(_, tag, awaited) {
+    tag == snapshot.tag and awaited == (old record).history.expected()
+  }
+
+  claim if succeeds {
+    last Maildir.find returned found
+      and record.history == (old record).history.observe(found)
+      and result.opened == opened_versions(record.history)
+      and result.status == status_of(record.history, found, snapshot.versions, person)
+  }
+
   found = maildir.find(snapshot.tag, record.history.expected())
   record.save(record.history.observe(found))
   Row {
