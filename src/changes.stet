@@ -31,6 +31,11 @@ pub fn between(known: View, newest: View) -> Changes {
     if result.get(heading) is some(:reworded(was, _)) { known.get(heading) == was }
   }
 
+  // A section is called new only if they didn't have it.
+  claim every heading: Text {
+    if result.get(heading) is some(:added(_)) { not known.has(heading) }
+  }
+
   var changes = Changes()
   for heading, now in newest {
     invariant every done: Text {

@@ -84,3 +84,22 @@ test "a correction after a change of groups says so" {
 test "a whole notice with nothing left in it says so" {
   expect written(sent(3), none).ends_with("\n\nNo part of it applies to you now.\n")
 }
+
+// A letter is written only after the one that it replaces has been withdrawn.
+test "any notice that's accepted can be mailed" (
+  subject: Text,
+  sender: Text,
+  text: Text,
+  times: u8,
+) {
+  count = Int(times) + 1
+  draft = notice.parse(
+    "Notice: n\nSubject: {subject.repeat(count)}\nFrom: {sender.repeat(count)} <hr@example.com>\n"
+      + "## A\n{text.repeat(count)}"
+  ) catch notice.ParseError(_) {
+    return
+  }
+
+  to = smtp.Address.parse("ann@example.com") else panic("that's an address")
+  expect write(sent(1), none, [draft], to, Moment.epoch()).contains("\nTo: ann@example.com\n")
+}

@@ -28,6 +28,16 @@ pub data Summary {
 // If the notice or the staff list changes on the way, this starts again, which does nothing to
 // those who are up to date.
 pub fn deliver(desk: Office, mail: io.Folder, name: Str) -> Summary {
+  // Each person is visited in their own Maildir, with their own history.
+  claim before visit(maildir, record, _, person) {
+    (any Maildir.open(_, folder) returned opened {
+      folder == person.folder and identical(opened, maildir)
+    })
+      and any Office.take_turn(_, _, whose) returned some(turn) {
+        whose == person and identical(turn, record)
+      }
+  }
+
   var outcomes = Map<Text, Outcome>()
   loop {
     snapshot = desk.snapshot(name)
@@ -58,6 +68,10 @@ fn visit(maildir: Maildir, edit record: Record, snapshot: Snapshot, person: Pers
   // Nothing is withdrawn or sent unless the latest plan said so.
   claim before Maildir.withdraw(_, taken) { last plan.next_step returned :withdraw(taken) }
   claim before send(_, _, _, _, base) { last plan.next_step returned :send(base) }
+  claim before send(sent_in, _, sent_from, sent_to, _) {
+    identical(sent_in, maildir) and identical(sent_from, snapshot) and sent_to == person
+  }
+
   claim send.calls.size <= 1
 
   // It succeeds only once the plan has nothing left to do, or its letter has gone out.
@@ -109,6 +123,36 @@ fn visit(maildir: Maildir, edit record: Record, snapshot: Snapshot, person: Pers
 }
 
 fn send(maildir: Maildir, edit record: Record, snapshot: Snapshot, person: Person, base: Letter?) {
+  // The message is the newest version's, for this person's groups and address.
+  claim before message.write(letter, corrected, versions, to, _) {
+    letter.groups == person.groups
+      and letter.version == snapshot.versions.size
+      and identical(versions, snapshot.versions)
+      and corrected == base
+      and letter.corrects == base?.name
+      and to == person.address
+  }
+
+  // That's what is put in the Maildir, under the letter's name.
+  claim before Maildir.hold(held_in, name, contents) {
+    identical(held_in, maildir)
+      and last message.write(letter) returned text
+      and letter.name == name
+      and contents == text.bytes
+  }
+
+  // The reader can't see it until it's whole, and the history says what's in it.
+  claim before Maildir.release(_, name) {
+    Maildir.hold(_, name) returned _
+      and last message.write(letter) returned _
+      and last Record.save(_, saved) returned _
+      and saved.letters == (old record).history.letters + [letter]
+      and letter.fate is :moving
+  }
+
+  claim if succeeds { Maildir.release returned _ }
+  claim Maildir.release.calls.size <= 1
+
   now = Clock.now()
   letter = Letter {
     name: copies.letter_name(now, snapshot.tag, random_name()),
