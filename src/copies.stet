@@ -30,6 +30,19 @@ pub fn held_copy(letter: Str) -> Copy { Copy { place: :tmp, letter, suffix: held
 
 // Returns none unless the file is one of the letters that have this tag.
 pub fn recognize(tag: Str, subfolder: Str, place: Place, file_name: Str) -> Copy? {
+  // A copy names the file that it was made from, so that no other can be moved in its place.
+  claim if result is some(one) {
+    one.subfolder == subfolder and one.place == place and one.letter + one.suffix == file_name
+  }
+
+  // Other mail is never taken for ours, and nor is a file that a reader has in tmp/.
+  claim if result is some(one) {
+    file_name.cut('.') is (_, some(rest))
+      and rest.starts_with(tag)
+      and one.letter.ends_with(ending)
+      and (place is not :tmp or one.suffix == held_suffix)
+  }
+
   (_, some(rest)) = file_name.cut('.') else return none
   if not rest.starts_with(tag) { return none }
   (stem, some(suffix)) = file_name.cut_text(ending) else return none
@@ -45,8 +58,21 @@ pub fn Copy.state(self) -> State {
   // Only a file in tmp/ is taken for our own to delete.
   claim (result is :held) == (@place is :tmp)
 
-  // A file that's flagged as seen is never taken for unread.
-  claim if @suffix.cut(':') is (_, some(info)) and info.has('S') { result is not :unread }
+  // A file that's flagged as seen, replied to or passed on is never taken for unread.
+  claim if @suffix.cut(':') is (_, some(info))
+      and (info.has('S') or info.has('R') or info.has('P')) {
+    result is not :unread
+  }
+
+  // Nor is one in cur/ whose name isn't a Maildir's.
+  claim if @place is :cur and result is :unread {
+    @suffix.cut(':') is (_, some(info)) and info.starts_with("2,")
+  }
+
+  // Moving a file, or giving it other flags, doesn't open it.
+  claim if @suffix.cut(':') is ("", some(info)) and info.starts_with("2,") and result is :opened {
+    info.has('S') or info.has('R') or info.has('P')
+  }
 
   // A file that's as we delivered it is unread.
   claim if @place is :new and @suffix.is_empty() { result is :unread }

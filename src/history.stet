@@ -97,6 +97,11 @@ pub fn History.expected(self) -> List<Text> {
 }
 
 pub fn History.with_fate(self, name: Str, fate: Fate) -> History {
+  claim result.letters.size == @letters.size
+  claim every index, letter in @letters {
+    result.letters[index] == if letter.name == name { Letter { ..letter, fate } } else { letter }
+  }
+
   History {
     letters: @letters.map(letter => if letter.name == name {
       Letter { ..letter, fate }

@@ -98,6 +98,8 @@ fn settle(shelves: [Shelf]) -> Bool {
 
 // Makes the renames so far durable. tmp/ is last, so that a power cut can't lose a letter.
 pub fn Maildir.sync(self) {
+  claim never uses files except [files.read, io.Folder.sync]
+
   shelves = @shelves()
   for shelf in reverse shelves { @top.sync(shelf.path()) }
 }
@@ -107,6 +109,17 @@ pub fn Maildir.busy(self) -> io.Error { @top.error("", :busy) }
 
 // Writes a letter to tmp/, with the owner and permissions of the Maildir.
 pub fn Maildir.hold(self, letter: Str, message: [u8]) {
+  // It writes to a new file in tmp/, so it can't replace anything.
+  claim before io.Folder.create_new(_, path) { path == copies.held_copy(letter).path() }
+  claim io.File.add.calls.size <= 1
+  claim never uses files except [
+    io.Folder.create_new,
+    file_details.copy_permissions,
+    io.File.add,
+    io.File.sync,
+    io.Folder.sync,
+  ]
+
   // The message and its name are on the disk before the history can mention the letter.
   claim if succeeds {
     io.File.add(_, message) returned _
@@ -124,6 +137,15 @@ pub fn Maildir.hold(self, letter: Str, message: [u8]) {
 
 // Puts a held letter where the reader will see it.
 pub fn Maildir.release(self, letter: Str) {
+  claim before io.Folder.rename(_, from, to, durable) {
+    from == copies.held_copy(letter).path()
+      and to == Copy { place: :new, letter }.path()
+      and durable
+  }
+
+  claim if succeeds { io.Folder.rename returned _ }
+  claim never uses files except [io.Folder.rename]
+
   @top.rename(copies.held_copy(letter).path(), Copy { place: :new, letter }.path())
 }
 
@@ -131,6 +153,12 @@ pub fn Maildir.release(self, letter: Str) {
 // name, and the kernel lets only one succeed, so a copy that has just been opened can't be taken.
 pub fn Maildir.withdraw(self, unread: Copy) -> Bool {
   proved require unread.state() is :unread
+  claim before io.Folder.rename(_, from, to, durable) {
+    from == unread.path() and to == copies.held_copy(unread.letter).path() and durable
+  }
+
+  claim if succeeds { result == (io.Folder.rename returned _) }
+  claim never uses files except [io.Folder.rename]
 
   held = copies.held_copy(unread.letter)
   @top.rename(unread.path(), held.path()) catch io.Error { reason: :missing, .. } { return false }
@@ -139,6 +167,8 @@ pub fn Maildir.withdraw(self, unread: Copy) -> Bool {
 
 pub fn Maildir.discard(self, held: Copy) {
   proved require held.state() is :held
+  claim before io.Folder.remove(_, path) { path == held.path() }
+  claim never uses files except [io.Folder.remove]
 
   @top.remove(held.path())
 }

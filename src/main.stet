@@ -1,11 +1,35 @@
 import cli
 import io
 import system
+import ./maildir { Maildir }
 import ./notice { Name, Notice }
 import ./office { BadFile, Office }
 import ./report
 import ./sender { Outcome }
 import ./staff
+
+// These are the only ways to change a file, and each has claims about which one it changes.
+claim never uses files except [
+  files.read,
+  io.Folder.open_to_edit,
+  Maildir.hold,
+  Maildir.release,
+  Maildir.withdraw,
+  Maildir.discard,
+  Maildir.sync,
+  Office.publish,
+  Office.snapshot,
+  Office.take_turn,
+  office.Record.save,
+]
+
+// Mail is changed only where the sender's claims say when.
+claim never uses Maildir.withdraw except [sender.visit]
+claim never uses Maildir.discard except [sender.visit]
+claim never uses Maildir.hold except [sender.send]
+claim never uses Maildir.release except [sender.send]
+claim never uses sender.send except [sender.visit]
+claim never uses sender.visit except [sender.deliver]
 
 // Sends policy notices to Maildir folders, swaps the unread copies and corrects the opened ones.
 data Options {

@@ -26,6 +26,17 @@ data Published { tag: Name, versions: Versions }
 
 Published is Json { is_saved = true }
 
+fn Published.add(edit self, draft: Notice) {
+  // Letters name their version by number and their notice by tag, so neither ever changes.
+  claim @tag == old @tag
+  claim identical(@versions, old @versions) or identical(@versions, old @versions + [draft])
+  claim plan.newest(@versions) == draft
+
+  // `==` ignores the order of the sections.
+  latest = plan.newest(@versions)
+  if latest != draft or latest.sections.keys() != draft.sections.keys() { @versions.push(draft) }
+}
+
 fn Office.staff_file(self) -> Path { "{@folder}/staff.csv" }
 fn Office.notice_file(self, name: Str) -> Path { "{@folder}/notices/{name}.json" }
 
@@ -51,6 +62,8 @@ pub fn Office.notice_names(self) -> List<Text> {
 
 // Makes the draft the newest version of its notice, unless it already is. Senders take turns here.
 pub fn Office.publish(self, draft: Notice) {
+  claim never uses files except [io.make_folders, io.update]
+
   io.make_folders("{@folder}/notices")
   path = @notice_file(draft.name)
   new_tag = random_name()
@@ -61,12 +74,7 @@ pub fn Office.publish(self, draft: Notice) {
       Published { tag: new_tag, versions: [draft] }
     }
 
-    // `==` ignores the order of the sections.
-    latest = plan.newest(published.versions)
-    if latest != draft or latest.sections.keys() != draft.sections.keys() {
-      published.versions.push(draft)
-    }
-
+    published.add(draft)
     json.encode(published).into_bytes()
   })
 }
@@ -93,6 +101,8 @@ pub fn Office.snapshot(self, name: Str) -> Snapshot {
     io.read returned _ and after io.read(file) returned _ { io.sync_parent(file) returned _ }
   }
 
+  claim never uses files except [files.read, io.sync_parent]
+
   stamp = @stamp(name)  // This comes first, so that a change during the reads shows later.
   path = @notice_file(name)
   Published { tag, versions } = decode<Published>(path, io.read(path))
@@ -114,6 +124,11 @@ pub fn Office.take_turn(self, snapshot: Snapshot, person: Person) -> Record? {
     after io.read(file) returned _ { io.sync_parent(file) returned _ }
   }
 
+  // It's read under the person's lock, and only if the snapshot is still current by then.
+  claim before Office.stamp(_, name) { name == snapshot.name and io.lock returned _ }
+  claim before io.read(_) { last Office.stamp returned snapshot.stamp }
+  claim never uses files except [files.read, io.make_folders, io.lock, io.sync_parent]
+
   folder: Path = "{@folder}/people/{person.name}"
   io.make_folders(folder)
   lock = io.lock("{folder}/")
@@ -132,6 +147,12 @@ pub fn Office.take_turn(self, snapshot: Snapshot, person: Person) -> Record? {
 }
 
 pub fn Record.save(edit self, take updated: History) {
+  // A record's history changes only once the new one is on the disk.
+  claim @history == if succeeds { old updated } else { old @history }
+  claim if @history != old @history { io.save(_, _, true) returned _ }
+  claim before io.save(_, contents) { contents == json.encode(old updated).bytes }
+  claim never uses files except [io.save]
+
   if updated == @history { return }
   io.save(@path, json.encode(updated))
   @history = updated

@@ -125,6 +125,7 @@ pub fn next_step(past: History, found: [Copy], versions: Versions, groups: [Name
             and letter.version == versions.size
             and view_after(letter, versions) == newest(versions).view(groups)
             and (letter.corrects is none or letter.corrects == last_read(past)?.name)
+            and (letter.corrects is none) == (need(past, versions, groups) is :whole)
         }
       }
     }

@@ -74,6 +74,21 @@ fn visit(maildir: Maildir, edit record: Record, snapshot: Snapshot, person: Pers
 
   claim send.calls.size <= 1
 
+  // The history says that a letter is moving before it's withdrawn, and has its fate before it's
+  // discarded.
+  claim before Maildir.withdraw(_, taken) {
+    last Record.save(_, saved) returned _
+      and every letter in saved.letters { letter.name != taken.letter or letter.fate is :moving }
+  }
+
+  claim before Maildir.discard(_, held) {
+    last Maildir.find returned found
+      and found.has(held)
+      and last History.observe(_, found) returned past
+      and last Record.save(_, saved) returned _
+      and saved == past
+  }
+
   // It succeeds only once the plan has nothing left to do, or its letter has gone out.
   claim if succeeds { last plan.next_step returned :rest or send returned _ }
   claim if succeeds and result is :unchanged | :withdrawn { send never called }
@@ -169,5 +184,9 @@ fn send(maildir: Maildir, edit record: Record, snapshot: Snapshot, person: Perso
 }
 
 fn save_fate(edit record: Record, letter: Str, fate: Fate) {
+  claim if succeeds {
+    record.history == (old record).history.with_fate(letter, fate)
+  }
+
   record.save(record.history.with_fate(letter, fate))
 }
