@@ -1,74 +1,179 @@
-// Random days at work, compared with a model of the readers.
-import server/scenarios
+// Random days at work, compared with a model of everyone's mail.
+import random
+import server/scenarios { write_file }
+import ./mailboxes { Action, Mailbox, needs_delivery }
 import ./main
-import ./readers { Beliefs, Reader }
-import ./workplace { errata, flag_unread, hire, send }
+import ./readers { Beliefs }
+import ./workplace { errata, hire, make_folder }
 
 // There are few of each, so that changes are often undone.
+type Topic = leave | pay
 type Heading = days | keys | pets
 type Wording = yes | no
-type Group = depot | shop
-type Who = Int where 0 <= it <= 1
+type Who = ann | bo
 
-data Draft { wording: Wording, only_for: Group? }
+table Groups | names: Str {
+  neither    | ""
+  depot      | "depot"
+  shop       | "shop"
+  both       | "depot shop"
+}
+
+// A section that names neither group is for everyone.
+data Draft { wording: Wording, only_for: Groups }
 
 type Event =
-  | write(Heading, Draft)
-  | remove(Heading)
-  | open(Who)
-  | glance(Who)  // their mail program moves the message to cur/, unread
-  | regroup(Who, Group)
+  | write(Topic, Heading, Draft)  // this and `remove` send the notice
+  | remove(Topic, Heading)
+  | act(Who, Action)
+  | regroup(Who, Groups)
+  | deliver
+  | report
 
-fn draft_text(sections: Map<Heading, Draft>) -> Text {
+data Handbook { sections: Map<Heading, Draft>, sent: Text = "", version: Int = 0 }
+
+fn Handbook.text(self) -> Text {
   var text = ""
-  for heading, section in sections {
-    groups = if section.only_for is some(group) { " [{group.name}]" } else { "" }
-    text.add("## {heading.name}{groups}\n{section.wording.name}\n")
+  for heading, section in @sections {
+    groups = section.only_for.names.replace(" ", ", ")
+    brackets = if groups.is_empty() { "" } else { " [{groups}]" }
+    text.add("## {heading.name}{brackets}\n{section.wording.name}\n")
   }
 
   text
 }
 
-fn meant_for(group: Group, sections: Map<Heading, Draft>) -> Beliefs {
+fn Handbook.meant_for(self, groups: Groups) -> Beliefs {
   var beliefs = Beliefs()
-  for heading, section in sections {
-    if (section.only_for else group) == group { beliefs[heading.name] = section.wording.name }
+  for heading, section in @sections {
+    applies = match (section.only_for, groups) {
+      (:neither, _) => true
+      (_, :neither) | (:depot, :shop) | (:shop, :depot) => false
+      else => true
+    }
+
+    if applies { beliefs[heading.name] = section.wording.name }
   }
 
   beliefs
 }
 
-test "whatever is sent and opened, each reader is led to the newest version" (events: List<Event>)
-    with scenarios {
-  set_time_limit(120s)
-  scenarios.run(main.main, autostart: false, () => {
-    var people = [Reader { name: "ann" }, Reader { name: "bo" }], groups = [Group.depot, Group.shop]
-    var sections = Map.of_pairs([(Heading.days, Draft { wording: :yes, only_for: none })])
-    var version = 1, published = draft_text(sections)
-    hire([("ann", "depot"), ("bo", "shop")])
-    _ = send(published)
+data Workplace { notices: List<Handbook>, mailboxes: List<Mailbox>, groups: List<Groups> }
 
-    for event in events {
-      match event {
-        :write(heading, section) => sections[heading] = section
-        :remove(heading) => sections.retain((other, _) => other != heading)
-        :open(who) => people[who].open_mail()
-        :glance(who) => _ = flag_unread(people[who].name, "")
-        :regroup(who, group) => {
-          groups[who] = group
-          hire([("ann", groups[0].name), ("bo", groups[1].name)])
-          expect errata("deliver").exit_code == 0
-        }
-      }
+fn Workplace.new() -> Workplace {
+  first = Handbook {
+    sections: Map.of_pairs([(:days, Draft { wording: :yes, only_for: :neither })]),
+  }
 
-      if draft_text(sections) != published {
-        (version, published) = (version + 1, draft_text(sections))
-        _ = send(published)
-      }
+  var place = Workplace {
+    notices: [first, first],
+    mailboxes: Who.all.map(who => Mailbox { name: who.name }),
+    groups: [:depot, :shop],
+  }
 
-      for who, person in people {
-        person.expect_led_to(meant_for(groups[who], sections), version)
-      }
-    }
+  place.list_staff()
+  for who in Who.all { make_folder("mail/{who.name}/.Archive/cur") }
+  for topic in Topic.all { place.send(topic) }
+  place
+}
+
+fn Workplace.list_staff(self) {
+  hire(Who.all.map(who => (who.name, @groups[Int(who)].names)))
+}
+
+// What the report should say about each person.
+fn Workplace.rows(self, topic: Topic) -> List<List<Text>> {
+  notice = @notices[Int(topic)]
+  Who.all.map(who => {
+    @mailboxes[Int(who)].cells(topic.name, notice.meant_for(@groups[Int(who)]), notice.version)
   })
+}
+
+fn Workplace.send(edit self, topic: Topic) {
+  edit notice = @notices[Int(topic)]
+  if notice.text() != notice.sent {
+    (notice.version, notice.sent) = (notice.version + 1, notice.text())
+  }
+
+  headers = "Notice: {topic.name}\nSubject: {topic.name}\nFrom: hr@example.com\n"
+  write_file("draft", headers + notice.sent)
+  @run_sender("send draft", topic)
+}
+
+fn Workplace.run_sender(edit self, command: Str, topic: Topic) {
+  ran = errata(command)
+  expect ran.exit_code == 0
+  expect ran.stdout.starts_with("{topic.name}, version {@notices[Int(topic)].version}: ")
+  for edit mailbox in @mailboxes { mailbox.after_run(topic.name, may_change_mail: true) }
+  for row in @rows(topic) { expect not row.has(needs_delivery) }
+}
+
+fn Workplace.check_report(edit self, topic: Topic) {
+  ran = errata("report {topic.name}")
+  expect ran.exit_code == 0
+  for edit mailbox in @mailboxes { mailbox.after_run(topic.name, may_change_mail: false) }
+  shown = ran.stdout.trim().lines()[2..].map(line => {
+    line.split_text("  ").map(cell => "{cell.trim()}").filter(cell => not cell.is_empty())
+  })
+
+  expect shown == @rows(topic)
+}
+
+fn Workplace.apply(edit self, event: Event) {
+  match event {
+    :write(topic, heading, section) => {
+      @notices[Int(topic)].sections[heading] = section
+      @send(topic)
+    }
+    :remove(topic, heading) => {
+      @notices[Int(topic)].sections.retain((other, _) => other != heading)
+      @send(topic)
+    }
+    :act(who, action) => @mailboxes[Int(who)].act(action)
+    :regroup(who, groups) => {
+      @groups[Int(who)] = groups
+      @list_staff()
+    }
+    :deliver => for topic in Topic.all { @run_sender("deliver {topic.name}", topic) }
+    :report => for topic in Topic.all { @check_report(topic) }
+  }
+}
+
+fn play(events: [Event]) {
+  scenarios.run(main.main, autostart: false, () => {
+    var place = Workplace()
+    for event in events { place.apply(event) }
+    for event in [Event.report, :deliver, :report] { place.apply(event) }
+  })
+}
+
+test "whatever is sent and done with it, each reader is led to the newest version" (
+  events: List<Event>,
+) with scenarios {
+  set_time_limit(120s)
+  play(events)
+}
+
+fn pick<T: Copy>(edit rng: random.Rng, choices: [T]) -> T { choices[rng.below(choices.size)] }
+
+// Generated lists are mostly short, and some rules take six or seven events to reach.
+test "the same holds through a long and busy history" (seed: u32) with scenarios {
+  set_time_limit(120s)
+  var rng = random.new(seed), events = List<Event>()
+  for _ in 0..60 {
+    (topic, heading) = (pick(edit rng, Topic.all), pick(edit rng, Heading.all))
+    (who, groups) = (pick(edit rng, Who.all), pick(edit rng, Groups.all))
+    events.push(match rng.below(16) {
+      0..=3 =>
+        :write(topic, heading, Draft { wording: pick(edit rng, Wording.all), only_for: groups })
+      4 => :remove(topic, heading)
+      5..=6 => :act(who, :open)
+      7..=12 => :act(who, pick(edit rng, Action.all))
+      13 => :regroup(who, groups)
+      14 => :deliver
+      else => :report
+    })
+  }
+
+  play(events)
 }

@@ -13,7 +13,7 @@ pub data Reader {
 
 // What someone believes after reading a message. It fails the test if a correction is needless, or
 // doesn't start from what they believed.
-fn after_reading(before: Beliefs, message: Str) -> Beliefs {
+pub fn after_reading(before: Beliefs, message: Str) -> Beliefs {
   is_correction = message.contains("\nSubject: Correction: ")
   var beliefs = if is_correction { copy before } else { Beliefs() }
   lines = message.lines()

@@ -1,0 +1,131 @@
+// A model of all that one person was sent and did with it, and of what NOTES.md then promises them.
+// It goes by the words of the messages, and calls none of the program's code.
+import server/scenarios { read_file, remove_file }
+import ./readers { Beliefs, after_reading }
+import ./workplace { files_in, move, text_of }
+
+const shelves = ["new", "cur", ".Archive/cur"]
+
+// Each applies to all of the person's messages that it can.
+pub type Action =
+  | open
+  | glance  // their mail program moves the message to cur/, unread
+  | trash   // it's flagged as trash, and still unread
+  | archive
+  | unmark
+  | delete_unread
+  | delete_opened
+
+data Message {
+  text: Text,
+  path: Text?,                // none once its reader has deleted it
+  is_marked: Bool = false,    // it has the seen flag now
+  was_noticed: Bool = false,  // a run saw it with that flag
+}
+
+fn Message.is_about(self, notice: Str) -> Bool { @text.contains("{notice} (version ") }
+fn Message.is_correction(self) -> Bool { @text.contains("\nSubject: Correction: ") }
+fn Message.is_waiting(self) -> Bool { @path is not none and not @is_marked and not @was_noticed }
+
+fn Message.version(self) -> Int {
+  rest = @text.cut_text("(version ").1 else panic("a subject has a version")
+  rest.cut(')').0.to_int() else panic("a version is a number")
+}
+
+fn Message.rename(edit self, from: Str, folder: Str, flags: Str) {
+  name = from.cut_last('/').1 else panic("a message is in a folder")
+  to = "{folder}/{name.cut(':').0}:2,{flags}"
+  expect move(from, to)
+  (@path, @is_marked) = (to, flags == "S")
+}
+
+fn Message.delete(edit self, path: Str) {
+  remove_file(path)
+  @path = none
+}
+
+pub data Mailbox { name: Text, messages: List<Message> = [] }  // oldest first
+
+pub fn Mailbox.act(edit self, action: Action) {
+  (inbox, archive) = ("mail/{@name}/cur", "mail/{@name}/.Archive/cur")
+  for edit message in @messages {
+    path = copy message.path else continue
+    here = if path.starts_with(archive) { archive } else { inbox }
+    match (action, message.is_marked) {
+      (:open, false) => message.rename(path, here, "S")
+      (:glance, false) | (:unmark, true) => message.rename(path, here, "")
+      (:trash, false) => message.rename(path, here, "T")
+      (:archive, is_marked) => message.rename(path, archive, if is_marked { "S" } else { "" })
+      (:delete_unread, false) | (:delete_opened, true) => message.delete(path)
+      else => {}
+    }
+  }
+}
+
+// Catches up with a run for this notice, and fails the test if that touched what it mustn't.
+pub fn Mailbox.after_run(edit self, notice: Str, may_change_mail: Bool) {
+  @messages.retain(message => {
+    path = message.path else return true
+    if read_file(path) == message.text { return true }
+    expect may_change_mail and message.is_about(notice) and message.is_waiting()
+    expect read_file(path) is none
+    false
+  })
+
+  for edit message in @messages {
+    if message.is_about(notice) and message.is_marked and message.path is not none {
+      message.was_noticed = true
+    }
+  }
+
+  expect files_in("{@name}/tmp").is_empty()
+  for shelf in shelves {
+    for path in files_in("{@name}/{shelf}") {
+      if @messages.any(message => message.path == path) { continue }
+      expect may_change_mail and shelf == "new"
+      @messages.push(Message { text: text_of(path), path })
+    }
+  }
+}
+
+// The report's cells for this person, once a run has caught up with what they did.
+pub fn Mailbox.cells(self, notice: Str, newest: Beliefs, version: Int) -> List<Text> {
+  messages = @messages.filter(message => message.is_about(notice))
+  waiting = messages.filter(message => message.is_waiting())
+  expect waiting.size <= 1
+
+  var opened = List<Text>()
+  for message in messages {
+    if message.was_noticed { opened.push_unique("{message.version()}") }
+  }
+
+  unread = match waiting.first() {
+    none => "-"
+    some(next) => "{next.version()}{if next.is_correction() { " (correction)" } else { "" }}"
+  }
+
+  had = messages.filter(message => not message.is_waiting())
+  shown_opened = if opened.is_empty() { "-" } else { opened.join(", ") }
+  [@name, shown_opened, unread, status(had, waiting.first(), newest, version)]
+}
+
+pub const needs_delivery = "needs delivery"
+
+// `had` is the messages that were opened, or may have been before they were deleted.
+fn status(had: [Message], waiting: Message?, newest: Beliefs, version: Int) -> Text {
+  var beliefs = Beliefs()
+  for message in had { beliefs = after_reading(beliefs, message.text) }
+  is_sure = had.last() is some(last) and last.was_noticed
+
+  if waiting is some(next) {
+    is_right = beliefs != newest
+      and next.version() == version
+      and next.is_correction() == is_sure
+      and after_reading(beliefs, next.text) == newest
+    return if is_right { "yet to read" } else { needs_delivery }
+  }
+
+  if beliefs != newest { return needs_delivery }
+  if had.is_empty() { return "doesn't apply" }
+  if is_sure { "up to date" } else { "deleted, perhaps unread" }
+}
