@@ -1,6 +1,7 @@
 // A notice, the text format that it's written in, and the part of it that applies to one person.
 import json { Json }
 import smtp
+import unicode
 
 // The name of a notice, a person or a group. It's safe as a file's name, and has one spelling.
 pub type Name = Text where is_name(it), "must be lower-case letters, digits, '.', '-' and '_'"
@@ -70,9 +71,7 @@ pub data ParseError { line_number: Int, problem: Problem }
 pub fn parse(text: Str) -> Notice {
   lines = text.trim_prefix("\u{feff}").lines()
   for index, line in lines {
-    if line.bytes.any(byte => byte != '\t' and (byte < ' ' or byte == 0x7f)) {
-      fail error_at(index, :control_character)
-    }
+    if line.chars.any(is_control) { fail error_at(index, :control_character) }
   }
 
   var start = next_heading(lines, 0)
@@ -90,6 +89,11 @@ pub fn parse(text: Str) -> Notice {
   notice
 }
 
+// An editor shows the last three as line breaks, so a heading could hide behind one.
+fn is_control(char: Char) -> Bool {
+  char != '\t' and (char < ' ' or char is '\u{7f}' | '\u{85}' | '\u{2028}' | '\u{2029}')
+}
+
 fn error_at(index: Int, problem: Problem) -> ParseError {
   ParseError { line_number: index + 1, problem }
 }
@@ -98,13 +102,16 @@ fn error_at(index: Int, problem: Problem) -> ParseError {
 // the section below it to the readers of the section above.
 fn next_heading(lines: [Str], from: Int) -> Int {
   for index in from..lines.size {
-    line = lines[index].trim()
+    line = unicode.trim_where(lines[index], is_invisible)
     if line.starts_with("##") and not line.starts_with("###") { return index }
     if line.starts_with("#") and line.ends_with("]") { return index }
   }
 
   lines.size
 }
+
+// Text that's pasted from a word processor can have a no-break space or a zero-width one.
+fn is_invisible(char: Char) -> Bool { char.is_space() or unicode.is_default_ignorable(char) }
 
 fn parse_headers(lines: [Str]) -> Notice {
   var name: Name? = none, subject: Text? = none, sender: (Text, Text)? = none

@@ -34,6 +34,11 @@ test "a slip in a heading is refused, and doesn't open its section to everyone" 
     ("# Pay [managers]", Problem.bad_heading),
     ("### Pay [managers]", Problem.bad_heading),
     (" ## Pay [managers]", Problem.bad_heading),
+    ("\u{a0}## Pay [managers]", Problem.bad_heading),
+    ("\u{feff}## Pay [managers]", Problem.bad_heading),
+    ("\u{200b}## Pay [managers]", Problem.bad_heading),
+    ("### Pay [managers]\u{a0}", Problem.bad_heading),
+    ("Ask.\u{2028}## Pay [managers]", Problem.control_character),
     ("## Pay [managers", Problem.bad_heading),
     ("## Pay managers]", Problem.bad_heading),
     ("## Pay [managers] now", Problem.bad_heading),
