@@ -33,6 +33,12 @@ test "a held letter outlasts a power cut, whole" {
   expect io.read_text("mail/ann/tmp/{letter}.held") == "Hello"
 }
 
+test "a withdrawal that's refused isn't taken for a lost race" {
+  maildir = maildir_with_letter()
+  Fs.rename.answer_next(:failed(:denied))
+  expect maildir.withdraw(maildir.find("tag", [])[0]) fails io.Error { reason: :denied, .. }
+}
+
 test "a reader who renames first keeps the letter" {
   maildir = maildir_with_letter()
   unread = maildir.find("tag", [])[0]
@@ -60,9 +66,10 @@ test "a Maildir whose new/ is a link is refused" {
 
 test "a letter belongs to the Maildir's owner, and is as private as the Maildir" {
   maildir = empty_maildir()
-  file_details.chmod("mail/ann", 0o700)
+  (folder_mode, letter_mode) = each((0o700, 0o600), (0o750, 0o640), (0o777, 0o660))
+  file_details.chmod("mail/ann", folder_mode)
   file_details.chown("mail/ann", 1001, 1002)
   maildir.hold(letter, "Hello")
   details = file_details.metadata("mail/ann/tmp/{letter}.held", false) else panic("it's held")
-  expect (details.user, details.group, details.mode) == (1001, 1002, 0o600)
+  expect (details.user, details.group, details.mode) == (1001, 1002, letter_mode)
 }

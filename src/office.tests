@@ -60,6 +60,12 @@ test "a history is kept between turns, and refused if it's ahead of its notice" 
   }
 }
 
+test "notices that can't be listed aren't taken for none" {
+  office = office_with_notice()
+  Fs.list.answer_next(:failed(:denied))
+  expect office.notice_names() fails io.Error { reason: :denied, .. }
+}
+
 test "a damaged notice isn't overwritten" {
   office = office_with_notice()
   io.save("hr/notices/leave.json", "damaged")

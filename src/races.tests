@@ -129,6 +129,14 @@ test "a slow sender doesn't bring back someone's old groups" with scenarios {
   })
 }
 
+test "a sender finishes even if the staff list is edited at any moment" with scenarios {
+  set_time_limit(120s)
+  with_letter_waiting((edit ann) => {
+    interrupt("send 30", () => hire([("ann", ""), ("bo", "shop depot")]))
+    ann.expect_led_to(believing(30), 3)
+  })
+}
+
 test "two senders, a report and a reader can all run at once" with scenarios {
   set_time_limit(120s)
   with_letter_waiting((edit ann) => {

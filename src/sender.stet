@@ -38,6 +38,13 @@ pub fn deliver(desk: Office, mail: io.Folder, name: Str) -> Summary {
       }
   }
 
+  // It ends only after a round that reached everyone in time, and hides no failure from that round.
+  claim if succeeds {
+    last rounds.visit_everyone<Outcome> returned visits
+      and not visits.has(:out_of_date)
+      and result.failures.is_empty() == visits.all(visited => visited is :done(_))
+  }
+
   var outcomes = Map<Text, Outcome>()
   loop {
     snapshot = desk.snapshot(name)
@@ -47,6 +54,8 @@ pub fn deliver(desk: Office, mail: io.Folder, name: Str) -> Summary {
 
     var failures = Map<Text, Text>()
     for index, person in snapshot.people {
+      invariant failures.is_empty() == every done in 0..index { visits[done] is not :failed(_) }
+
       match visits[index] {
         :done(:unchanged) => _ = outcomes.get_or_insert(person.name, :unchanged)
         :done(outcome) => outcomes[person.name] = outcome
