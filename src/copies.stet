@@ -26,7 +26,11 @@ pub fn letter_name(now: Moment, tag: Str, unique: Str) -> Text {
   "{now.seconds()}.{tag}_{unique}{ending}"
 }
 
-pub fn held_copy(letter: Str) -> Copy { Copy { place: :tmp, letter, suffix: held_suffix } }
+pub fn held_copy(letter: Str) -> Copy {
+  claim result.path() == "tmp/{letter}.held"
+
+  Copy { place: :tmp, letter, suffix: held_suffix }
+}
 
 // Returns none unless the file is one of the letters that have this tag.
 pub fn recognize(tag: Str, subfolder: Str, place: Place, file_name: Str) -> Copy? {

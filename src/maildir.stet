@@ -40,6 +40,10 @@ fn Maildir.shelves(self) -> List<Shelf> {
 }
 
 fn Maildir.list(self, shelves: [Shelf], tag: Str) -> List<Copy> {
+  claim if succeeds {
+    every one in result { copies.recognize(tag) returned some(one) }
+  }
+
   var found = List<Copy>()
   for shelf in shelves {
     for name in @top.list_names(shelf.path()) {

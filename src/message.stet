@@ -3,14 +3,7 @@ import smtp
 import ./changes { Changes }
 import ./history { Letter }
 import ./notice { View }
-import ./plan { Versions }
-
-// What a section said in a letter's version, if it was meant for the groups that the letter went
-// to.
-spec fn text_for(letter: Letter, versions: Versions, heading: Text) -> Text? {
-  section = try versions[letter.version - 1].sections.get(heading)
-  if notice.is_meant_for(section, letter.groups) { section.text } else { none }
-}
+import ./plan { Versions, text_for }
 
 // `base` is the letter that this one corrects, or none if it's the whole notice.
 pub fn write(

@@ -6,10 +6,23 @@ import ./notice { Name, Notice, View }
 // Every version of a notice, oldest first.
 pub type Versions = List<Notice> where it.size >= 1
 
-pub fn newest(versions: Versions) -> read Notice { versions[versions.size - 1] }
+pub fn newest(versions: Versions) -> read Notice {
+  claim result == versions.last()
+
+  versions[versions.size - 1]
+}
+
+// What a section said in a letter's version, if it was meant for the groups that the letter went
+// to.
+pub spec fn text_for(letter: Letter, versions: Versions, heading: Text) -> Text? {
+  section = try versions[letter.version - 1].sections.get(heading)
+  if notice.is_meant_for(section, letter.groups) { section.text } else { none }
+}
 
 // The sections that a letter's reader knows, once they've read it and those that it builds on.
 pub fn view_after(letter: Letter, versions: Versions) -> View {
+  claim every heading: Text { result.get(heading) == text_for(letter, versions, heading) }
+
   versions[letter.version - 1].view(letter.groups)
 }
 

@@ -108,6 +108,10 @@ fn visit(maildir: Maildir, edit record: Record, snapshot: Snapshot, person: Pers
     tag == snapshot.tag and last History.expected returned awaited
   }
 
+  claim before History.observe(past, _) {
+    last History.expected(asked) returned _ and asked == past
+  }
+
   claim before plan.next_step(past, found, versions, groups) {
     last Maildir.find returned found
       and last History.observe(_, found) returned past
