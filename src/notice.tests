@@ -71,3 +71,22 @@ test "a damaged notice is read or refused, and never causes a panic" (at: u16, i
   cut = Int(at) % whole.size
   _ = parse(whole[..cut] + inserted + whole[cut..]) catch ParseError(_) { return }
 }
+
+test "a heading that lost its line's start, or was wrapped or marked up, is refused" {
+  (slip, line_number) = each(
+    ("Ask.## Pay [managers]", 5),  // two files were joined, and the first had no last newline
+    ("Ask.\n## Pay and\nbenefits [managers]", 7),
+    ("Ask.\n## Pay\n[managers]", 7),
+    ("Ask.\nPay [managers]", 6),
+    ("Ask.\n\\## Pay \\[managers\\]", 6),  // as a word processor exports it
+    ("Ask.\n**## Pay [managers]**", 6),
+    ("Ask.\n### Pay [managers] ###", 6),
+    ("Ask.\n# Pay [managers", 6),
+    ("Ask.\n＃＃ Pay [managers]", 6),
+    ("Ask.\n## Pay ［managers］", 6),
+  )
+  expect parse("{headers}## Booking\n{slip}\nSecret.\n") fails ParseError {
+    line_number,
+    problem: :bad_heading,
+  }
+}
