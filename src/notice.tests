@@ -90,3 +90,17 @@ test "a heading that lost its line's start, or was wrapped or marked up, is refu
     problem: :bad_heading,
   }
 }
+
+test "no one keystroke in or around a heading shows its section to anyone else" (drawn: Char) {
+  (above, below) = ("{headers}## Booking\nAsk.", "Secret.\n")
+  heading = "\n## Pay and benefits [managers, hr]\n"
+  for at in 0..heading.size {
+    for typed in ["", "\n", " ", "#", "[", "]", "{drawn}"] {
+      for erased in 0..=1 {
+        slipped = heading[..at] + typed + heading[at + erased..]
+        draft = parse(above + slipped + below) catch ParseError(_) { continue }
+        expect not draft.view([]).any((_, text) => text.contains("Secret"))
+      }
+    }
+  }
+}
