@@ -26,4 +26,4 @@
 - Someone who's taken off the staff list is no longer visited or reported, and their mail stays as it is.
 - A Maildir that's missing isn't created. That person fails, as does one whose Maildir keeps changing through 100 tries.
 - One person's failure holds up nobody else, and no other notice. A notice whose saved file is damaged stops the run, before any later notice.
-- A line that looks like a mistyped heading is refused, so that a restricted section can't become part of the one above it. That includes a heading behind an invisible character, and any line with a Unicode line break in it, such as U+2028.
+- A line that looks like a mistyped heading is refused, so that a restricted section can't become part of the one above it. That includes a line of text that ends with what could be groups, such as `[hr]` or `[sic]` but not `[1]`, one that has both a heading's hashes and square brackets, unless they're a link's, a heading behind an invisible character or with full-width brackets, and any line with a Unicode line break in it, such as U+2028.

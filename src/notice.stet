@@ -59,7 +59,7 @@ pub table Problem   | message: Str {
   missing_header    | "'Notice:', 'Subject:' and 'From:' must all come before the first section"
   bad_name          | "a name must be lower-case letters, digits, '.', '-' and '_'"
   bad_sender        | "expected an address, or a name and then an <address>"
-  bad_heading       | "expected '## Heading' or '## Heading [group, group]'"
+  bad_heading       | "this looks like a heading, so expected '## Title' or '## Title [group, group]'"
   repeated_heading  | "another section has this heading"
   empty_section     | "this section has no text"
   control_character | "the line has a control character"
@@ -74,8 +74,12 @@ pub fn parse(text: Str) -> Notice {
     if line.chars.any(is_control) { fail error_at(index, :control_character) }
   }
 
-  var start = next_heading(lines, 0)
+  var start = lines.find_where(line => line.starts_with("#")) else lines.size
   var notice = parse_headers(lines[..start])
+  for index in start..lines.size {
+    if is_mistyped_heading(lines[index]) { fail error_at(index, :bad_heading) }
+  }
+
   while start < lines.size {
     end = next_heading(lines, start + 1)
     (heading, groups) = parse_heading(lines[start]) catch problem { fail error_at(start, problem) }
@@ -98,16 +102,33 @@ fn error_at(index: Int, problem: Problem) -> ParseError {
   ParseError { line_number: index + 1, problem }
 }
 
-// A line that's nearly a heading counts as one, and is then refused. Taking it for text would send
-// the section below it to the readers of the section above.
 fn next_heading(lines: [Str], from: Int) -> Int {
   for index in from..lines.size {
-    line = unicode.trim_where(lines[index], is_invisible)
-    if line.starts_with("##") and not line.starts_with("###") { return index }
-    if line.starts_with("#") and line.ends_with("]") { return index }
+    if lines[index].starts_with("## ") { return index }
   }
 
   lines.size
+}
+
+// Taking such a line for text would send the section below it to the readers of the section above.
+fn is_mistyped_heading(written: Str) -> Bool {
+  if written.starts_with("## ") { return false }
+  plain = unicode.nfkc(written)  // This turns full-width signs into the usual ones.
+  line = unicode.trim_where(plain, is_invisible)
+  has_hashes = line.starts_with("#") or line.contains("##")
+  has_brackets = line.ends_with("]") or (line.contains("[") and not line.contains("]("))
+  (line.starts_with("##") and not line.starts_with("###"))
+    or (has_hashes and has_brackets)
+    or ends_with_groups(line)
+}
+
+// A heading that's wrapped, or has lost its hashes, still ends this way. A footnote's [1] doesn't
+// count.
+fn ends_with_groups(line: Str) -> Bool {
+  inside = line.strip_suffix("]") else return false
+  listed = inside.cut_last('[').1 else inside
+  listed.split(',').all(group => is_name(group.trim()))
+    and listed.bytes.any(byte => byte.is_letter())
 }
 
 // Text that's pasted from a word processor can have a no-break space or a zero-width one.
@@ -151,7 +172,8 @@ fn parse_heading(line: Str) -> (Text, List<Name>) {
   rest = line.strip_prefix("## ") else fail Problem.bad_heading
   (before, bracketed) = rest.trim().cut('[')
   heading = before.trim()
-  if heading.is_empty() or heading.contains("]") { fail Problem.bad_heading }
+  has_bracket = unicode.nfkc(heading).bytes.any(byte => byte is '[' | ']')
+  if heading.is_empty() or has_bracket { fail Problem.bad_heading }
 
   var groups = List<Name>()
   if bracketed is some(inside) {

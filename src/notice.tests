@@ -104,3 +104,18 @@ test "no one keystroke in or around a heading shows its section to anyone else" 
     }
   }
 }
+
+test "ordinary brackets and hashes are text" {
+  line = each(
+    "As the law says [1]",
+    "Sign it [in ink]",
+    "Dear [Name]",
+    "He wrote 'there' [sic].",
+    "[ ] Ask first",
+    "See [the form](https://example.com/#leave)",
+    "### The [form](https://example.com)",
+    "#1 rule: ask in #leave",
+  )
+  draft = parse(headers.replace("Annual leave", "Leave [urgent]") + "## Booking\n{line}\n")
+  expect draft.subject == "Leave [urgent]" and draft.view([]).values() == [line]
+}
