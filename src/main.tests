@@ -93,6 +93,18 @@ test "deliver catches up with the staff list" with scenarios {
   })
 }
 
+test "two people whose folders were mixed up get their own once that's put right" with scenarios {
+  after_first_version(() => {
+    write_file(
+      "hr/staff.csv",
+      "name,address,folder,groups\nann,ann@example.com,bo,depot\nbo,bo@example.com,ann,\n",
+    )
+    expect errata("deliver") == CommandResult { stdout: "leave, version 1: 2 swapped\n" }
+    expect waiting_for("bo") == "## Days\n\n20\n\n## Keys\n\nAsk.\n"
+    expect waiting_for("ann") == "## Days\n\n20\n"
+  })
+}
+
 test "one broken Maildir doesn't stop the others" with scenarios {
   after_first_version(() => {
     expect move("mail/ann", "mail/away")
