@@ -23,6 +23,7 @@
 - An unread message that was filed in a subfolder or flagged as trash is swapped too, and the new one goes to the inbox.
 - A mail program that gives a message a wholly new name has, as far as we can tell, deleted it.
 - A message that vanishes while a sender is moving it may never have arrived, so the whole notice is sent again.
+- If the staff list gives someone another folder, the letters that came along count as before. If their last one isn't there, and no run saw it opened, they get the whole notice again. The old folder is left as it is, unless it's now someone else's.
 - Someone who's taken off the staff list is no longer visited or reported, and their mail stays as it is.
 - A Maildir that's missing isn't created. That person fails, as does one whose Maildir keeps changing through 100 tries.
 - One person's failure holds up nobody else, and no other notice. A notice whose saved file is damaged stops the run, before any later notice.

@@ -11,7 +11,7 @@ pub type Fate =
   | opened
   | withdrawn  // taken back unread, or never delivered
   | deleted    // it was delivered, and was gone before we saw it opened
-  | lost       // it vanished while it was moving, so it may never have arrived
+  | lost       // it vanished while it or its Maildir was moving, so it may never have arrived
 
 pub data Letter {
   name: Text,
@@ -21,7 +21,10 @@ pub data Letter {
   fate: Fate,
 }
 
-pub data History { letters: List<Letter> = [] }  // oldest first
+pub data History {
+  letters: List<Letter> = [],  // oldest first
+  folder: Text? = none,        // the Maildir that their fates are from; early releases didn't say
+}
 
 pub History is Json { is_saved = true }
 
@@ -75,9 +78,40 @@ pub fn History.observe(self, found: [Copy]) -> History {
   }
 
   History {
+    ..self,
     letters: @letters.map(letter => Letter {
       ..letter,
       fate: next_fate(letter.fate, furthest_state(found, letter.name)),
+    }),
+  }
+}
+
+// Returns the history for the Maildir that the staff list now gives this person. If that's a
+// different one, their letters may have come along, or may have gone to someone else.
+pub fn History.for_folder(self, folder: Str) -> History {
+  claim result.folder is some(now) and now == folder
+  claim result.letters.size == @letters.size
+
+  // Only a fate can change, and never to or from opened.
+  claim every index, letter in @letters {
+    result.letters[index] == Letter { ..letter, fate: result.letters[index].fate }
+      and (result.letters[index].fate is :opened) == (letter.fate is :opened)
+  }
+
+  // Nobody is taken to have deleted a letter that went to another folder.
+  claim if @folder is some(earlier) and earlier != folder {
+    every letter in result.letters { next_fate(letter.fate, none) is not :deleted }
+  } else {
+    result.letters == @letters
+  }
+
+  if @folder is none or @folder == folder { return History { ..self, folder } }
+  History {
+    folder,
+    letters: @letters.map(letter => match letter.fate {
+      :unread => Letter { ..letter, fate: :moving }
+      :deleted => Letter { ..letter, fate: :lost }
+      else => letter
     }),
   }
 }
@@ -103,6 +137,7 @@ pub fn History.with_fate(self, name: Str, fate: Fate) -> History {
   }
 
   History {
+    ..self,
     letters: @letters.map(letter => if letter.name == name {
       Letter { ..letter, fate }
     } else {

@@ -27,3 +27,9 @@ test "a letter that disappears is deleted, until it comes back" {
   expect fate_after(:deleted, [unread]) == :unread
   expect fate_after(:withdrawn, []) == :withdrawn
 }
+
+test "a history that was saved with no folder is taken to be about the present one" {
+  saved = `{"letters":[{"name":"a","version":1,"groups":[],"fate":"deleted"}]}`
+  past = json.decode_saved<History>(saved)
+  expect past.for_folder("ann") == History { ..past, folder: "ann" }
+}

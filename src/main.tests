@@ -105,6 +105,34 @@ test "two people whose folders were mixed up get their own once that's put right
   })
 }
 
+test "a Maildir that's renamed keeps its letters and their fates" with scenarios {
+  after_first_version(() => {
+    _ = open_unread("ann")
+    for name in ["ann", "bo"] { expect move("mail/{name}", "mail/{name}2") }
+    write_file(
+      "hr/staff.csv",
+      text_of("hr/staff.csv").replace(",ann,", ",ann2,").replace(",bo,", ",bo2,"),
+    )
+    expect errata("deliver").stdout == "leave, version 1: 2 unchanged\n"
+    remove_file(unread_of("bo2")[0])
+    expect errata("report").stdout.lines()[2..4]
+      == ["ann     1       -       up to date", "bo      -       -       deleted, perhaps unread"]
+  })
+}
+
+test "someone whose folder is changed and changed back reads the notice once" with scenarios {
+  after_first_version(() => {
+    list = text_of("hr/staff.csv")
+    for place in ["tmp", "new", "cur"] { make_folder("mail/other/{place}") }
+    write_file("hr/staff.csv", list.replace(",bo,", ",other,"))
+    expect errata("deliver").stdout == "leave, version 1: 1 delivered, 1 unchanged\n"
+    write_file("hr/staff.csv", list)
+    expect errata("deliver").exit_code == 0
+    expect open_unread("bo").size == 1
+    expect errata("deliver").stdout == "leave, version 1: 2 unchanged\n"
+  })
+}
+
 test "one broken Maildir doesn't stop the others" with scenarios {
   after_first_version(() => {
     expect move("mail/ann", "mail/away")

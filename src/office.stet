@@ -127,7 +127,10 @@ pub fn Office.take_turn(self, snapshot: Snapshot, person: Person) -> Record? {
   // It's read under the person's lock, and only if the snapshot is still current by then.
   claim before Office.stamp(_, name) { name == snapshot.name and io.lock returned _ }
   claim before io.read(_) { last Office.stamp returned snapshot.stamp }
-  claim never uses files except [files.read, io.make_folders, io.lock, io.sync_parent]
+  claim never uses files except [files.read, io.make_folders, io.lock, io.sync_parent, Record.save]
+
+  // It's about the Maildir that the person has now.
+  claim if succeeds and result is some(turn) { turn.history.folder == person.folder }
 
   folder: Path = "{@folder}/people/{person.name}"
   io.make_folders(folder)
@@ -135,7 +138,10 @@ pub fn Office.take_turn(self, snapshot: Snapshot, person: Person) -> Record? {
   if @stamp(snapshot.name) != snapshot.stamp { return none }
 
   path: Path = "{folder}/{snapshot.name}.{snapshot.tag}.json"
-  past = decode<History>(path, io.read(path)) catch io.Error { reason: :missing, .. } { History {} }
+  past = decode<History>(path, io.read(path)) catch io.Error { reason: :missing, .. } {
+    History { folder: person.folder }
+  }
+
   if past.letters.any(letter => letter.version > snapshot.versions.size) {
     fail BadFile { path: "{path}", why: "it has a version that the notice doesn't" }
   }
@@ -143,7 +149,9 @@ pub fn Office.take_turn(self, snapshot: Snapshot, person: Person) -> Record? {
   // The run that saved it may have been killed before it synced. If we discarded a withdrawn file
   // and a power cut then undid that save, the letter would look lost.
   io.sync_parent(path)
-  Record { history: past, path, _lock: lock }
+  var record = Record { history: past, path, _lock: lock }
+  record.save(record.history.for_folder(person.folder))
+  record
 }
 
 pub fn Record.save(edit self, take updated: History) {

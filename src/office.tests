@@ -49,7 +49,8 @@ test "a history is kept between turns, and refused if it's ahead of its notice" 
   office = office_with_notice()
   snapshot = office.snapshot("leave")
   version = each(1, 2)
-  past = History { letters: [Letter { name: "x", version, groups: [], fate: :opened }] }
+  letters: List<Letter> = [Letter { name: "x", version, groups: [], fate: :opened }]
+  past = History { letters, folder: "ann" }
   var record = office.anns_turn(snapshot) else panic("nothing has changed")
   record.save(past)
   _ = take record

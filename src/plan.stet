@@ -26,6 +26,8 @@ pub fn view_after(letter: Letter, versions: Versions) -> View {
   versions[letter.version - 1].view(letter.groups)
 }
 
+fn may_be_read(letter: Letter) -> Bool { letter.fate is :opened | :deleted | :lost }
+
 // The latest letter that the person has read, or may have.
 pub fn last_read(past: History) -> Letter? {
   claim every index, letter in past.letters {
@@ -38,7 +40,7 @@ pub fn last_read(past: History) -> Letter? {
     past.letters.has(last) and last.fate is not (:moving | :unread | :withdrawn)
   }
 
-  past.letters.last_where(letter => letter.fate is :opened | :deleted | :lost)
+  past.letters.last_where(letter => may_be_read(letter))
 }
 
 // A copy that the person has yet to open. One that they've marked unread again isn't waiting.
@@ -152,7 +154,10 @@ pub fn next_step(past: History, found: [Copy], versions: Versions, groups: [Name
 
   needed = need(past, versions, groups)
   waiting = found.filter(one => is_waiting(one, found, past))
-  kept = past.letters.last_where(letter => {
+
+  // A letter that turns up behind a later one isn't kept, since opening it wouldn't count as last.
+  newer = (past.letters.find_last_where(letter => may_be_read(letter)) else -1) + 1
+  kept = past.letters[newer..].last_where(letter => {
     waiting.any(one => one.letter == letter.name) and is_current(letter, needed, versions, groups)
   })
 

@@ -191,7 +191,7 @@ fn send(maildir: Maildir, edit record: Record, snapshot: Snapshot, person: Perso
   }
 
   maildir.hold(letter.name, message.write(letter, base, snapshot.versions, person.address, now))
-  record.save(History { letters: record.history.letters + [letter] })
+  record.save(History { ..record.history, letters: record.history.letters + [letter] })
   maildir.release(letter.name)
   save_fate(edit record, letter.name, :unread)
 }
