@@ -275,3 +275,22 @@ test "a failure for one notice isn't hidden by a later one that succeeds" with s
     expect ran.stdout.contains("pay, version 1: ") and unread_of("ann").size == 2
   })
 }
+
+test "a damaged notice doesn't hold up the later ones" with scenarios {
+  after_first_version(() => {
+    write_file("other", "Notice: pay\nSubject: Pay\nFrom: hr@example.com\n## Day\nFriday\n")
+    expect errata("send other").exit_code == 0
+    write_file("hr/notices/leave.json", "")
+    hire([("ann", "depot"), ("bo", ""), ("cy", "")])
+    stderr = "errata: hr/notices/leave.json: must be JSON, but is empty\n"
+    expect errata("deliver") == CommandResult {
+      exit_code: 2,
+      stdout: "pay, version 1: 1 delivered, 2 unchanged\n",
+      stderr,
+    }
+
+    shown = errata("report")
+    expect (shown.exit_code, shown.stderr) == (2, stderr)
+    expect shown.stdout.contains("cy      -       1       yet to read\n")
+  })
+}
