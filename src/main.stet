@@ -113,7 +113,7 @@ fn run(options: Options) -> Bool {
   }
 
   // No notice is skipped, whatever became of the earlier ones.
-  claim if succeeds and options.command is :deliver(none) {
+  claim if options.command is :deliver(none) {
     after Office.notice_names returned names {
       every name in names { deliver(name: name) called }
     }
