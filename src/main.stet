@@ -47,7 +47,19 @@ Options is cli.Cli {
   office as "--office DIR", mail as "--mail DIR", command as "COMMAND"
 }
 
+// From best to worst.
+table Ending | exit_code: u8 {
+  complete   | 0
+  partial    | 1  // someone's mail couldn't be reached
+  refused    | 2  // a notice or the staff list is wrong, or can't be read or saved
+}
+
 fn complain(message: Str) { Log.line("errata: {system.unquoted_line(message)}") }
+
+fn refuse(message: Str) -> Ending {
+  complain(message)
+  :refused
+}
 
 fn read_draft(path: Path) -> Notice {
   notice.parse(io.read_text(path)) catch notice.ParseError(e) {
@@ -66,13 +78,11 @@ fn warn_of_empty_groups(draft: Notice, people: [staff.Person]) {
   }
 }
 
-// Returns true if everyone was reached.
-fn deliver(desk: Office, mail: io.Folder, name: Str) -> Bool {
-  claim if succeeds {
-    last sender.deliver(_, _, name) returned summary and result == summary.failures.is_empty()
-  }
+fn deliver(desk: Office, mail: io.Folder, name: Str) -> Ending {
+  claim (result is :complete)
+    == (last sender.deliver(_, _, name) returned summary and summary.failures.is_empty())
 
-  summary = sender.deliver(desk, mail, name)
+  summary = sender.deliver(desk, mail, name) catch e { return refuse("{e}") }
   for person, why in summary.failures { complain("{name}: {person}: {why}") }
 
   var counts = List<Text>()
@@ -84,32 +94,34 @@ fn deliver(desk: Office, mail: io.Folder, name: Str) -> Bool {
   if not summary.failures.is_empty() { counts.push("{summary.failures.size} failed") }
   if counts.is_empty() { counts.push("nobody is on the staff list") }
   Console.print("{name}, version {summary.version}: {counts.join(", ")}")
-  summary.failures.is_empty()
+  if summary.failures.is_empty() { :complete } else { :partial }
 }
 
-// Returns true if everyone's mail could be checked.
-fn print_report(desk: Office, mail: io.Folder, name: Str) -> Bool {
-  made = report.make(desk, mail, name)
+fn print_report(desk: Office, mail: io.Folder, name: Str) -> Ending {
+  made = report.make(desk, mail, name) catch e { return refuse("{e}") }
   for person, why in made.failures { complain("{name}: {person}: {why}") }
   Console.print(made.text)
-  made.failures.is_empty()
+  if made.failures.is_empty() { :complete } else { :partial }
 }
 
-// Calls `work` for the chosen notice, or else for every one. Returns true if it always did.
-fn for_each_notice<E>(desk: Office, chosen: Name?, work: fn(Str) -> Bool fails E) -> Bool {
+// Calls `work` for the chosen notice, or else for every one. Returns the worst ending.
+fn for_each_notice(desk: Office, chosen: Name?, work: fn(Str) -> Ending) -> Ending {
   if chosen is some(name) { return work(name) }
-  var is_complete = true
+  var worst = Ending.complete
   for name in desk.notice_names() {
-    if not work(name) { is_complete = false }
+    ending = work(name)
+    if ending.exit_code > worst.exit_code { worst = ending }
   }
 
-  is_complete
+  worst
 }
 
-fn run(options: Options) -> Bool {
+fn run(options: Options) -> Ending {
   // It says that all is well exactly when no notice failed for anyone.
   claim if succeeds {
-    result == (deliver never returned false and print_report never returned false)
+    (result is :complete)
+      == ((every deliver returned ending { ending is :complete })
+        and every print_report returned ending { ending is :complete })
   }
 
   // No notice is skipped, whatever became of the earlier ones.
@@ -138,10 +150,6 @@ fn run(options: Options) -> Bool {
 
 fn main() -> u8 {
   options = cli.read<Options>("errata") catch e { return cli.report(e) }
-  is_complete = run(options) catch e {
-    complain("{e}")
-    return 2
-  }
-
-  if is_complete { 0 } else { 1 }
+  ending = run(options) catch e { refuse("{e}") }
+  ending.exit_code
 }
