@@ -294,3 +294,17 @@ test "a damaged notice doesn't hold up the later ones" with scenarios {
     expect shown.stdout.contains("cy      -       1       yet to read\n")
   })
 }
+
+test "a backup beside a notice's file isn't delivered in its place" with scenarios {
+  after_first_version(() => {
+    write_file("hr/notices/leave.old.json", text_of("hr/notices/leave.json"))
+    _ = send(more_days)
+    ran = errata("deliver")
+    expect waiting_for("bo").ends_with("## Days\n\n25\n")
+    expect ran == CommandResult {
+      exit_code: 2,
+      stdout: "leave, version 2: 2 unchanged\n",
+      stderr: "errata: hr/notices/leave.old.json: it holds the notice leave, so move it away\n",
+    }
+  })
+}
