@@ -103,6 +103,11 @@ pub fn Office.snapshot(self, name: Str) -> Snapshot {
 
   claim never uses files except [files.read, io.sync_parent]
 
+  // No notice is delivered under another's name, where it would withdraw its own newer letters.
+  claim if succeeds {
+    result.name == name and every version in result.versions { version.name == name }
+  }
+
   stamp = @stamp(name)  // This comes first, so that a change during the reads shows later.
   path = @notice_file(name)
   Published { tag, versions } = decode<Published>(path, io.read(path))
