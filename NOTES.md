@@ -26,5 +26,5 @@
 - If the staff list gives someone another folder, the letters that came along count as before. If their last one isn't there, and no run saw it opened, they get the whole notice again. The old folder is left as it is, unless it's now someone else's.
 - Someone who's taken off the staff list is no longer visited or reported, and their mail stays as it is.
 - A Maildir that's missing isn't created. That person fails, as does one whose Maildir keeps changing through 100 tries.
-- One person's failure holds up nobody else, and no other notice. Nor does a notice whose saved file is damaged hold up the others, though the exit code is then 2.
+- One person's failure holds up nobody else, and no other notice. Nor does a notice whose saved file is damaged hold up the others, though the exit code is then 2. A copy of that file under another name in notices/ counts as damaged.
 - A line that looks like a mistyped heading is refused, so that a restricted section can't become part of the one above it. That includes a line of text that ends with what could be groups, such as `[hr]` or `[sic]` but not `[1]`, one that has both a heading's hashes and square brackets, unless they're a link's, a heading behind an invisible character or with full-width brackets, and any line with a Unicode line break in it, such as U+2028.

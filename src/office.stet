@@ -44,6 +44,20 @@ fn decode<T: Json + Owned>(path: Path, saved: [u8]) -> T {
   json.decode_saved<T>(saved) catch e { fail BadFile { path: "{path}", why: "{e}" } }
 }
 
+// A copy of a notice's file has the same tag, so each would withdraw the other's letters.
+fn decode_notice(name: Str, path: Path, saved: [u8]) -> Published {
+  claim if succeeds {
+    every version in result.versions { version.name == name }
+  }
+
+  published = decode<Published>(path, saved)
+  if published.versions.first_where(version => version.name != name) is some(other) {
+    fail BadFile { path: "{path}", why: "it holds the notice {other.name}, so move it away" }
+  }
+
+  published
+}
+
 pub fn random_name() -> Text { codec.hex(Random.bytes(8)) }
 
 pub fn Office.staff(self) -> List<Person> {
@@ -69,7 +83,7 @@ pub fn Office.publish(self, draft: Notice) {
   new_tag = random_name()
   io.update(path, contents => {
     var published = if contents is some(saved) {
-      decode<Published>(path, saved)
+      decode_notice(draft.name, path, saved)
     } else {
       Published { tag: new_tag, versions: [draft] }
     }
@@ -110,7 +124,7 @@ pub fn Office.snapshot(self, name: Str) -> Snapshot {
 
   stamp = @stamp(name)  // This comes first, so that a change during the reads shows later.
   path = @notice_file(name)
-  Published { tag, versions } = decode<Published>(path, io.read(path))
+  Published { tag, versions } = decode_notice(name, path, io.read(path))
 
   // Its sender may have been killed before it synced. A power cut mustn't undo a version once it
   // has been mailed, or its number would be used again.

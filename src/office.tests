@@ -73,3 +73,9 @@ test "a damaged notice isn't overwritten" {
   expect office.publish(draft("## A\nc")) fails BadFile { .. }
   expect io.read_text("hr/notices/leave.json") == "damaged"
 }
+
+test "no version is added to a copy of another notice's file" {
+  office = office_with_notice()
+  io.copy_file("hr/notices/leave.json", "hr/notices/pay.json")
+  expect office.publish(Notice { ..draft("## A\nc"), name: "pay" }) fails BadFile { .. }
+}
