@@ -4,7 +4,9 @@ import tasks
 import server/scenarios { power_loss, read_file, remove_file, write_file }
 import ./main
 import ./readers { Beliefs, Reader }
-import ./workplace { errata, flag_unread, hire, send, text_of, unread_of, write_draft }
+import ./workplace {
+  errata, files_in, flag_unread, hire, make_folder, move, send, text_of, unread_of, write_draft,
+}
 
 // More than a send makes, which each test that uses it checks.
 const file_operations = 250
@@ -56,6 +58,18 @@ test "a mail program can move a letter to cur/ at any moment of a send" with sce
   set_time_limit(120s)
   with_letter_waiting((edit ann) => {
     _ = interrupt("send 30", () => flag_unread("ann", ""))
+    ann.expect_led_to(believing(30), 3)
+  })
+}
+
+test "a reader can rename a letter's subfolder at any moment of a send" with scenarios {
+  set_time_limit(120s)
+  with_letter_waiting((edit ann) => {
+    make_folder("mail/ann/.Later/new")
+    filed = unread_of("ann")[0]
+    expect move(filed, filed.replace("/new/", "/.Later/new/"))
+    expect interrupt("send 30", () => move("mail/ann/.Later", "mail/ann/.Soon"))
+    expect files_in("ann/.Soon/new").is_empty()
     ann.expect_led_to(believing(30), 3)
   })
 }
