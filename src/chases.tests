@@ -66,6 +66,10 @@ fn shelf_in_use() -> Text {
   if names.is_empty() { shelves[1] } else { shelves[0] }
 }
 
+fn stamp_now() -> FileTime {
+  FileTime.of(Moment.from_ms(Clock.now().ms() / tick_ms * tick_ms))
+}
+
 fn move_all(from: Str, to: Str, renamed: fn(Str) -> Text) {
   {
     top = io.Folder.open_to_edit("mail/ann")
@@ -73,7 +77,7 @@ fn move_all(from: Str, to: Str, renamed: fn(Str) -> Text) {
       top.rename("{from}/{name}", "{to}/{renamed(name)}", durable: false)
     }
 
-    stamp = FileTime.of(Moment.from_ms(Clock.now().ms() / tick_ms * tick_ms))
+    stamp = stamp_now()
     for folder in [from, to] { file_details.set_metadata(top, folder, modified: stamp) }
   } catch e {
     panic("{e}")
@@ -176,4 +180,53 @@ test "a sender that can't catch a stale letter says so, and the next one finishe
 
   expect deliver().outcomes.get("ann") == :corrected
   expect unread_subjects() == ["Correction: Leave (version 3)"]
+}
+
+port Renames {
+  is_due() -> Bool
+}
+
+// Each bit says whether Ann renames her subfolder at the next chance.
+shared type Whims { bits: u64 }
+
+Whims is Renames {
+  fn is_due(edit self) -> Bool {
+    is_set = @bits % 2 == 1
+    @bits /= 2
+    is_set
+  }
+}
+
+// A disk on which Ann has a chance to rename her subfolder before and after every listing.
+data Renamer {}
+
+Renamer is Fs {
+  forward begin, read, write, list_with_stat, stat_path, prefetch, mkdir, mkdir_above
+  forward rename, remove
+
+  fn list(self, at: At) -> Fs.list {
+    if Renames.is_due() { rename_subfolder() }
+    listed = Fs.list(at)
+    if Renames.is_due() { rename_subfolder() }
+    listed
+  }
+}
+
+fn rename_subfolder() {
+  {
+    top = io.Folder.open_to_edit("mail/ann")
+    (from, to) = if top.stat(".Later") is none { (".Soon", ".Later") } else { (".Later", ".Soon") }
+    top.rename(from, to, durable: false)
+    file_details.set_metadata(top, "", modified: stamp_now())
+  } catch e {
+    panic("{e}")
+  }
+}
+
+test "a letter is found whenever, and however often, its subfolder is renamed" (bits: u64) {
+  leave_correction_unread()
+  change_shelf()
+  with Renames = Whims { bits }, Fs = Renamer {} {
+    expect anns_row() == "ann     1       2 (correction)  yet to read"
+  }
 }
