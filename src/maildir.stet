@@ -19,6 +19,17 @@ data Shelf { subfolder: Text, place: Place, stat: io.Stat }
 
 fn Shelf.path(self) -> Text { "{@subfolder}{@place.name}" }
 
+// Renaming a subfolder changes the stamp of the top folder, and of no shelf.
+data Layout { shelves: List<Shelf>, top: io.Stat }
+
+fn Maildir.layout(self) -> Layout {
+  shelves = @shelves()
+
+  // This comes last, so that it shows a rename that hid a shelf just now.
+  top = @top.stat() else fail @top.error("", :missing)
+  Layout { shelves, top }
+}
+
 // Each new/ comes before its cur/, so a listing can't miss a file that moves from one to the other.
 fn Maildir.shelves(self) -> List<Shelf> {
   var shelves = List<Shelf>()
@@ -46,7 +57,9 @@ fn Maildir.list(self, shelves: [Shelf], tag: Str) -> List<Copy> {
 
   var found = List<Copy>()
   for shelf in shelves {
-    for name in @top.list_names(shelf.path()) {
+    // A shelf that has just gone changes the layout, so no letter is given up on because of it.
+    names = @top.list_names(shelf.path()) catch io.Error { reason: :missing, .. } { continue }
+    for name in names {
       if copies.recognize(tag, shelf.subfolder, shelf.place, name) is some(one) { found.push(one) }
     }
   }
@@ -70,24 +83,24 @@ pub fn Maildir.find(self, tag: Str, expected: [Text]) -> List<Copy> {
   claim if succeeds and not has_all(result, expected) {
     last settle(settled) returned true
       and last Maildir.list(_, listed) returned _
-      and last Maildir.shelves returned latest
+      and last Maildir.layout returned latest
       and latest == settled
-      and latest == listed
+      and latest.shelves == listed
       and (after settle returned _ { Maildir.list called })
-      and (after Maildir.list returned _ { Maildir.shelves called })
+      and (after Maildir.list returned _ { Maildir.layout called })
   }
 
-  var shelves = @shelves(), is_settled = false
+  var layout = @layout(), is_settled = false
   for _ in 0..max_listings {
-    invariant if is_settled { last settle(stamps) returned true and stamps == shelves }
+    invariant if is_settled { last settle(stamps) returned true and stamps == layout }
 
-    found = @list(shelves, tag)
+    found = @list(layout.shelves, tag)
     if expected.all(letter => found.any(one => one.letter == letter)) { return found }
 
-    afterward = @shelves()
-    if is_settled and afterward == shelves { return found }
-    shelves = afterward
-    is_settled = settle(shelves)
+    afterward = @layout()
+    if is_settled and afterward == layout { return found }
+    layout = afterward
+    is_settled = settle(layout)
   }
 
   fail @busy()
@@ -95,9 +108,10 @@ pub fn Maildir.find(self, tag: Str, expected: [Text]) -> List<Copy> {
 
 // Two changes in one tick leave the same stamp, so this lets the tick of the last one pass. Returns
 // false if the wait was cut short.
-fn settle(shelves: [Shelf]) -> Bool {
+fn settle(layout: Layout) -> Bool {
+  stamps = layout.shelves.map(shelf => shelf.stat.modified) + [layout.top.modified]
   recently = Clock.now() - stamp_tick
-  shelves.all(shelf => shelf.stat.modified.moment() < recently) or tasks.sleep(stamp_tick) is :woke
+  stamps.all(stamp => stamp.moment() < recently) or tasks.sleep(stamp_tick) is :woke
 }
 
 // Makes the renames so far durable. tmp/ is last, so that a power cut can't lose a letter.
