@@ -13,9 +13,19 @@ with Fs, Disk, FileInfo, FileControl = FakeDisk.new()
 
 const shelves = ["cur", ".Later/cur"]
 
+port Stamps {
+  tick_ms() -> Int
+}
+
+data Tick { ms: Int }
+
+Tick is Stamps {
+  fn tick_ms(self) -> Int { @ms }
+}
+
 // The clock that stamps her folders is as coarse as a sender allows for, since this disk takes
-// longer than Linux's tick to list them.
-const tick_ms = 50
+// longer than Linux's tick to list them. Some disks keep only whole seconds.
+with Stamps = Tick { ms: each(50, 1000) }
 
 // More than a sender's patience.
 const endless = 1_000
@@ -67,6 +77,7 @@ fn shelf_in_use() -> Text {
 }
 
 fn stamp_now() -> FileTime {
+  tick_ms = Stamps.tick_ms()
   FileTime.of(Moment.from_ms(Clock.now().ms() / tick_ms * tick_ms))
 }
 
