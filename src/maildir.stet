@@ -1,6 +1,7 @@
 // One person's live Maildir. Its reader takes no lock, and may rename any file at any time.
 import file_details
 import io
+import system { FileTime }
 import tasks
 import ./copies { Copy, Place }
 
@@ -110,8 +111,15 @@ pub fn Maildir.find(self, tag: Str, expected: [Text]) -> List<Copy> {
 // false if the wait was cut short.
 fn settle(layout: Layout) -> Bool {
   stamps = layout.shelves.map(shelf => shelf.stat.modified) + [layout.top.modified]
-  recently = Clock.now() - stamp_tick
-  stamps.all(stamp => stamp.moment() < recently) or tasks.sleep(stamp_tick) is :woke
+  now = Clock.now()
+  unsettled = stamps.filter(stamp => stamp.moment() >= now - tick_of(stamp))
+  wait = unsettled.map(stamp => tick_of(stamp)).max() else return true
+  tasks.sleep(wait) is :woke
+}
+
+// A stamp with no fraction may be from a disk that keeps only whole seconds.
+fn tick_of(stamp: FileTime) -> Duration {
+  if stamp.subsecond_nanos == 0 { 1s + stamp_tick } else { stamp_tick }
 }
 
 // Makes the renames so far durable. tmp/ is last, so that a power cut can't lose a letter.
