@@ -119,3 +119,13 @@ test "ordinary brackets and hashes are text" {
   draft = parse(headers.replace("Annual leave", "Leave [urgent]") + "## Booking\n{line}\n")
   expect draft.subject == "Leave [urgent]" and draft.view([]).values() == [line]
 }
+
+test "a sender's name keeps the quotes that are part of it" {
+  (written, name) = each(
+    (`Jane "JJ"`, `Jane "JJ"`),
+    (`"People" and "Pay"`, `"People" and "Pay"`),
+    (`"Smith, Jane"`, "Smith, Jane"),
+    (`"Jane \"JJ\" Smith"`, `Jane "JJ" Smith`),
+  )
+  expect parse(headers.replace("Human Resources", written)).sender_name == name
+}
