@@ -129,3 +129,9 @@ test "a sender's name keeps the quotes that are part of it" {
   )
   expect parse(headers.replace("Human Resources", written)).sender_name == name
 }
+
+test "any name comes through when it's quoted as in a mail header" (parts: List<u8>) {
+  name = parts.map(part => [`"`, `\`, "a", " ", ",", "<"][part % 6]).join("")
+  quoted = name.replace(`\`, `\\`).replace(`"`, `\"`)
+  expect parse(headers.replace("Human Resources", "\"{quoted}\"")).sender_name == name
+}
