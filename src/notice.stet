@@ -159,12 +159,26 @@ fn parse_headers(lines: [Str]) -> Notice {
 // Returns the name and the address in "Name <address>", or in a bare address.
 fn parse_sender(text: Str) -> (Text, Text)? {
   (name, address) = match text.cut_last('<') {
-    (before, some(rest)) => (before.trim().trim_chars("\""), try rest.strip_suffix(">"))
+    (before, some(rest)) =>
+      (unquoted(before.trim()) else "{before.trim()}", try rest.strip_suffix(">"))
     (_, none) => ("", text)
   }
 
   _ = try smtp.Address.parse(address)
   (name, address)
+}
+
+// Returns none unless the whole name is in one pair of quotes.
+fn unquoted(written: Str) -> Text? {
+  inside = try (try written.strip_prefix(`"`)).strip_suffix(`"`)
+  var name = "", is_escaped = false
+  for char in inside.chars {
+    if char == '"' and not is_escaped { return none }
+    is_escaped = char == '\\' and not is_escaped
+    if not is_escaped { name.push_char(char) }
+  }
+
+  if is_escaped { none } else { name }
 }
 
 // Brackets can only hold the groups, so that a slip in them can't open a section to everyone.
