@@ -241,3 +241,29 @@ test "a letter is found whenever, and however often, its subfolder is renamed" (
     expect anns_row() == "ann     1       2 (correction)  yet to read"
   }
 }
+
+// A disk on which Ann's mail program has a chance to move her filed letter to cur/ after every
+// listing.
+data Glancer {}
+
+Glancer is Fs {
+  forward begin, read, write, list_with_stat, stat_path, prefetch, mkdir, mkdir_above
+  forward rename, remove
+
+  fn list(self, at: At) -> Fs.list {
+    listed = Fs.list(at)
+    if Renames.is_due() { move_all(".Later/new", ".Later/cur", name => name) }
+    listed
+  }
+}
+
+test "a letter that nobody expects is found as it moves from new/ to cur/" {
+  leave_correction_unread()
+  io.make_folders("mail/ann/.Later/new")
+  move_all("cur", ".Later/new", name => name)
+  maildir = Maildir.open(io.Folder.open_to_edit("mail"), "ann")
+  tag = desk().snapshot("leave").tag
+  with Renames = Whims { bits: u64(1) << each(0..10) }, Fs = Glancer {} {
+    expect maildir.find(tag, []).any(found => found.subfolder == ".Later/")
+  }
+}

@@ -33,6 +33,8 @@ fn Maildir.layout(self) -> Layout {
 
 // Each new/ comes before its cur/, so a listing can't miss a file that moves from one to the other.
 fn Maildir.shelves(self) -> List<Shelf> {
+  claim if succeeds { result.first() is some(first) and first.subfolder == "" and first.place is :tmp }
+
   var shelves = List<Shelf>()
   for place in Place.all {
     stat = @top.stat(place.name) else fail @top.error(place.name, :missing)
@@ -125,6 +127,7 @@ fn tick_of(stamp: FileTime) -> Duration {
 // Makes the renames so far durable. tmp/ is last, so that a power cut can't lose a letter.
 pub fn Maildir.sync(self) {
   claim never uses files except [files.read, io.Folder.sync]
+  claim if succeeds { last io.Folder.sync(_, path) returned _ and path == "tmp" }
 
   shelves = @shelves()
   for shelf in reverse shelves { @top.sync(shelf.path()) }
