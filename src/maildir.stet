@@ -33,7 +33,9 @@ fn Maildir.layout(self) -> Layout {
 
 // Each new/ comes before its cur/, so a listing can't miss a file that moves from one to the other.
 fn Maildir.shelves(self) -> List<Shelf> {
-  claim if succeeds { result.first() is some(first) and first.subfolder == "" and first.place is :tmp }
+  claim if succeeds {
+    result.first() is some(first) and first.subfolder == "" and first.place is :tmp
+  }
 
   var shelves = List<Shelf>()
   for place in Place.all {
