@@ -1,13 +1,7 @@
 # Notes
 
 ## Open questions about the spec
-- **Which renames mean "opened"?** Mail programs move a message from new/ to cur/ as soon as they list it, so that alone doesn't count. A message is unread while it has its delivered name in new/, or a Maildir name (`:2,`) without the flags S (seen), R (replied) and P (passed on). Any other rename counts as opening it, since removing an opened message is the worse mistake. The price is that the report calls someone up to date if their mail program moves messages to cur/ with no `:2,`, against rule 7. It could show those as uncertain instead.
-- **Is a message that's marked unread again still opened?** Yes, if any run, even a report, saw it opened. If none did, nothing in the folder tells it from an unread one, and it's swapped.
-- **What if a section that someone has read stops applying to them,** because it was removed or narrowed, or they changed groups? They're told its heading and that it no longer applies, and none of its new text. Otherwise they'd go on following it.
-- **What if a message disappears before any run saw it opened?** The person may or may not have read it. Nothing is sent until their sections change, and then they get the whole notice, which is right either way. If that change is undone while it's unread, it's withdrawn. So someone who deleted a notice unread may have no copy of it, against rule 3, and only the report says so. They could be sent it again instead.
-- **Whose is an opened message once a name or a folder changes hands?** It stays with the name that it was sent to. So a newcomer who's given a leaver's name, or someone whose letter was seen opened in the wrong folder, is reported as up to date and never gets the whole notice, against rules 3 and 7. Listing them under a new name puts it right. Forgetting what was opened whenever a folder changes would cover the wrong folder, but would lose the record of anyone whose Maildir merely moved.
-- **Is `## Pay (managers)` a restricted section?** No, and nor is `## Pay {managers}`. Only square brackets hold groups, so these go to everyone, with no warning. A heading that has one of the staff list's groups in other brackets could be refused instead.
-- **Should other folder layouts be searched?** Only the inbox and Maildir++ subfolders are. An unread message that's filed anywhere else, such as Archive/cur, or left in a tmp/, counts as deleted. It stays there, and its reader gets the next version as well, against rule 2.
+None.
 
 ## Rules that must always hold
 1. A message that I've opened is never removed or rewritten, and nor is any of my other mail.
@@ -19,6 +13,12 @@
 7. The report says that I opened a version only if I did.
 
 ## Other rules
+- A message is unread while it has its delivered name in new/, or a Maildir name (`:2,`) without the flags S (seen), R (replied) and P (passed on). Any other rename counts as opening it, including a move to cur/ with no `:2,`.
+- A message that's marked unread again stays opened, if any run, even a report, saw it opened. If none did, nothing tells it from an unread one, and it's swapped.
+- If a section that someone has read stops applying to them, because it was removed or narrowed or they changed groups, they're told its heading and that it no longer applies, and none of its new text.
+- A message that disappears before any run saw it opened isn't sent again until that person's sections change, and then they get the whole notice. If that change is undone while it's unread, it's withdrawn.
+- Only the inbox and Maildir++ subfolders are searched. An unread message that's filed anywhere else, such as Archive/cur, or left in a tmp/, counts as deleted. It stays there, and its reader gets the next version as well.
+- A name is one person for good, and their history stays with it. So a newcomer needs a new name, and not a leaver's.
 - An unread message is swapped at each new version, even if that person's sections are the same.
 - An unread message is withdrawn with no replacement if the change is undone, or if nothing in the notice applies to that person any more.
 - A new subject, sender or order of sections makes a new version, but no correction. Line endings and trailing spaces make neither.
