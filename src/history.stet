@@ -98,6 +98,13 @@ pub fn History.for_folder(self, folder: Str) -> History {
       and (result.letters[index].fate is :opened) == (letter.fate is :opened)
   }
 
+  // A letter that they may have read is never taken for one that they can't have, or they wouldn't
+  // hear when it's undone.
+  claim every index, letter in @letters {
+    (result.letters[index].fate is :withdrawn) == (letter.fate is :withdrawn)
+      and if letter.fate is :deleted | :lost { result.letters[index].fate is :deleted | :lost }
+  }
+
   // Nobody is taken to have deleted a letter that went to another folder.
   claim if @folder is some(earlier) and earlier != folder {
     every letter in result.letters { next_fate(letter.fate, none) is not :deleted }

@@ -1,8 +1,8 @@
 // These tests run the real main on a simulated machine.
 import server/scenarios { CommandResult, main_host, read_file, remove_file, write_file }
 import ./workplace {
-  errata, files_in, flag_unread, hire, make_folder, move, open_unread, send, text_of, unread_of,
-  waiting_for, write_draft,
+  errata, files_in, flag_unread, hire, make_folder, move, open_unread, relocate, send, text_of,
+  unread_of, waiting_for, write_draft,
 }
 
 const first = "## Days\n20\n## Keys [depot]\nAsk.\n"
@@ -130,6 +130,19 @@ test "someone whose folder is changed and changed back reads the notice once" wi
     expect errata("deliver").exit_code == 0
     expect open_unread("bo").size == 1
     expect errata("deliver").stdout == "leave, version 1: 2 unchanged\n"
+  })
+}
+
+test "someone who deleted a correction and then moved hears when it's undone" with scenarios {
+  after_first_version(() => {
+    _ = open_unread("ann")
+    _ = send(more_days)
+    remove_file(unread_of("ann")[0])
+    if each(true, false) { expect errata("report").exit_code == 0 }
+    expect move("mail/ann", "mail/ann2")
+    relocate("ann", "ann2")
+    expect send(first) == "leave, version 3: 1 delivered, 1 swapped\n"
+    expect waiting_for("ann2").ends_with("earlier one.\n\n## Days\n\n20\n\n## Keys\n\nAsk.\n")
   })
 }
 

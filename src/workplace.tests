@@ -17,6 +17,11 @@ pub fn hire(people: [(Str, Str)]) {
   write_file("hr/staff.csv", list)
 }
 
+// Changes a person's folder on the staff list, and moves none of their mail.
+pub fn relocate(from: Str, to: Str) {
+  write_file("hr/staff.csv", text_of("hr/staff.csv").replace(",{from},", ",{to},"))
+}
+
 fn path_of(text: Str) -> Path {
   Path.inside(".", text) else panic("a test's paths are relative")
 }
