@@ -11,7 +11,7 @@ pub fn hire(people: [(Str, Str)]) {
   var list = "name,address,folder,groups\n"
   for (name, groups) in people {
     list.add("{name},{name}@example.com,{name},{groups}\n")
-    for place in ["tmp", "new", "cur"] { make_folder("mail/{name}/{place}") }
+    make_maildir(name)
   }
 
   write_file("hr/staff.csv", list)
@@ -28,6 +28,10 @@ fn path_of(text: Str) -> Path {
 
 pub fn make_folder(path: Str) {
   main_host().run_function(() => io.make_folders(path_of(path)))
+}
+
+pub fn make_maildir(folder: Str) {
+  for place in ["tmp", "new", "cur"] { make_folder("mail/{folder}/{place}") }
 }
 
 pub fn write_draft(file: Str, sections: Str) {

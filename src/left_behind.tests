@@ -1,0 +1,111 @@
+// Ann's folder changes after a message to her was opened.
+import server/scenarios { read_file, remove_file }
+import ./main
+import ./workplace {
+  errata, hire, make_maildir, move, open_unread, relocate, send, text_of, unread_of, waiting_for,
+}
+
+// Version 1 was opened in the folder ann, and a report saw that. The scene gets its path. The
+// folder ann2 is empty, and is nobody's yet.
+fn after_opening(scene: fn(Str)) {
+  scenarios.run(main.main, autostart: false, () => {
+    hire([("ann", "")])
+    make_maildir("ann2")
+    _ = send("## Days\n20\n")
+    opened = open_unread("ann")[0]
+    expect anns_row() == "1 - up to date"
+    scene(opened)
+  })
+}
+
+fn anns_row() -> Text {
+  errata("report").stdout.lines()[2].words().list()[1..].join(" ")
+}
+
+fn deliver() -> Text {
+  errata("deliver").stdout.cut(':').1?.trim() else panic("no summary")
+}
+
+// Moves a message to the same place in the folder ann2.
+fn bring(path: Str) { expect move(path, path.replace("/ann/", "/ann2/")) }
+
+const whole_second =
+  "This is version 2 of this notice. It replaces any earlier one.\n\n## Days\n\n25\n"
+
+test "a message that was opened in the wrong folder doesn't count" with scenarios {
+  after_opening(opened => {
+    text = text_of(opened)
+    relocate("ann", "ann2")
+    if each(true, false) { expect anns_row() == "- - needs delivery" }
+    expect deliver() == "1 delivered"
+    expect waiting_for("ann2") == "## Days\n\n20\n" and anns_row() == "- 1 yet to read"
+    expect read_file(opened) == text
+  })
+}
+
+test "an opened message that came along counts, and can then be deleted" with scenarios {
+  after_opening(opened => {
+    moved = opened.replace("/ann/", "/ann2/").replace(":2,S", each(":2,S", ":2,"))
+    expect move(opened, moved)
+    relocate("ann", "ann2")
+    expect anns_row() == "1 - up to date"
+    remove_file(moved)
+    expect deliver() == "1 unchanged" and anns_row() == "1 - up to date"
+  })
+}
+
+test "nothing is decided until the new folder can be listed" with scenarios {
+  after_opening(_ => {
+    relocate("ann", "later")
+    expect deliver() == "1 failed" and anns_row() == "? ? couldn't be checked"
+    has_come = each(true, false)
+    expect move(if has_come { "mail/ann" } else { "mail/ann2" }, "mail/later")
+    expect deliver() == if has_come { "1 unchanged" } else { "1 delivered" }
+  })
+}
+
+test "the whole notice replaces an unread correction to what was left behind" with scenarios {
+  after_opening(_ => {
+    _ = send("## Days\n25\n")
+    bring(unread_of("ann")[0])
+    relocate("ann", "ann2")
+    expect deliver() == "1 swapped"
+    expect waiting_for("ann2") == whole_second
+  })
+}
+
+test "the whole notice still comes if she opens that correction first" with scenarios {
+  after_opening(_ => {
+    _ = send("## Days\n25\n")
+    bring(unread_of("ann")[0])
+    relocate("ann", "ann2")
+    expect anns_row() == "- 2 (correction) needs delivery"
+    _ = open_unread("ann2")
+    expect anns_row() == "2 - needs delivery"
+    expect deliver() == "1 delivered"
+    expect waiting_for("ann2") == whole_second
+    _ = open_unread("ann2")
+    expect deliver() == "1 unchanged" and anns_row() == "2 - up to date"
+  })
+}
+
+test "a message that wasn't the last that she read is only left out" with scenarios {
+  after_opening(_ => {
+    _ = send("## Days\n25\n")
+    bring(open_unread("ann")[0])
+    relocate("ann", "ann2")
+    expect deliver() == "1 unchanged" and anns_row() == "2 - up to date"
+  })
+}
+
+test "a message that turns up later counts again, whatever its flags" with scenarios {
+  after_opening(opened => {
+    relocate("ann", "ann2")
+    expect deliver() == "1 delivered"
+    moved = opened.replace("/ann/", "/ann2/").replace(":2,S", each(":2,S", ":2,"))
+    expect move(opened, moved)
+    expect deliver() == "1 withdrawn" and anns_row() == "1 - up to date"
+    expect send("## Days\n25\n") == "leave, version 2: 1 corrected\n"
+    expect read_file(moved) is not none
+  })
+}
