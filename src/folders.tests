@@ -1,0 +1,247 @@
+// People's folders change while their mail is opened, deleted and carried about. The model knows
+// where each message is, and calls none of the program's code.
+import random
+import server/scenarios { read_file, remove_file, write_file }
+import ./main
+import ./workplace { errata, files_in, make_maildir, move, send, text_of }
+
+const people = ["ann", "bo"]
+
+// A place in the list of Maildirs, which has each person's and then one that's nobody's.
+type Slot = Int where 0 <= it <= 2
+
+// Each applies to all of a Maildir's messages that it can, whoever they're addressed to.
+type Action = open | delete_unread | delete_opened
+
+type Event =
+  | reassign(Slot, Slot)  // only the staff list changes
+  | rename(Slot)          // the Maildir gets a new name, and the staff list follows it
+  | act(Slot, Action)
+  | carry(pick: u8, to: Slot)  // one message is moved to another Maildir
+  | revise
+  | deliver
+  | report
+
+data Message {
+  to: Text,
+  version: Int,
+  is_correction: Bool,
+  text: Text,
+  folder: Text?,                 // none once it's gone
+  file: Text,                    // its path in that folder
+  was_noticed: Bool = false,     // a run saw it opened
+  was_read: Bool = false,        // and saw it in its addressee's folder, then or later
+  is_stranded: Bool = false,     // their folder has changed, and no run has seen it in the new one
+  was_taken_back: Bool = false,  // it was withdrawn from their folder
+  is_owed: Bool = false,         // it was the last that they'd read when it was stranded
+}
+
+fn Message.path(self) -> Text? { "mail/{try @folder}/{@file}" }
+fn Message.is_marked(self) -> Bool { @file.ends_with("S") }
+fn Message.counts(self) -> Bool { @was_read and not @is_stranded }
+
+fn Message.is_waiting_in(self, folder: Str) -> Bool {
+  @folder == folder and not @is_marked() and not @was_noticed
+}
+
+fn Message.flag(edit self, flags: Str) {
+  from = @path() else return
+  @file = "{@file.cut(':').0.replace("new/", "cur/")}:2,{flags}"
+  expect @path() is some(to) and move(from, to)
+}
+
+fn Message.delete(edit self) {
+  remove_file(@path() else return)
+  @folder = none
+}
+
+data World {
+  folders: List<Text> = ["a", "b", "c"],
+  visited: List<Text> = ["a", "b", "c"],  // the folders as of the last run
+  messages: List<Message> = [],           // oldest first
+  version: Int = 0,
+}
+
+fn World.list_staff(self) {
+  var list = "name,address,folder,groups\n"
+  for slot, name in people { list.add("{name},{name}@example.com,{@folders[slot]},\n") }
+  write_file("hr/staff.csv", list)
+}
+
+// Catches up with what a run saw of one person's folder.
+fn World.notice(edit self, slot: Int) {
+  (name, folder) = (people[slot], copy @folders[slot])
+  counted = @messages.map(message => message.counts())
+  for edit message in @messages {
+    if message.folder == folder and message.is_marked() { message.was_noticed = true }
+    if message.to != name { continue }
+    if message.folder == folder {
+      (message.was_read, message.is_stranded, message.is_owed) = (message.was_noticed, false, false)
+    } else if folder != @visited[slot] {
+      message.is_stranded = true
+    }
+  }
+
+  last = @messages.find_last_where(message => message.to == name and message.was_read) else return
+  if counted[last] and @messages[last].is_stranded { @messages[last].is_owed = true }
+}
+
+// Catches up with a run, and fails the test if that touched what it mustn't.
+fn World.after_run(edit self, may_change_mail: Bool) {
+  for slot in 0..people.size { @notice(slot) }
+  @visited = @folders
+  for edit message in @messages {
+    path = message.path() else continue
+    if read_file(path) == message.text { continue }
+    slot = @folders.find_where(folder => message.is_waiting_in(folder))
+      else panic("{path} was opened, and has been removed or rewritten")
+    expect may_change_mail and slot < people.size and read_file(path) is none
+    (message.folder, message.was_taken_back) = (none, message.to == people[slot])
+  }
+
+  for slot, folder in @folders {
+    for path in files_in("{folder}/new") {
+      if @messages.any(message => message.path() == path) { continue }
+      (to, text) = (people[slot], text_of(path))
+      expect may_change_mail and text.contains("\nTo: {to}@") and text.contains(" {@version})\n")
+      @messages.push(Message {
+        to,
+        version: @version,
+        is_correction: text.contains("\nSubject: Correction: "),
+        text,
+        folder,
+        file: path.trim_prefix("mail/{folder}/"),
+      })
+    }
+  }
+}
+
+// The report's cells for a person's opened versions and status. Every other version has the same
+// text.
+fn World.cells(self, slot: Int) -> (Text, Text) {
+  (name, folder) = (people[slot], @folders[slot])
+  had = @messages.filter(message => {
+    message.to == name and not message.was_taken_back and not message.is_waiting_in(folder)
+  })
+
+  var opened = List<Text>()
+  for message in had {
+    if message.counts() { opened.push_unique("{message.version}") }
+  }
+
+  // A correction is no use to someone who's owed the whole notice.
+  is_owed = had.last_where(message => message.is_owed or not message.is_correction)?.is_owed == true
+  last = if is_owed or had.last()?.is_stranded == true { none } else { had.last() }
+  is_current = last is some(known) and known.version % 2 == @version % 2
+  is_sure = last is some(known) and known.was_read
+
+  status = match @messages.filter(message => message.is_waiting_in(folder)) {
+    [] if is_current => if is_sure { "up to date" } else { "deleted, perhaps unread" }
+    [next]
+      if not is_current
+        and (next.to, next.version, next.is_correction) == (name, @version, is_sure)
+        and @is_latest(next, had) => "yet to read"
+    else => "needs delivery"
+  }
+
+  (if opened.is_empty() { "-" } else { opened.join(", ") }, status)
+}
+
+fn World.is_latest(self, next: Message, had: [Message]) -> Bool {
+  @messages.last_where(message => message == next or had.has(message)) == next
+}
+
+fn World.after_sender(edit self) {
+  @after_run(may_change_mail: true)
+  for slot in 0..people.size { expect @cells(slot).1 != "needs delivery" }
+}
+
+fn World.check_report(edit self) {
+  ran = errata("report")
+  expect ran.exit_code == 0
+  @after_run(may_change_mail: false)
+  for slot in 0..people.size {
+    shown = ran.stdout.lines()[2 + slot].split_text("  ").filter(cell => not cell.is_blank())
+    expect ("{shown[1].trim()}", "{shown[3].trim()}") == @cells(slot)
+  }
+}
+
+fn World.apply(edit self, event: Event, step: Int) {
+  match event {
+    :reassign(one, other) => {
+      @folders.swap(one, other)
+      @list_staff()
+    }
+    :rename(slot) => {
+      expect move("mail/{@folders[slot]}", "mail/moved{step}")
+      for edit message in @messages {
+        if message.folder == @folders[slot] { message.folder = "moved{step}" }
+      }
+
+      @folders[slot] = "moved{step}"
+      @list_staff()
+    }
+    :act(slot, action) => for edit message in @messages {
+      if message.folder != @folders[slot] { continue }
+      match (action, message.is_marked()) {
+        (:open, false) => message.flag("S")
+        (:delete_unread, false) | (:delete_opened, true) => message.delete()
+        else => {}
+      }
+    }
+    :carry(pick, slot) => {
+      edit message = @messages[max(@messages.size - 1 - Int(pick % 6), 0)]
+      from = message.path() else return
+      message.folder = @folders[slot]
+      expect message.path() is some(to) and move(from, to)
+    }
+    :revise => {
+      @version += 1
+      _ = send("## Days\n{@version % 2}\n")
+      @after_sender()
+    }
+    :deliver => {
+      expect errata("deliver").exit_code == 0
+      @after_sender()
+    }
+    :report => @check_report()
+  }
+}
+
+fn play(events: [Event]) {
+  scenarios.run(main.main, autostart: false, () => {
+    var world = World {}
+    for folder in world.folders { make_maildir(folder) }
+    world.list_staff()
+    world.apply(:revise, 0)
+    for step, event in events { world.apply(event, step) }
+    for event in [Event.report, :deliver, :report] { world.apply(event, 0) }
+  })
+}
+
+test "an opened message is kept, and counts only once it has been in its reader's present folder" (
+  events: List<Event>,
+) with scenarios {
+  set_time_limit(120s)
+  play(events)
+}
+
+test "the same holds through many changes of folder" (seed: u32) with scenarios {
+  set_time_limit(120s)
+  var rng = random.new(seed), events = List<Event>()
+  for _ in 0..50 {
+    slot = rng.below(3)
+    events.push(match rng.below(16) {
+      0 => :reassign(slot, rng.below(3))
+      1..=2 => :rename(slot)
+      3..=5 => :act(slot, :open)
+      6..=7 => :act(slot, Action.all[rng.below(Action.all.size)])
+      8..=9 => :carry(u8(rng.below(6)), slot)
+      10..=11 => :revise
+      12 => :deliver
+      else => :report
+    })
+  }
+
+  play(events)
+}
