@@ -4,13 +4,13 @@
 None.
 
 ## Rules that must always hold
-1. A message that I've opened is never removed or rewritten, and nor is any of my other mail.
+1. A message that I've opened is never removed or rewritten, and nor is any of my other mail. That holds however often my folder changes.
 2. Once the senders finish, I have at most one unread message for each notice.
 3. What I've opened, together with that unread message, gives me the newest version of every section that applies to me.
 4. A correction has only what changed since the version that I opened. If nothing changed for me, I get none.
 5. I'm never sent the text of a section that doesn't apply to me.
 6. Senders that run together, or are killed and run again, break none of these rules.
-7. The report says that I opened a version only if I did.
+7. The report says that I opened a version only if I did. It never says that I opened a message that was left in a folder that's no longer mine.
 
 ## Other rules
 - A message is unread while it has its delivered name in new/, or a Maildir name (`:2,`) without the flags S (seen), R (replied) and P (passed on). Any other rename counts as opening it, including a move to cur/ with no `:2,`.
@@ -27,6 +27,8 @@ None.
 - A mail program that gives a message a wholly new name has, as far as we can tell, deleted it.
 - A message that vanishes while a sender is moving it may never have arrived, so the whole notice is sent again.
 - If the staff list gives someone another folder, the letters that came along count as before. If their last one isn't there, and no run saw it opened, they get the whole notice again. The old folder is left as it is, unless it's now someone else's.
+- After a change of folder, an opened message still counts as opened only if it's in the new one when a run for its notice can first list that. Otherwise the report leaves it out. If it turns up in their folder later, it counts again, whatever its flags. With no change of folder, deleting an opened message loses nothing.
+- If the message that was left behind is the last that they'd read, they get the whole notice again, in place of any unread correction. They still get it if they open that correction before it can be withdrawn.
 - Someone who's taken off the staff list is no longer visited or reported, and their mail stays as it is.
 - A Maildir that's missing isn't created. That person fails, as does one whose Maildir keeps changing through 100 tries.
 - One person's failure holds up nobody else, and no other notice. Nor does a notice whose saved file is damaged hold up the others, though the exit code is then 2. A copy of that file under another name in notices/ counts as damaged.

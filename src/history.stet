@@ -13,12 +13,27 @@ pub type Fate =
   | deleted    // it was delivered, and was gone before we saw it opened
   | lost       // it vanished while it or its Maildir was moving, so it may never have arrived
 
+// Why an opened letter doesn't count since its person's folder changed. It keeps its fate, so that
+// it's never withdrawn if it turns up.
+pub type Absence =
+  | sought       // their new folder has yet to be listed
+  | left_behind  // it wasn't there
+  | left_last    // it wasn't there, and was the last that they'd opened
+
 pub data Letter {
   name: Text,
   version: Version,
   groups: List<Name>,      // the person's groups at the time, which chose its sections
   corrects: Text? = none,  // the name of the letter that it builds on, unless it's the whole notice
   fate: Fate,
+  absence: Absence? = none,
+}
+
+pub fn Letter.counts_as_opened(self) -> Bool { @fate is :opened and @absence is none }
+
+// Whether they differ only in what became of them.
+spec fn Letter.is_same_as(self, other: Letter) -> Bool {
+  self == Letter { ..other, fate: @fate, absence: @absence }
 }
 
 pub data History {
@@ -40,6 +55,14 @@ table next_fate(fate: Fate, seen: State?) -> Fate {
   _       | none          => fate
 }
 
+// A letter's new absence, once its person's folder has been listed.
+table next_absence(absence: Absence?, is_there: Bool, is_last: Bool) -> Absence? {
+  _             | true  | _     => none
+  some(:sought) | false | true  => :left_last
+  some(:sought) | false | false => :left_behind
+  _             | false | _     => absence
+}
+
 pub fn has_copy(found: [Copy], letter: Str, state: State) -> Bool {
   found.any(one => one.letter == letter and one.state() == state)
 }
@@ -54,19 +77,36 @@ fn furthest_state(found: [Copy], letter: Str) -> State? {
 // Returns the history with each letter's fate brought up to date from a listing of the Maildir.
 pub fn History.observe(self, found: [Copy]) -> History {
   claim result.letters.size == @letters.size
-  claim every index, letter in @letters {
-    result.letters[index] == Letter { ..letter, fate: result.letters[index].fate }
-  }
+  claim every index, letter in @letters { result.letters[index].is_same_as(letter) }
 
-  // A letter counts as opened once a copy has been seen opened, for good, and for no other reason.
+  // A letter is marked as opened once a copy has been seen opened, for good, and for no other
+  // reason.
   claim every index, letter in @letters {
     (result.letters[index].fate is :opened)
       == (letter.fate is :opened or has_copy(found, letter.name, :opened))
   }
 
+  // An opened letter counts if the reader can see it, whatever its flags, or if it counted before.
+  claim every index, letter in @letters {
+    result.letters[index].counts_as_opened()
+      == (letter.counts_as_opened()
+        or (result.letters[index].fate is :opened
+          and any one in found { one.letter == letter.name and one.place is not :tmp }))
+  }
+
+  // A letter is newly left behind only if it was expected. One listing settles that.
+  claim every index, letter in @letters {
+    result.letters[index].absence is not some(:sought)
+      and if result.letters[index].absence is not none
+          and result.letters[index].absence != letter.absence {
+            @expected().has(letter.name)
+          }
+  }
+
   // A letter is newly given up as deleted or lost only if it was expected, and has no file at all.
   claim every index, letter in @letters {
-    if result.letters[index].fate is :deleted | :lost and result.letters[index] != letter {
+    if result.letters[index].fate is :deleted | :lost
+        and result.letters[index].fate != letter.fate {
       @expected().has(letter.name) and every one in found { one.letter != letter.name }
     }
   }
@@ -77,11 +117,20 @@ pub fn History.observe(self, found: [Copy]) -> History {
       == (has_copy(found, letter.name, :unread) and result.letters[index].fate is not :opened)
   }
 
+  last_opened = @letters.last_where(letter => {
+    letter.fate is :opened or has_copy(found, letter.name, :opened)
+  })
+
   History {
     ..self,
-    letters: @letters.map(letter => Letter {
-      ..letter,
-      fate: next_fate(letter.fate, furthest_state(found, letter.name)),
+    letters: @letters.map(letter => {
+      seen = furthest_state(found, letter.name)
+      is_there = seen is some(:opened | :unread)
+      Letter {
+        ..letter,
+        fate: next_fate(letter.fate, seen),
+        absence: next_absence(letter.absence, is_there, letter.name == last_opened?.name),
+      }
     }),
   }
 }
@@ -92,9 +141,9 @@ pub fn History.for_folder(self, folder: Str) -> History {
   claim result.folder is some(now) and now == folder
   claim result.letters.size == @letters.size
 
-  // Only a fate can change, and never to or from opened.
+  // Only what became of a letter can change, and never to or from opened.
   claim every index, letter in @letters {
-    result.letters[index] == Letter { ..letter, fate: result.letters[index].fate }
+    result.letters[index].is_same_as(letter)
       and (result.letters[index].fate is :opened) == (letter.fate is :opened)
   }
 
@@ -105,9 +154,11 @@ pub fn History.for_folder(self, folder: Str) -> History {
       and if letter.fate is :deleted | :lost { result.letters[index].fate is :deleted | :lost }
   }
 
-  // Nobody is taken to have deleted a letter that went to another folder.
+  // Nobody is taken to have opened or deleted a letter that went to another folder.
   claim if @folder is some(earlier) and earlier != folder {
-    every letter in result.letters { next_fate(letter.fate, none) is not :deleted }
+    every letter in result.letters {
+      not letter.counts_as_opened() and next_fate(letter.fate, none) is not :deleted
+    }
   } else {
     result.letters == @letters
   }
@@ -118,23 +169,30 @@ pub fn History.for_folder(self, folder: Str) -> History {
     letters: @letters.map(letter => match letter.fate {
       :unread => Letter { ..letter, fate: :moving }
       :deleted => Letter { ..letter, fate: :lost }
+      :opened if letter.absence is none => Letter { ..letter, absence: :sought }
       else => letter
     }),
   }
 }
 
-// The letters whose absence from a listing would change their fate.
+// The letters whose absence from a listing would change what's known of them.
 pub fn History.expected(self) -> List<Text> {
   claim every letter in @letters {
-    if next_fate(letter.fate, none) != letter.fate { result.has(letter.name) }
+    if next_fate(letter.fate, none) != letter.fate or letter.absence is some(:sought) {
+      result.has(letter.name)
+    }
   }
 
   // Nobody waits for a letter that's already accounted for.
   claim every name in result {
-    any letter in @letters { letter.name == name and letter.fate is :moving | :unread }
+    any letter in @letters {
+      letter.name == name and (letter.fate is :moving | :unread or letter.absence is some(:sought))
+    }
   }
 
-  @letters.filter(letter => letter.fate is :moving | :unread).map(letter => letter.name)
+  @letters
+    .filter(letter => letter.fate is :moving | :unread or letter.absence is some(:sought))
+    .map(letter => letter.name)
 }
 
 pub fn History.with_fate(self, name: Str, fate: Fate) -> History {

@@ -57,6 +57,14 @@ pub fn is_waiting(one: Copy, found: [Copy], past: History) -> Bool {
     and not past.letters.any(letter => letter.name == one.letter and letter.fate is :opened)
 }
 
+// Whether someone may never have had a letter, or the one that it corrects. That one can be found
+// missing while its correction is unread, and opening the correction doesn't make up for it.
+pub fn is_in_doubt(letter: Letter, past: History) -> Bool {
+  letter.fate is :lost
+    or letter.absence is not none
+    or past.letters.any(base => base.name == letter.corrects and base.absence is some(:left_last))
+}
+
 pub type Need = nothing | whole | correction(to: Letter)
 
 // What the person needs to read, leaving aside any letter that's waiting for them.
@@ -64,23 +72,29 @@ pub fn need(past: History, versions: Versions, groups: [Name]) -> Need {
   // A correction builds on the last letter, only if that was surely opened and is out of date.
   claim if result is :correction(base) {
     last_read(past) == base
-      and base.fate is :opened
+      and base.counts_as_opened()
       and view_after(base, versions) != newest(versions).view(groups)
   }
 
-  // Someone who opened the last letter is never sent the whole notice again.
-  claim if last_read(past) is some(last) and last.fate is :opened { result is not :whole }
+  // Someone who opened the last letter is sent the whole notice again exactly when that letter, or
+  // the one that they'd last opened before it came, was left in another folder.
+  claim if last_read(past) is some(last) and last.fate is :opened {
+    (result is :whole)
+      == (last.absence is not none or any base in past.letters {
+        base.name == last.corrects and base.absence is some(:left_last)
+      })
+  }
 
   // Someone needs nothing exactly when they've already had all that applies to them.
   claim (result is :nothing) == match last_read(past) {
     none => newest(versions).view(groups).is_empty()
     some(last) =>
-      last.fate is not :lost and view_after(last, versions) == newest(versions).view(groups)
+      not is_in_doubt(last, past) and view_after(last, versions) == newest(versions).view(groups)
   }
 
   wanted = newest(versions).view(groups)
   last = last_read(past) else return if wanted.is_empty() { :nothing } else { :whole }
-  if last.fate is :lost { return :whole }
+  if is_in_doubt(last, past) { return :whole }
   if view_after(last, versions) == wanted { return :nothing }
   if last.fate is :opened { :correction(last) } else { :whole }
 }

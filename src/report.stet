@@ -21,13 +21,14 @@ data Row { opened: List<Version>, unread: List<Letter>, status: Status }
 
 fn opened_versions(past: History) -> List<Version> {
   claim every version: Version {
-    result.has(version)
-      == any letter in past.letters { letter.fate is :opened and letter.version == version }
+    result.has(version) == any letter in past.letters {
+      letter.fate is :opened and letter.absence is none and letter.version == version
+    }
   }
 
   var versions = List<Version>()
   for letter in past.letters {
-    if letter.fate is :opened { versions.push_unique(letter.version) }
+    if letter.counts_as_opened() { versions.push_unique(letter.version) }
   }
 
   versions
@@ -40,7 +41,7 @@ fn status_of(past: History, found: [Copy], versions: Versions, person: Person) -
   // Nobody is called up to date unless a letter that they opened has all of their newest sections.
   claim if result is :up_to_date {
     any letter in past.letters {
-      letter.fate is :opened and plan.view_after(letter, versions) == wanted
+      letter.counts_as_opened() and plan.view_after(letter, versions) == wanted
     }
   }
 
@@ -48,7 +49,7 @@ fn status_of(past: History, found: [Copy], versions: Versions, person: Person) -
   claim if not is_any_waiting {
     result == match plan.last_read(past) {
       none => if wanted.is_empty() { Status.unaffected } else { Status.undelivered }
-      some(last) => if last.fate is :lost or plan.view_after(last, versions) != wanted {
+      some(last) => if plan.is_in_doubt(last, past) or plan.view_after(last, versions) != wanted {
         Status.undelivered
       } else if last.fate is :opened {
         Status.up_to_date
