@@ -1,5 +1,5 @@
 // Ann's folder changes after a message to her was opened.
-import server/scenarios { read_file, remove_file }
+import server/scenarios { read_file, remove_file, write_file }
 import ./main
 import ./workplace {
   errata, hire, make_maildir, move, open_unread, relocate, send, text_of, unread_of, waiting_for,
@@ -107,5 +107,32 @@ test "a message that turns up later counts again, whatever its flags" with scena
     expect deliver() == "1 withdrawn" and anns_row() == "1 - up to date"
     expect send("## Days\n25\n") == "leave, version 2: 1 corrected\n"
     expect read_file(moved) is not none
+  })
+}
+
+test "a message that's marked unread again is kept when its folder is someone else's"
+    with scenarios {
+  after_opening(opened => {
+    unmarked = opened.trim_suffix("S")
+    expect move(opened, unmarked)
+    ann = each("ann,ann@example.com,ann2,\n", "")  // She moves, or she leaves.
+    write_file("hr/staff.csv", "name,address,folder,groups\nbo,bo@example.com,ann,\n{ann}")
+    _ = send("## Days\n25\n")
+    expect read_file(unmarked) is not none
+    expect errata("report").stdout.lines()[2] == "bo      -       2       yet to read"
+  })
+}
+
+test "so is one that was only seen opened while its folder was someone else's" with scenarios {
+  after_opening(_ => {
+    _ = send("## Days\n25\n")
+    list = text_of("hr/staff.csv")
+    write_file("hr/staff.csv", list.replace(",ann,", ",ann2,") + "bo,bo@example.com,ann,\n")
+    opened = open_unread("ann")[0]
+    expect errata("report").exit_code == 0
+    expect move(opened, opened.trim_suffix("S"))
+    if each(true, false) { write_file("hr/staff.csv", list) }
+    _ = send("## Days\n30\n")
+    expect read_file(opened.trim_suffix("S")) is not none
   })
 }
