@@ -1,5 +1,5 @@
-// People's folders change while their mail is opened, deleted and carried about. The model knows
-// where each message is, and calls none of the program's code.
+// People's folders change while their mail is opened, unmarked, deleted and carried about. The
+// model knows where each message is, and calls none of the program's code.
 import random
 import server/scenarios { read_file, remove_file, write_file }
 import ./main
@@ -11,7 +11,7 @@ const people = ["ann", "bo"]
 type Slot = Int where 0 <= it <= 2
 
 // Each applies to all of a Maildir's messages that it can, whoever they're addressed to.
-type Action = open | delete_unread | delete_opened
+type Action = open | unmark | delete_unread | delete_opened
 
 type Event =
   | reassign(Slot, Slot)  // only the staff list changes
@@ -185,6 +185,7 @@ fn World.apply(edit self, event: Event, step: Int) {
       if message.folder != @folders[slot] { continue }
       match (action, message.is_marked()) {
         (:open, false) => message.flag("S")
+        (:unmark, true) => message.flag("")
         (:delete_unread, false) | (:delete_opened, true) => message.delete()
         else => {}
       }
