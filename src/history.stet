@@ -39,6 +39,7 @@ spec fn Letter.is_same_as(self, other: Letter) -> Bool {
 pub data History {
   letters: List<Letter> = [],  // oldest first
   folder: Text? = none,        // the Maildir that their fates are from; early releases didn't say
+  strays: List<Text> = [],     // other people's letters that were found opened in their Maildir
 }
 
 pub History is Json { is_saved = true }
@@ -68,14 +69,18 @@ pub fn has_copy(found: [Copy], letter: Str, state: State) -> Bool {
 }
 
 // Of a letter's copies, the one that the reader got furthest with counts.
-fn furthest_state(found: [Copy], letter: Str) -> State? {
+fn furthest_state(found: [Copy], opened_elsewhere: [Text], letter: Str) -> State? {
   if has_copy(found, letter, :opened) { return :opened }
-  if has_copy(found, letter, :unread) { return :unread }
+  if has_copy(found, letter, :unread) {
+    return if opened_elsewhere.has(letter) { :opened } else { :unread }
+  }
+
   if has_copy(found, letter, :held) { :held } else { none }
 }
 
 // Returns the history with each letter's fate brought up to date from a listing of the Maildir.
-pub fn History.observe(self, found: [Copy]) -> History {
+// `opened_elsewhere` has those of its unread copies that other histories know were opened.
+pub fn History.observe(self, found: [Copy], opened_elsewhere: [Text] = []) -> History {
   claim result.letters.size == @letters.size
   claim every index, letter in @letters { result.letters[index].is_same_as(letter) }
 
@@ -83,7 +88,17 @@ pub fn History.observe(self, found: [Copy]) -> History {
   // reason.
   claim every index, letter in @letters {
     (result.letters[index].fate is :opened)
-      == (letter.fate is :opened or has_copy(found, letter.name, :opened))
+      == (letter.fate is :opened
+        or has_copy(found, letter.name, :opened)
+        or (has_copy(found, letter.name, :unread) and opened_elsewhere.has(letter.name)))
+  }
+
+  // Whoever a letter was for, it's never forgotten that it was opened.
+  claim every name in @strays { result.strays.has(name) }
+  claim every one in found {
+    if one.state() is :opened or (one.state() is :unread and opened_elsewhere.has(one.letter)) {
+      result.knows_opened(one.letter)
+    }
   }
 
   // An opened letter counts if the reader can see it, whatever its flags, or if it counted before.
@@ -118,13 +133,20 @@ pub fn History.observe(self, found: [Copy]) -> History {
   }
 
   last_opened = @letters.last_where(letter => {
-    letter.fate is :opened or has_copy(found, letter.name, :opened)
+    letter.fate is :opened or furthest_state(found, opened_elsewhere, letter.name) is some(:opened)
+  })
+
+  new_strays = found.map(one => one.letter).filter(name => {
+    not @letters.any(letter => letter.name == name)
+      and not @strays.has(name)
+      and furthest_state(found, opened_elsewhere, name) is some(:opened)
   })
 
   History {
     ..self,
+    strays: @strays + new_strays,
     letters: @letters.map(letter => {
-      seen = furthest_state(found, letter.name)
+      seen = furthest_state(found, opened_elsewhere, letter.name)
       is_there = seen is some(:opened | :unread)
       Letter {
         ..letter,
@@ -139,6 +161,7 @@ pub fn History.observe(self, found: [Copy]) -> History {
 // different one, their letters may have come along, or may have gone to someone else.
 pub fn History.for_folder(self, folder: Str) -> History {
   claim result.folder is some(now) and now == folder
+  claim result.strays == @strays
   claim result.letters.size == @letters.size
 
   // Only what became of a letter can change, and never to or from opened.
@@ -165,6 +188,7 @@ pub fn History.for_folder(self, folder: Str) -> History {
 
   if @folder is none or @folder == folder { return History { ..self, folder } }
   History {
+    ..self,
     folder,
     letters: @letters.map(letter => match letter.fate {
       :unread => Letter { ..letter, fate: :moving }
@@ -193,6 +217,15 @@ pub fn History.expected(self) -> List<Text> {
   @letters
     .filter(letter => letter.fate is :moving | :unread or letter.absence is some(:sought))
     .map(letter => letter.name)
+}
+
+pub fn History.knows_opened(self, name: Str) -> Bool {
+  @strays.has(name) or @letters.any(letter => letter.name == name and letter.fate is :opened)
+}
+
+// Whether it's no surprise to find this letter in the person's Maildir.
+pub fn History.accounts_for(self, name: Str) -> Bool {
+  @knows_opened(name) or @expected().has(name)
 }
 
 pub fn History.with_fate(self, name: Str, fate: Fate) -> History {

@@ -1,5 +1,6 @@
 // Ann's folder changes after a message to her was opened.
-import server/scenarios { read_file, remove_file, write_file }
+import io
+import server/scenarios { main_host, read_file, remove_file, write_file }
 import ./main
 import ./workplace {
   errata, hire, make_maildir, move, open_unread, relocate, send, text_of, unread_of, waiting_for,
@@ -134,5 +135,25 @@ test "so is one that was only seen opened while its folder was someone else's" w
     if each(true, false) { write_file("hr/staff.csv", list) }
     _ = send("## Days\n30\n")
     expect read_file(opened.trim_suffix("S")) is not none
+  })
+}
+
+test "someone else's letter isn't withdrawn while a history can't be read" with scenarios {
+  after_opening(opened => {
+    expect move(opened, opened.trim_suffix("S"))
+    history = main_host().run_function(() => io.list_names("hr/people/ann"))[0]
+    write_file("hr/people/ann/{history}", "damaged")
+    write_file("hr/people/notes.txt", "This isn't a person.")
+    write_file(
+      "hr/staff.csv",
+      "name,address,folder,groups\nbo,bo@example.com,ann,\ncy,cy@example.com,ann2,\n",
+    )
+    ran = errata("deliver")
+    expect (ran.exit_code, ran.stdout) == (1, "leave, version 1: 1 delivered, 1 failed\n")
+    expect ran.stderr.starts_with("errata: leave: bo: hr/people/ann/{history}: ")
+    expect read_file(opened.trim_suffix("S")) is not none
+
+    remove_file("hr/people/ann/{history}")
+    expect deliver() == "1 swapped, 1 unchanged"
   })
 }

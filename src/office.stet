@@ -40,6 +40,10 @@ fn Published.add(edit self, draft: Notice) {
 fn Office.staff_file(self) -> Path { "{@folder}/staff.csv" }
 fn Office.notice_file(self, name: Str) -> Path { "{@folder}/notices/{name}.json" }
 
+fn Office.history_file(self, snapshot: Snapshot, person: Str) -> Path {
+  "{@folder}/people/{person}/{snapshot.name}.{snapshot.tag}.json"
+}
+
 fn decode<T: Json + Owned>(path: Path, saved: [u8]) -> T {
   json.decode_saved<T>(saved) catch e { fail BadFile { path: "{path}", why: "{e}" } }
 }
@@ -156,7 +160,7 @@ pub fn Office.take_turn(self, snapshot: Snapshot, person: Person) -> Record? {
   lock = io.lock("{folder}/")
   if @stamp(snapshot.name) != snapshot.stamp { return none }
 
-  path: Path = "{folder}/{snapshot.name}.{snapshot.tag}.json"
+  path = @history_file(snapshot, person.name)
   past = decode<History>(path, io.read(path)) catch io.Error { reason: :missing, .. } {
     History { folder: person.folder }
   }
@@ -171,6 +175,21 @@ pub fn Office.take_turn(self, snapshot: Snapshot, person: Person) -> Record? {
   var record = Record { history: past, path, _lock: lock }
   record.save(record.history.for_folder(person.folder))
   record
+}
+
+// Every letter of a notice that anyone's history has as opened, even if they've left. It takes no
+// lock, since a history is saved whole, and never forgets an opened letter.
+pub fn Office.opened_letters(self, snapshot: Snapshot) -> Set<Text> {
+  var names = Set<Text>()
+  for person in io.list_names("{@folder}/people") {
+    path = @history_file(snapshot, person)
+    saved = io.read(path) catch io.Error { reason: :missing | :not_folder, .. } { continue }
+    past = decode<History>(path, saved)
+    names.extend(past.strays)
+    names.extend(past.letters.filter(letter => letter.fate is :opened).map(letter => letter.name))
+  }
+
+  names
 }
 
 pub fn Record.save(edit self, take updated: History) {

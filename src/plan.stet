@@ -48,13 +48,12 @@ pub fn is_waiting(one: Copy, found: [Copy], past: History) -> Bool {
   claim result
     == (one.state() is :unread
       and (every other in found { other.letter != one.letter or other.state() is not :opened })
-      and (every letter in past.letters {
-        letter.name != one.letter or letter.fate is not :opened
-      }))
+      and (every letter in past.letters { letter.name != one.letter or letter.fate is not :opened })
+      and not past.strays.has(one.letter))
 
   one.state() is :unread
     and not has_copy(found, one.letter, :opened)
-    and not past.letters.any(letter => letter.name == one.letter and letter.fate is :opened)
+    and not past.knows_opened(one.letter)
 }
 
 // Whether someone may never have had a letter, or the one that it corrects. That one can be found
@@ -124,6 +123,7 @@ pub fn next_step(past: History, found: [Copy], versions: Versions, groups: [Name
       and (every letter in past.letters {
         letter.name != taken.letter or letter.fate is not :opened
       })
+      and not past.strays.has(taken.letter)
   }
 
   // A letter is sent only when none is waiting, and it's the one that the person needs.

@@ -8,6 +8,7 @@ import ./office { Office, Record, Snapshot }
 import ./plan { Versions }
 import ./rounds
 import ./staff { Person }
+import ./strays
 
 table Status  | words: Str {
   up_to_date  | "up to date"
@@ -68,7 +69,13 @@ fn status_of(past: History, found: [Copy], versions: Versions, person: Person) -
 }
 
 // What's seen is saved, so that a letter still counts as opened after its reader deletes it.
-fn visit(maildir: Maildir, edit record: Record, snapshot: Snapshot, person: Person) -> Row {
+fn visit(
+  desk: Office,
+  maildir: Maildir,
+  edit record: Record,
+  snapshot: Snapshot,
+  person: Person,
+) -> Row {
   // The row comes from a listing that waited for every letter that was expected, and is saved.
   claim before Maildir.find(_, tag, awaited) {
     tag == snapshot.tag and awaited == (old record).history.expected()
@@ -76,13 +83,15 @@ fn visit(maildir: Maildir, edit record: Record, snapshot: Snapshot, person: Pers
 
   claim if succeeds {
     last Maildir.find returned found
-      and record.history == (old record).history.observe(found)
+      and last strays.opened_elsewhere returned elsewhere
+      and record.history == (old record).history.observe(found, elsewhere)
       and result.opened == opened_versions(record.history)
       and result.status == status_of(record.history, found, snapshot.versions, person)
   }
 
   found = maildir.find(snapshot.tag, record.history.expected())
-  record.save(record.history.observe(found))
+  elsewhere = strays.opened_elsewhere(desk, snapshot, record.history, found)
+  record.save(record.history.observe(found, elsewhere))
   Row {
     opened: opened_versions(record.history),
     unread: record.history.letters.filter(letter => letter.fate is :unread),
@@ -116,9 +125,11 @@ pub fn make(desk: Office, mail: io.Folder, name: Str) -> Report {
 
   loop {
     snapshot = desk.snapshot(name)
-    visits = rounds.visit_everyone(desk, mail, snapshot, (person, maildir, edit record) => {
-      visit(maildir, edit record, snapshot, person)
-    })
+    visits = with strays.Memo = strays.OpenedLetters {} {
+      rounds.visit_everyone(desk, mail, snapshot, (person, maildir, edit record) => {
+        visit(desk, maildir, edit record, snapshot, person)
+      })
+    }
 
     if not visits.any(result => result is :out_of_date) { return tabulate(snapshot, visits) }
   }

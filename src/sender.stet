@@ -8,6 +8,7 @@ import ./office { Office, Record, Snapshot, random_name }
 import ./plan
 import ./rounds
 import ./staff { Person }
+import ./strays
 
 // A reader who never stops renaming a letter mustn't hold a sender up for good.
 const max_steps = 100
@@ -29,7 +30,7 @@ pub data Summary {
 // those who are up to date.
 pub fn deliver(desk: Office, mail: io.Folder, name: Str) -> Summary {
   // Each person is visited in their own Maildir, with their own history.
-  claim before visit(maildir, record, _, person) {
+  claim before visit(_, maildir, record, _, person) {
     (any Maildir.open(_, folder) returned opened {
       folder == person.folder and identical(opened, maildir)
     })
@@ -48,9 +49,11 @@ pub fn deliver(desk: Office, mail: io.Folder, name: Str) -> Summary {
   var outcomes = Map<Text, Outcome>()
   loop {
     snapshot = desk.snapshot(name)
-    visits = rounds.visit_everyone(desk, mail, snapshot, (person, maildir, edit record) => {
-      visit(maildir, edit record, snapshot, person)
-    })
+    visits = with strays.Memo = strays.OpenedLetters {} {
+      rounds.visit_everyone(desk, mail, snapshot, (person, maildir, edit record) => {
+        visit(desk, maildir, edit record, snapshot, person)
+      })
+    }
 
     var failures = Map<Text, Text>()
     for index, person in snapshot.people {
@@ -73,7 +76,13 @@ pub fn deliver(desk: Office, mail: io.Folder, name: Str) -> Summary {
 // The order of the steps lets a later run finish from wherever this one is killed. A letter is
 // saved as moving before its file moves, and a held file is kept until its letter's fate has been
 // saved.
-fn visit(maildir: Maildir, edit record: Record, snapshot: Snapshot, person: Person) -> Outcome {
+fn visit(
+  desk: Office,
+  maildir: Maildir,
+  edit record: Record,
+  snapshot: Snapshot,
+  person: Person,
+) -> Outcome {
   // Nothing is withdrawn or sent unless the latest plan said so.
   claim before Maildir.withdraw(_, taken) { last plan.next_step returned :withdraw(taken) }
   claim before send(_, _, _, _, base) { last plan.next_step returned :send(base) }
@@ -112,6 +121,11 @@ fn visit(maildir: Maildir, edit record: Record, snapshot: Snapshot, person: Pers
     last History.expected(asked) returned _ and asked == past
   }
 
+  // Nothing is planned before the other histories have had their say about that listing.
+  claim before History.observe(past, found, elsewhere) {
+    last strays.opened_elsewhere(_, _, past, found) returned elsewhere
+  }
+
   claim before plan.next_step(past, found, versions, groups) {
     last Maildir.find returned found
       and last History.observe(_, found) returned past
@@ -122,7 +136,8 @@ fn visit(maildir: Maildir, edit record: Record, snapshot: Snapshot, person: Pers
   var has_withdrawn = false
   for _ in 0..max_steps {
     found = maildir.find(snapshot.tag, record.history.expected())
-    record.save(record.history.observe(found))
+    elsewhere = strays.opened_elsewhere(desk, snapshot, record.history, found)
+    record.save(record.history.observe(found, elsewhere))
     for one in found {
       if one.state() is :held { maildir.discard(one) }
     }
