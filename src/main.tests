@@ -179,6 +179,41 @@ test "a mistake in the input publishes nothing" with scenarios {
   })
 }
 
+// Checks that a draft is refused, and that every file in the office and the mail is as it was.
+fn expect_refused(draft: Str, why: Str) {
+  before = office_and_mail()
+  write_file("draft", draft)
+  expect errata("send draft") == CommandResult { exit_code: 2, stderr: "errata: draft: {why}\n" }
+  expect office_and_mail() == before and not before.is_empty()
+}
+
+fn office_and_mail() -> List<(Text, Text)> {
+  main_host().edit_disk(disk => {
+    disk.files
+      .filter((path, _) => path.contains("hr/") or path.contains("mail/"))
+      .map((path, contents) => (path, contents.utf8_lossy()))
+  })
+}
+
+const headers = "Notice: leave\nSubject: Leave\nFrom: hr@example.com\n"
+
+test "a group in the wrong brackets is refused" with scenarios {
+  after_first_version(() => {
+    (slip, line_number) = each(
+      ("## Pay (depot)", 6),
+      ("## Pay (Depot only)", 6),
+      ("## Pay \{DEPOT}", 6),
+      ("## Pay <depot.>", 6),
+      ("**Pay [Depot]**", 6),
+      ("## Pay [shop]\nFor [the\ndepot] alone:", 8),
+    )
+    expect_refused(
+      "{headers}## Days\n25\n{slip}\nA bonus.\n",
+      "line {line_number}: only a heading like '## Title [group]' restricts a section (found the group depot)",
+    )
+  })
+}
+
 test "a group that nobody is in gets a warning" with scenarios {
   after_first_version(() => {
     write_draft("draft", "## Keys [depto]\nAsk.\n")
