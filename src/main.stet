@@ -61,9 +61,11 @@ fn refuse(message: Str) -> Ending {
   :refused
 }
 
-fn read_draft(path: Path) -> Notice {
-  notice.parse(io.read_text(path)) catch notice.ParseError(e) {
-    fail BadFile { path: "{path}", why: "line {e.line_number}: {e.problem.message}" }
+fn read_draft(path: Path, people: [staff.Person]) -> Notice {
+  groups = Set.of(people.flat_map(person => person.groups))
+  notice.parse(io.read_text(path), groups) catch notice.ParseError(e) {
+    found = if e.group is some(group) { " (found the group {group})" } else { "" }
+    fail BadFile { path: "{path}", why: "line {e.line_number}: {e.problem.message}{found}" }
   }
 }
 
@@ -138,7 +140,7 @@ fn run(options: Options) -> Ending {
 
   match options.command {
     :send(file) => {
-      draft = read_draft(file.path())
+      draft = read_draft(file.path(), people)
       warn_of_empty_groups(draft, people)
       desk.publish(draft)
       deliver(desk, mail, draft.name)

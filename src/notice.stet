@@ -2,6 +2,7 @@
 import json { Json }
 import smtp
 import unicode
+import ./brackets
 
 // The name of a notice, a person or a group. It's safe as a file's name, and has one spelling.
 pub type Name = Text where is_name(it), "must be lower-case letters, digits, '.', '-' and '_'"
@@ -60,15 +61,17 @@ pub table Problem   | message: Str {
   bad_name          | "a name must be lower-case letters, digits, '.', '-' and '_'"
   bad_sender        | "expected an address, or a name and then an <address>"
   bad_heading       | "this looks like a heading, so expected '## Title' or '## Title [group, group]'"
+  misplaced_group   | "only a heading like '## Title [group]' restricts a section"
   repeated_heading  | "another section has this heading"
   empty_section     | "this section has no text"
   control_character | "the line has a control character"
 }
 
-pub data ParseError { line_number: Int, problem: Problem }
+// `group` is one of the staff list's, which the line has in brackets to no effect.
+pub data ParseError { line_number: Int, problem: Problem, group: Name? = none }
 
 // Reads a notice in the format that README.md describes.
-pub fn parse(text: Str) -> Notice {
+pub fn parse(text: Str, staff_groups: Set<Name> = Set()) -> Notice {
   lines = text.trim_prefix("\u{feff}").lines()
   for index, line in lines {
     if line.chars.any(is_control) { fail error_at(index, :control_character) }
@@ -77,7 +80,13 @@ pub fn parse(text: Str) -> Notice {
   var start = lines.find_where(line => line.starts_with("#")) else lines.size
   var notice = parse_headers(lines[..start])
   for index in start..lines.size {
-    if is_mistyped_heading(lines[index]) { fail error_at(index, :bad_heading) }
+    if is_mistyped_heading(lines[index]) {
+      fail error_at(
+        index,
+        :bad_heading,
+        brackets.group_in_text([lines[index]], staff_groups)?.group,
+      )
+    }
   }
 
   while start < lines.size {
@@ -86,6 +95,14 @@ pub fn parse(text: Str) -> Notice {
     if notice.sections.has(heading) { fail error_at(start, :repeated_heading) }
     body = tidy(lines[start + 1..end])
     if body.is_empty() { fail error_at(start, :empty_section) }
+    if groups.is_empty() and brackets.group_in_title(heading, staff_groups) is some(group) {
+      fail error_at(start, :misplaced_group, group)
+    }
+
+    if brackets.group_in_text(lines[start + 1..end], staff_groups) is some(mention) {
+      fail error_at(start + 1 + mention.line, :misplaced_group, mention.group)
+    }
+
     notice.sections[heading] = Section { groups, text: body }
     start = end
   }
@@ -98,8 +115,8 @@ fn is_control(char: Char) -> Bool {
   char != '\t' and (char < ' ' or char is '\u{7f}' | '\u{85}' | '\u{2028}' | '\u{2029}')
 }
 
-fn error_at(index: Int, problem: Problem) -> ParseError {
-  ParseError { line_number: index + 1, problem }
+fn error_at(index: Int, problem: Problem, group: Name? = none) -> ParseError {
+  ParseError { line_number: index + 1, problem, group }
 }
 
 fn next_heading(lines: [Str], from: Int) -> Int {

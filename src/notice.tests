@@ -50,19 +50,41 @@ test "a slip in a heading is refused, and doesn't open its section to everyone" 
   expect parse("{headers}## Booking\nAsk.\n{heading}\nSecret.\n") fails ParseError {
     line_number: 6,
     problem,
+    group: none,
   }
 }
 
 test "other mistakes are refused with their line" {
-  expect parse("") fails ParseError { line_number: 1, problem: :missing_header }
-  expect parse("Notice: ../x") fails ParseError { line_number: 1, problem: :bad_name }
-  expect parse("From: nobody") fails ParseError { line_number: 1, problem: :bad_sender }
-  expect parse(headers + "Hello.") fails ParseError { line_number: 4, problem: :unknown_header }
-  expect parse(headers + "Notice: b") fails ParseError { line_number: 4, problem: :repeated_header }
-  expect parse(headers + "## A\n\n") fails ParseError { line_number: 4, problem: :empty_section }
+  expect parse("") fails ParseError { line_number: 1, problem: :missing_header, group: none }
+  expect parse("Notice: ../x") fails ParseError { line_number: 1, problem: :bad_name, group: none }
+  expect parse("From: nobody") fails ParseError {
+    line_number: 1,
+    problem: :bad_sender,
+    group: none,
+  }
+
+  expect parse(headers + "Hello.") fails ParseError {
+    line_number: 4,
+    problem: :unknown_header,
+    group: none,
+  }
+
+  expect parse(headers + "Notice: b") fails ParseError {
+    line_number: 4,
+    problem: :repeated_header,
+    group: none,
+  }
+
+  expect parse(headers + "## A\n\n") fails ParseError {
+    line_number: 4,
+    problem: :empty_section,
+    group: none,
+  }
+
   expect parse("Subject: a\rBcc: b") fails ParseError {
     line_number: 1,
     problem: :control_character,
+    group: none,
   }
 }
 
@@ -88,6 +110,7 @@ test "a heading that lost its line's start, or was wrapped or marked up, is refu
   expect parse("{headers}## Booking\n{slip}\nSecret.\n") fails ParseError {
     line_number,
     problem: :bad_heading,
+    group: none,
   }
 }
 
@@ -118,6 +141,33 @@ test "ordinary brackets and hashes are text" {
   )
   draft = parse(headers.replace("Annual leave", "Leave [urgent]") + "## Booking\n{line}\n")
   expect draft.subject == "Leave [urgent]" and draft.view([]).values() == [line]
+}
+
+test "a group is only text in a link, in a heading that has groups, or outside such brackets" {
+  section = each(
+    "## Pay (monthly)\nAsk the [managers](https://example.com/list) first.",
+    "## Overtime (non-managers)\nTell your line (managers differ).",
+    "## Bonus (managers) [managers]\nA bonus.",
+    "## Teams (a) of < 5 managers (b)\nSee [1] for managers, and [2].",
+    "## Pay (managers\nAsk the [managers first.",
+    "## Pay\nAs in [\n## Rota\nAsk the managers] first.",
+  )
+  expect parse(headers + section, Set.of(["managers"])) == parse(headers + section)
+}
+
+test "a line that has a group in square brackets is refused with that group" {
+  (line, problem) = each(
+    ("For [Managers] only", Problem.misplaced_group),
+    ("For [managers](only", Problem.misplaced_group),
+    ("For ［managers］ only", Problem.misplaced_group),
+    ("Pay [managers]", Problem.bad_heading),
+    ("### Pay [Managers]", Problem.bad_heading),
+  )
+  expect parse("{headers}## Booking\n\nAsk.\n{line}\n", Set.of(["managers"])) fails ParseError {
+    line_number: 7,
+    problem,
+    group: some("managers"),
+  }
 }
 
 test "a sender's name keeps the quotes that are part of it" {
