@@ -214,6 +214,25 @@ test "a group in the wrong brackets is refused" with scenarios {
   })
 }
 
+test "a file that was cut short before its first section is refused" with scenarios {
+  after_first_version(() => {
+    _ = open_unread("ann")
+    (rest, line_number) = each(("", 4), ("\n", 5))
+    expect_refused(headers + rest, "line {line_number}: the notice has no section")
+  })
+}
+
+test "a version with no section that's already published is still delivered" with scenarios {
+  after_first_version(() => {
+    _ = open_unread("ann")
+    empty = `{"name":"leave","subject":"Leave","sender_address":"hr@example.com","sections":{}}`
+    saved = text_of("hr/notices/leave.json").trim_suffix("]}")
+    write_file("hr/notices/leave.json", "{saved},{empty}]}")
+    expect errata("deliver").stdout == "leave, version 2: 1 corrected, 1 withdrawn\n"
+    expect waiting_for("ann").ends_with("## No longer applies to you: Keys\n")
+  })
+}
+
 test "a group that nobody is in gets a warning" with scenarios {
   after_first_version(() => {
     write_draft("draft", "## Keys [depto]\nAsk.\n")
