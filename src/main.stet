@@ -31,6 +31,9 @@ claim never uses Maildir.release except [sender.send]
 claim never uses sender.send except [sender.visit]
 claim never uses sender.visit except [sender.deliver]
 
+// No version is published that would cancel a whole notice.
+claim before Office.publish(_, draft) { not draft.sections.is_empty() }
+
 // Sends policy notices to Maildir folders, swaps the unread copies and corrects the opened ones.
 data Options {
   office: cli.File,  // the folder that has staff.csv, where versions and histories are kept
@@ -132,6 +135,10 @@ fn run(options: Options) -> Ending {
       every name in names { deliver(name: name) called }
     }
   }
+
+  // A notice that's refused publishes nothing, and changes nobody's mail.
+  claim before Office.publish(_, published) { last read_draft returned published }
+  claim before sender.deliver(_) { options.command is :deliver(_) or Office.publish returned _ }
 
   // These come first, so that nothing is published if either is wrong.
   desk = Office { folder: options.office.path() }
