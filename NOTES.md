@@ -11,6 +11,7 @@
 5. I'm never sent the text of a section that doesn't apply to me.
 6. Senders that run together, or are killed and run again, break none of these rules.
 7. The report says that I opened a version only if I did. It never says that I opened a message that was left in a folder that's no longer mine.
+8. A notice that's refused publishes nothing and changes nobody's mail.
 
 ## Other rules
 - A message is unread while it has its delivered name in new/, or a Maildir name (`:2,`) without the flags S (seen), R (replied) and P (passed on). Any other rename counts as opening it, including a move to cur/ with no `:2,`.
@@ -34,4 +35,5 @@
 - A Maildir that's missing isn't created. That person fails, as does one whose Maildir keeps changing through 100 tries.
 - One person's failure holds up nobody else, but for that damaged history, and no other notice. Nor does a notice whose saved file is damaged hold up the others, though the exit code is then 2. A copy of that file under another name in notices/ counts as damaged.
 - A line that looks like a mistyped heading is refused, so that a restricted section can't become part of the one above it. That includes a line of text that ends with what could be groups, such as `[hr]` or `[sic]` but not `[1]`, one that has both a heading's hashes and square brackets, unless they're a link's, a heading behind an invisible character or with full-width brackets, and any line with a Unicode line break in it, such as U+2028.
+- Only `send` refuses a notice. A version that's already published is delivered, whatever `send` would say of it now.
 - A group in brackets is refused as README.md says. Brackets can nest, can be full-width, and in a section's text can span lines. One with no partner encloses nothing. A link is `]` followed at once by `(`, with a `)` later. A group whose name ends with a full stop is never a whole word.

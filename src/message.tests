@@ -10,7 +10,7 @@ fn written(letter: Letter, base: Letter?) -> Text {
     notice.parse(
       "{headers}## Days\n25\n## Hours\n9 to 5\n## Keys [depot]\nCode 1.\n## Pets\nNo.\n"
     ),
-    notice.parse(headers),
+    notice.Notice { ..notice.parse("{headers}## Days\n25\n"), sections: Map() },
   ]
   to = smtp.Address.parse("ann@example.com") else panic("that's an address")
   write(letter, base, versions, to, Moment.epoch())

@@ -95,9 +95,19 @@ fn Workplace.send(edit self, topic: Topic) {
     (notice.version, notice.sent) = (notice.version + 1, notice.text())
   }
 
-  headers = "Notice: {topic.name}\nSubject: {topic.name}\nFrom: hr@example.com\n"
-  write_file("draft", headers + notice.sent)
+  write_file("draft", headers(topic) + notice.sent)
   @run_sender("send draft", topic)
+}
+
+// A notice with no section is refused. The next run would show any change that it had made.
+fn send_nothing(topic: Topic) {
+  write_file("draft", headers(topic))
+  ran = errata("send draft")
+  expect (ran.exit_code, ran.stdout) == (2, "")
+}
+
+fn headers(topic: Topic) -> Text {
+  "Notice: {topic.name}\nSubject: {topic.name}\nFrom: hr@example.com\n"
 }
 
 fn Workplace.run_sender(edit self, command: Str, topic: Topic) {
@@ -126,6 +136,7 @@ fn Workplace.apply(edit self, event: Event) {
       @send(topic)
     }
     :remove(topic, heading) => {
+      if @notices[Int(topic)].sections.keys() == [heading] { return send_nothing(topic) }
       @notices[Int(topic)].sections.retain((other, _) => other != heading)
       @send(topic)
     }

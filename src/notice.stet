@@ -63,6 +63,7 @@ pub table Problem   | message: Str {
   bad_heading       | "this looks like a heading, so expected '## Title' or '## Title [group, group]'"
   misplaced_group   | "only a heading like '## Title [group]' restricts a section"
   repeated_heading  | "another section has this heading"
+  no_section        | "the notice has no section"
   empty_section     | "this section has no text"
   control_character | "the line has a control character"
 }
@@ -72,6 +73,8 @@ pub data ParseError { line_number: Int, problem: Problem, group: Name? = none }
 
 // Reads a notice in the format that README.md describes.
 pub fn parse(text: Str, staff_groups: Set<Name> = Set()) -> Notice {
+  claim if succeeds { not result.sections.is_empty() }
+
   lines = text.trim_prefix("\u{feff}").lines()
   for index, line in lines {
     if line.chars.any(is_control) { fail error_at(index, :control_character) }
@@ -107,6 +110,7 @@ pub fn parse(text: Str, staff_groups: Set<Name> = Set()) -> Notice {
     start = end
   }
 
+  if notice.sections.is_empty() { fail error_at(lines.size, :no_section) }
   notice
 }
 

@@ -177,11 +177,11 @@ test "a sender's name keeps the quotes that are part of it" {
     (`"Smith, Jane"`, "Smith, Jane"),
     (`"Jane \"JJ\" Smith"`, `Jane "JJ" Smith`),
   )
-  expect parse(headers.replace("Human Resources", written)).sender_name == name
+  expect parse(headers.replace("Human Resources", written) + body).sender_name == name
 }
 
 test "any name comes through when it's quoted as in a mail header" (parts: List<u8>) {
   name = parts.map(part => [`"`, `\`, "a", " ", ",", "<"][part % 6]).join("")
   quoted = name.replace(`\`, `\\`).replace(`"`, `\"`)
-  expect parse(headers.replace("Human Resources", "\"{quoted}\"")).sender_name == name
+  expect parse(headers.replace("Human Resources", "\"{quoted}\"") + body).sender_name == name
 }
