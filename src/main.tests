@@ -233,6 +233,26 @@ test "a version with no section that's already published is still delivered" wit
   })
 }
 
+test "a name of more than 200 characters is refused" with scenarios {
+  after_first_version(() => {
+    expect_refused(
+      headers.replace("leave", "a".repeat(each(201, 234))) + first,
+      "line 1: a notice's name can have at most 200 characters",
+    )
+    write_file("draft", headers.replace("leave", "a".repeat(200)) + first)
+    expect errata("send draft").stdout.ends_with("a, version 1: 2 delivered\n")
+  })
+}
+
+test "a longer name that's already published is still delivered" with scenarios {
+  after_first_version(() => {
+    name = "a".repeat(210)
+    saved = text_of("hr/notices/leave.json").replace("leave", name)
+    write_file("hr/notices/{name}.json", saved.replace(`"tag":"`, `"tag":"x`))
+    expect errata("deliver {name}") == CommandResult { stdout: "{name}, version 1: 2 delivered\n" }
+  })
+}
+
 test "a group that nobody is in gets a warning" with scenarios {
   after_first_version(() => {
     write_draft("draft", "## Keys [depto]\nAsk.\n")
