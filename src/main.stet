@@ -34,6 +34,9 @@ claim never uses sender.visit except [sender.deliver]
 // No version is published that would cancel a whole notice.
 claim before Office.publish(_, draft) { not draft.sections.is_empty() }
 
+// Nor is one whose name leaves too little room in the names of the office's files.
+claim before Office.publish(_, draft) { draft.name.size <= 200 }
+
 // Sends policy notices to Maildir folders, swaps the unread copies and corrects the opened ones.
 data Options {
   office: cli.File,  // the folder that has staff.csv, where versions and histories are kept
