@@ -12,6 +12,9 @@ pub fn is_name(text: Str) -> Bool {
     and text.bytes.all(byte => byte is 'a'..='z' | '0'..='9' | '.' | '-' | '_')
 }
 
+// For a new version's name. Name itself has no limit, since longer ones have been published.
+const max_name_size = 200
+
 // A section with no groups is for everyone.
 pub data Section { groups: List<Name> = [], text: Text }
 
@@ -59,6 +62,7 @@ pub table Problem   | message: Str {
   repeated_header   | "this header was already given"
   missing_header    | "'Notice:', 'Subject:' and 'From:' must all come before the first section"
   bad_name          | "a name must be lower-case letters, digits, '.', '-' and '_'"
+  long_name         | "a notice's name can have at most 200 characters"
   bad_sender        | "expected an address, or a name and then an <address>"
   bad_heading       | "this looks like a heading, so expected '## Title' or '## Title [group, group]'"
   misplaced_group   | "only a heading like '## Title [group]' restricts a section"
@@ -73,7 +77,9 @@ pub data ParseError { line_number: Int, problem: Problem, group: Name? = none }
 
 // Reads a notice in the format that README.md describes.
 pub fn parse(text: Str, staff_groups: Set<Name> = Set()) -> Notice {
-  claim if succeeds { not result.sections.is_empty() }
+  claim if succeeds {
+    not result.sections.is_empty() and result.name.size <= max_name_size
+  }
 
   lines = text.trim_prefix("\u{feff}").lines()
   for index, line in lines {
@@ -162,7 +168,11 @@ fn parse_headers(lines: [Str]) -> Notice {
     (key, some(rest)) = line.cut(':') else fail error_at(index, :unknown_header)
     value = rest.replace("\t", " ")
     match key {
-      "Notice" if name is none => name = Name.of(value.trim()) else fail error_at(index, :bad_name)
+      "Notice" if name is none => {
+        given = Name.of(value.trim()) else fail error_at(index, :bad_name)
+        if given.size > max_name_size { fail error_at(index, :long_name) }
+        name = given
+      }
       "Subject" if subject is none => if not value.is_blank() { subject = value.trim() }
       "From" if sender is none => {
         sender = parse_sender(value.trim()) else fail error_at(index, :bad_sender)
