@@ -171,6 +171,17 @@ test "a letter that dodges a report's listings isn't taken for deleted" {
   }
 }
 
+test "an opened letter that dodges a new folder's listings isn't taken for left behind" {
+  leave_correction_unread()
+  move_all("cur", "cur", name => "{name}S")
+  expect anns_row() == "ann     1, 2    -       up to date"
+  history: Path = "hr/people/ann/{io.list_names("hr/people/ann")[0]}"
+  io.save(history, io.read_text(history).replace(`"folder":"ann"`, `"folder":"old"`))
+  with Dodges = Stamina { listings: each(0..=9) }, Fs = Dodger {} {
+    expect anns_row() == "ann     1, 2    -       up to date"
+  }
+}
+
 test "a letter that dodges listings after it wins a race isn't taken for lost" {
   leave_correction_unread()
   publish(30)

@@ -1,5 +1,6 @@
 // Ann's folder changes after a message to her was opened.
 import io
+import tasks
 import server/scenarios { main_host, read_file, remove_file, write_file }
 import ./main
 import ./workplace {
@@ -155,5 +156,42 @@ test "someone else's letter isn't withdrawn while a history can't be read" with 
 
     remove_file("hr/people/ann/{history}")
     expect deliver() == "1 swapped, 1 unchanged"
+  })
+}
+
+test "a history that the last release saved is checked against a new folder too" with scenarios {
+  after_opening(opened => {
+    history = main_host().run_function(() => io.list_names("hr/people/ann"))[0]
+    name = opened.trim_prefix("mail/ann/cur/").trim_suffix(":2,S")
+    saved = `{"letters":[{"name":"NAME","version":1,"groups":[],"fate":"opened"}],"folder":"old"}`
+    write_file("hr/people/ann/{history}", saved.replace("NAME", name))
+    (to, row) = each(
+      (opened.replace("/ann/", "/ann2/"), "- - needs delivery"),
+      (opened.trim_suffix("S"), "1 - up to date"),
+    )
+    expect move(opened, to)
+    expect anns_row() == row
+  })
+}
+
+test "she gets the whole notice once, if runs overlap or one is killed" with scenarios {
+  set_time_limit(120s)
+  after_opening(opened => {
+    _ = send("## Days\n25\n")
+    bring(unread_of("ann")[0])
+    relocate("ann", "ann2")
+    if each(true, false) {
+      _ = simulate(() => errata("deliver"))
+      expect errata("deliver").exit_code == 0
+    } else {
+      (first, second, report) = simulate(
+        only: [],
+        () => tasks.all(() => errata("deliver"), () => errata("deliver"), () => errata("report")),
+      )
+      expect [first, second, report].all(ran => ran.exit_code == 0)
+    }
+
+    expect waiting_for("ann2") == whole_second and anns_row() == "- 2 yet to read"
+    expect read_file(opened) is not none
   })
 }

@@ -47,6 +47,13 @@ half = STAFF // 2
 assert run("send", "draft") == f"leave, version 2: {half} swapped, {half} corrected\n"
 assert run("report").count("yet to read") == STAFF
 
+# A large draft's only group in brackets is on its last line.
+Path("hr/staff.csv").write_text(Path("hr/staff.csv").read_text().replace(",p0,", ",p0,managers"))
+lines = "Ask [the [managers](url) ([of [1] each\n" * 200_000
+Path("bad").write_text(Path("draft").read_text() + lines + "See [Managers].\n")
+refused = subprocess.run(ERRATA + ["send", "bad"], capture_output=True, text=True)
+assert refused.returncode == 2 and "line 200106: " in refused.stderr, refused.stderr
+
 # A listing of a large folder takes many system calls, and misses a file that's renamed between
 # them. A letter that's missed mustn't be taken for deleted.
 hire(["p0"])
@@ -58,3 +65,13 @@ for _ in range(10):
         time.sleep(0.001)
     assert "yet to read" in report.communicate()[0]
 assert len(os.listdir("mail/p0/cur")) == OTHER_MAIL + 1
+
+# Everyone is given another person's folder. Only the opened messages stay there.
+rows = "".join(f"{name},{name}@example.com,{names[n - 1]},\n" for n, name in enumerate(names))
+Path("hr/staff.csv").write_text("name,address,folder,groups\n" + rows)
+for name in names[1::2]:
+    (letter,) = Path("mail", name, "cur").iterdir()
+    letter.rename(str(letter).rstrip("S"))
+assert run("deliver") == f"leave, version 2: {STAFF} swapped\n"
+assert all(len(os.listdir(f"mail/{name}/cur")) == 1 for name in names[1::2])
+assert run("report").count("-       2       yet to read") == STAFF
