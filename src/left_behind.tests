@@ -195,3 +195,19 @@ test "she gets the whole notice once, if runs overlap or one is killed" with sce
     expect read_file(opened) is not none
   })
 }
+
+test "an opened message is kept if her folder was lent while she couldn't be visited"
+    with scenarios {
+  after_opening(_ => {
+    _ = send("## Days\n25\n")
+    list = text_of("hr/staff.csv")
+    ann = each("ann,ann@example.com,missing,\n", "")
+    write_file("hr/staff.csv", "name,address,folder,groups\nbo,bo@example.com,ann,\n{ann}")
+    opened = open_unread("ann")[0]
+    _ = errata("report")
+    expect move(opened, opened.trim_suffix("S"))
+    write_file("hr/staff.csv", list)
+    expect send("## Days\n30\n") == "leave, version 3: 1 corrected\n"
+    expect read_file(opened.trim_suffix("S")) is not none
+  })
+}
