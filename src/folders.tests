@@ -15,7 +15,8 @@ type Action = open | unmark | delete_unread | delete_opened
 
 type Event =
   | reassign(Slot, Slot)  // only the staff list changes
-  | rename(Slot)          // the Maildir gets a new name, and the staff list follows it
+  | rename(Slot)  // the Maildir gets a new name, and the staff list follows it
+  | lend(Slot)  // for one report, the staff list has only a stranger, who's given the Maildir
   | act(Slot, Action)
   | carry(pick: u8, to: Slot)  // one message is moved to another Maildir
   | revise
@@ -181,6 +182,18 @@ fn World.apply(edit self, event: Event, step: Int) {
       @folders[slot] = "moved{step}"
       @list_staff()
     }
+    :lend(slot) => {
+      write_file(
+        "hr/staff.csv",
+        "name,address,folder,groups\ncy,cy@example.com,{@folders[slot]},\n",
+      )
+      expect errata("report").exit_code == 0
+      for edit message in @messages {
+        if message.folder == @folders[slot] and message.is_marked() { message.was_noticed = true }
+      }
+
+      @list_staff()
+    }
     :act(slot, action) => for edit message in @messages {
       if message.folder != @folders[slot] { continue }
       match (action, message.is_marked()) {
@@ -232,7 +245,7 @@ test "the same holds through many changes of folder" (seed: u32) with scenarios 
   var rng = random.new(seed), events = List<Event>()
   for _ in 0..50 {
     slot = rng.below(3)
-    events.push(match rng.below(16) {
+    events.push(match rng.below(18) {
       0 => :reassign(slot, rng.below(3))
       1..=2 => :rename(slot)
       3..=5 => :act(slot, :open)
@@ -240,6 +253,7 @@ test "the same holds through many changes of folder" (seed: u32) with scenarios 
       8..=9 => :carry(u8(rng.below(6)), slot)
       10..=11 => :revise
       12 => :deliver
+      13..=14 => :lend(slot)
       else => :report
     })
   }
