@@ -1,7 +1,7 @@
 # Notes
 
 ## Open questions about the spec
-- **Should every run read everyone's history?** It doesn't, since that would slow each one. That leaves one case of rule 1 open. Ann's folder is given to Bo while she's off the list or her own can't be listed, and only then does a run see her message opened. She marks it unread and gets her folder back, before any run has listed another for her. It then counts as unread, as if no run had seen it, and can be swapped.
+None.
 
 ## Rules that must always hold
 1. A message that I've opened is never removed or rewritten, and nor is any of my other mail. That holds however often my folder changes.

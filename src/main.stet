@@ -17,6 +17,7 @@ claim never uses files except [
   Maildir.withdraw,
   Maildir.discard,
   Maildir.sync,
+  Office.note_stray,
   Office.publish,
   Office.snapshot,
   Office.take_turn,

@@ -3,6 +3,8 @@
 //     staff.csv                      written by hand
 //     notices/NOTICE.json            every version of a notice
 //     people/PERSON/NOTICE.TAG.json  a person's history of it; the folder is also their lock
+//     strays/LETTER/                 an empty folder, for a letter that was found opened in someone
+//                                    else's Maildir
 import codec
 import io
 import json { Json }
@@ -103,6 +105,7 @@ pub type Snapshot {
   pub readonly tag: Name,
   pub readonly versions: Versions,
   pub readonly people: List<Person>,
+  pub readonly strays: Set<Text>,
   stamp: Stamp,
 }
 
@@ -133,7 +136,8 @@ pub fn Office.snapshot(self, name: Str) -> Snapshot {
   // Its sender may have been killed before it synced. A power cut mustn't undo a version once it
   // has been mailed, or its number would be used again.
   io.sync_parent(path)
-  Snapshot { name, tag, versions, people: @staff(), stamp }
+  strays = io.list_names("{@folder}/strays") catch io.Error { reason: :missing, .. } { [] }
+  Snapshot { name, tag, versions, people: @staff(), strays: Set.of(strays), stamp }
 }
 
 // One person's history of one notice. Every other run stays out of their mail until it's dropped.
@@ -177,19 +181,25 @@ pub fn Office.take_turn(self, snapshot: Snapshot, person: Person) -> Record? {
   record
 }
 
-// Every letter of a notice that anyone's history has as opened, even if they've left. It takes no
-// lock, since a history is saved whole, and never forgets an opened letter.
+// Every letter of a notice that its own person's history has as opened, even if they've left. It
+// takes no lock, since a history is saved whole, and never forgets an opened letter.
 pub fn Office.opened_letters(self, snapshot: Snapshot) -> Set<Text> {
   var names = Set<Text>()
   for person in io.list_names("{@folder}/people") {
     path = @history_file(snapshot, person)
     saved = io.read(path) catch io.Error { reason: :missing | :not_folder, .. } { continue }
     past = decode<History>(path, saved)
-    names.extend(past.strays)
     names.extend(past.letters.filter(letter => letter.fate is :opened).map(letter => letter.name))
   }
 
   names
+}
+
+// The letter's own person may not be visited until after it's been marked unread again.
+pub fn Office.note_stray(self, letter: Str) {
+  claim never uses files except [io.make_folders]
+
+  io.make_folders("{@folder}/strays/{letter}")
 }
 
 pub fn Record.save(edit self, take updated: History) {

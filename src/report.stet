@@ -83,14 +83,14 @@ fn visit(
 
   claim if succeeds {
     last Maildir.find returned found
-      and last strays.opened_elsewhere returned elsewhere
+      and last strays.compare_notes returned elsewhere
       and record.history == (old record).history.observe(found, elsewhere)
       and result.opened == opened_versions(record.history)
       and result.status == status_of(record.history, found, snapshot.versions, person)
   }
 
   found = maildir.find(snapshot.tag, record.history.expected())
-  elsewhere = strays.opened_elsewhere(desk, snapshot, record.history, found)
+  elsewhere = strays.compare_notes(desk, snapshot, record.history, found)
   record.save(record.history.observe(found, elsewhere))
   Row {
     opened: opened_versions(record.history),
@@ -118,6 +118,7 @@ pub fn make(desk: Office, mail: io.Folder, name: Str) -> Report {
   claim never uses files except [
     files.read,
     Maildir.sync,
+    Office.note_stray,
     Office.snapshot,
     Office.take_turn,
     Record.save,

@@ -121,9 +121,9 @@ fn visit(
     last History.expected(asked) returned _ and asked == past
   }
 
-  // Nothing is planned before the other histories have had their say about that listing.
+  // Nothing is planned before that listing has been compared with what other visits saw.
   claim before History.observe(past, found, elsewhere) {
-    last strays.opened_elsewhere(_, _, past, found) returned elsewhere
+    last strays.compare_notes(_, _, past, found) returned elsewhere
   }
 
   claim before plan.next_step(past, found, versions, groups) {
@@ -136,7 +136,7 @@ fn visit(
   var has_withdrawn = false
   for _ in 0..max_steps {
     found = maildir.find(snapshot.tag, record.history.expected())
-    elsewhere = strays.opened_elsewhere(desk, snapshot, record.history, found)
+    elsewhere = strays.compare_notes(desk, snapshot, record.history, found)
     record.save(record.history.observe(found, elsewhere))
     for one in found {
       if one.state() is :held { maildir.discard(one) }

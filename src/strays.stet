@@ -1,5 +1,5 @@
 // A Maildir that changes hands can hold a letter that was opened and then marked unread again,
-// which only someone else's history knows about.
+// which only someone else's visit has seen.
 import ./copies { Copy }
 import ./history { History }
 import ./office { Office, Snapshot }
@@ -16,19 +16,25 @@ pub fn OpenedLetters.among(self, letters: [Text]) -> List<Text>? {
 
 pub fn OpenedLetters.keep(edit self, take names: Set<Text>) { @names = names }
 
-// Of the letters that look unread and that this history doesn't expect, returns those that any
-// history has as opened. Usually there are none to ask about, and it reads nothing.
-pub fn opened_elsewhere(
-  desk: Office,
-  snapshot: Snapshot,
-  past: History,
-  found: [Copy],
-) -> List<Text> {
-  unexpected = found
-    .filter(one => one.state() is :unread and not past.accounts_for(one.letter))
-    .map(one => one.letter)
-  if unexpected.is_empty() { return [] }
-  if Memo.among(unexpected) is some(opened) { return opened }
+// Notes the opened letters here that are someone else's, and returns those that look unread but
+// were seen opened on another visit.
+pub fn compare_notes(desk: Office, snapshot: Snapshot, past: History, found: [Copy]) -> List<Text> {
+  for one in found {
+    is_own = past.letters.any(letter => letter.name == one.letter)
+    if one.state() is :opened and not is_own and not snapshot.strays.has(one.letter) {
+      desk.note_stray(one.letter)
+    }
+  }
+
+  unread = found.filter(one => one.state() is :unread).map(one => one.letter)
+  unread.filter(letter => snapshot.strays.has(letter))
+    + opened_by_owner(desk, snapshot, unread.filter(letter => not past.accounts_for(letter)))
+}
+
+// Usually there's no letter to ask about, and no history is read.
+fn opened_by_owner(desk: Office, snapshot: Snapshot, letters: [Text]) -> List<Text> {
+  if letters.is_empty() { return [] }
+  if Memo.among(letters) is some(opened) { return opened }
   Memo.keep(desk.opened_letters(snapshot))
-  Memo.among(unexpected) else panic("they've just been read")
+  Memo.among(letters) else panic("they've just been read")
 }
