@@ -1,27 +1,29 @@
 # Notes
 
 ## Open questions about the spec
-None.
+- Who was "reminded after deleting"? I took it to be someone who was reminded while the report said `deleted, perhaps unread`. Someone who deleted one version, was sent the next, and was reminded of that unread one isn't owed the whole notice, so theirs is withdrawn if the change is undone.
+- Should a notice whose own subject begins with `Reminder: ` get another? For now it does, once, so that a reminder can be told from the first message.
 
 ## Rules that must always hold
 1. A message that I've opened is never removed or rewritten, and nor is any of my other mail. That holds however often my folder changes.
-2. Once the senders finish, I have at most one unread message for each notice.
+2. Once the senders finish, I have at most one unread message for each notice, reminder or not.
 3. What I've opened, together with that unread message, gives me the newest version of every section that applies to me.
 4. A correction has only what changed since the version that I opened. If nothing changed for me, I get none.
 5. I'm never sent the text of a section that doesn't apply to me.
 6. Senders that run together, or are killed and run again, break none of these rules.
 7. The report says that I opened a version only if I did. It never says that I opened a message that was left in a folder that's no longer mine.
 8. A notice that's refused publishes nothing and changes nobody's mail.
+9. However runs overlap, or are killed and run again, I'm never reminded when I'm up to date, within `--days` of my last message for that notice, or a fourth time running.
 
 ## Other rules
 - A message is unread while it has its delivered name in new/, or a Maildir name (`:2,`) without the flags S (seen), R (replied) and P (passed on). Any other rename counts as opening it, including a move to cur/ with no `:2,`.
 - A message that's marked unread again stays opened, if any run, even a report, saw it opened. If none did, nothing tells it from an unread one, and it's swapped.
 - If a section that someone has read stops applying to them, because it was removed or narrowed or they changed groups, they're told its heading and that it no longer applies, and none of its new text.
-- A message that disappears before any run saw it opened isn't sent again until that person's sections change, and then they get the whole notice. If that change is undone while it's unread, it's withdrawn.
+- A message that disappears before any run saw it opened isn't sent again until they're reminded or their sections change, and then they get the whole notice. If that change is undone while it's unread, it's withdrawn, unless they're owed the whole notice.
 - Only the inbox and Maildir++ subfolders are searched. An unread message that's filed anywhere else, such as Archive/cur, or left in a tmp/, counts as deleted. It stays there, and its reader gets the next version as well.
 - A name is one person for good, and their history stays with it. So a newcomer needs a new name, and not a leaver's.
 - An unread message is swapped at each new version, even if that person's sections are the same.
-- An unread message is withdrawn with no replacement if the change is undone, or if nothing in the notice applies to that person any more.
+- An unread message is withdrawn with no replacement if the change is undone, or if nothing in the notice applies to that person any more. The exception is someone who's owed the whole notice.
 - A new subject, sender or order of sections makes a new version, but no correction. Line endings and trailing spaces make neither.
 - When two senders publish at once, each gets its own version, and the later one is the newest.
 - An unread message that was filed in a subfolder or flagged as trash is swapped too, and the new one goes to the inbox.
@@ -37,3 +39,13 @@ None.
 - A line that looks like a mistyped heading is refused, so that a restricted section can't become part of the one above it. That includes a line of text that ends with what could be groups, such as `[hr]` or `[sic]` but not `[1]`, one that has both a heading's hashes and square brackets, unless they're a link's, a heading behind an invisible character or with full-width brackets, and any line with a Unicode line break in it, such as U+2028.
 - Only `send` refuses a notice. A version that's already published is delivered, whatever `send` would say of it now.
 - A group in brackets is refused as README.md says. Brackets can nest, can be full-width, and in a section's text can span lines. One with no partner encloses nothing. A link is `]` followed at once by `(`, with a `)` later. A group whose name ends with a full stop is never a whole word.
+
+## Other rules for reminders
+- `remind` does all that `deliver` does. Someone is due a reminder if the report would say `yet to read` or `deleted, perhaps unread`, and no message of that notice was delivered to them in the last N × 24 hours. N is from 0 to 365, and is 7 unless given.
+- A message's age comes from the time in its name, and counts from the end of that second. One that was later withdrawn or deleted still counts, and one that never left tmp/ doesn't. One that's dated in the future, or has no date, holds back every reminder but those of `--days 0`.
+- A run reminds someone of a notice once at most, and not if they needed delivery, even if that only meant withdrawing a message. If it starts again for a new version or staff list, it doesn't remind someone whose turn has already failed, since their message may have arrived.
+- A reminder is a new message in the inbox, in place of the unread one, with the same text and `Reminder: ` before its subject. Someone who opens the old one first gets none. If a run is killed or fails after withdrawing the old one, the next sends an ordinary message.
+- Someone who deleted theirs, even as it was being withdrawn, is reminded with the whole of the newest version. They're then owed the whole notice until they open it or delete it again, whatever later versions change. If the deleted message turns up opened, they're no longer owed it. If it turns up unread, it's withdrawn.
+- Only `remind` sends reminders. Once it's delivered, a reminder is a message like any other.
+- Each person has a count, for each notice, of the reminders that reached their folder. One that vanished while it was being delivered counts. At three they're left alone, and named in an `ask in person` line whenever they're due.
+- The count starts again when they first open one of their messages of that notice, when their latest is withdrawn and they need no other, or when their folder changes. A new version or a deletion doesn't restart it.
