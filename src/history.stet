@@ -6,10 +6,12 @@ import ./notice { Name }
 pub type Version = Int where it >= 1
 
 pub type Fate =
-  | moving  // saved before we deliver or withdraw it, in case we're killed
+  | sending  // saved before we deliver it, in case we're killed
+  | unsent   // its sender stopped before it was delivered
+  | moving   // saved before we withdraw it; early releases saved this for `sending` too
   | unread
   | opened
-  | withdrawn  // taken back unread, or never delivered
+  | withdrawn  // taken back unread; early releases saved this for `unsent` too
   | deleted    // it was delivered, and was gone before we saw it opened
   | lost       // it vanished while it or its Maildir was moving, so it may never have arrived
 
@@ -47,13 +49,14 @@ pub History is Json { is_saved = true }
 // A letter's new fate, from its last one and the state of its file, which is none if it has no
 // file.
 table next_fate(fate: Fate, seen: State?) -> Fate {
-  :opened | _             => :opened
-  _       | some(:opened) => :opened
-  _       | some(:unread) => :unread
-  _       | some(:held)   => :withdrawn
-  :moving | none          => :lost
-  :unread | none          => :deleted
-  _       | none          => fate
+  :opened             | _             => :opened
+  _                   | some(:opened) => :opened
+  _                   | some(:unread) => :unread
+  :sending or :unsent | some(:held)   => :unsent
+  _                   | some(:held)   => :withdrawn
+  :sending or :moving | none          => :lost
+  :unread             | none          => :deleted
+  _                   | none          => fate
 }
 
 // A letter's new absence, once its person's folder has been listed.
@@ -132,6 +135,13 @@ pub fn History.observe(self, found: [Copy], opened_elsewhere: [Text] = []) -> Hi
       == (has_copy(found, letter.name, :unread) and result.letters[index].fate is not :opened)
   }
 
+  // A letter is taken never to have arrived only if it's found in tmp/ before it's seen elsewhere.
+  claim every index, letter in @letters {
+    if result.letters[index].fate is :sending | :unsent {
+      letter.fate is :unsent or (letter.fate is :sending and has_copy(found, letter.name, :held))
+    }
+  }
+
   last_opened = @letters.last_where(letter => {
     letter.fate is :opened or furthest_state(found, opened_elsewhere, letter.name) is some(:opened)
   })
@@ -174,6 +184,7 @@ pub fn History.for_folder(self, folder: Str) -> History {
   // hear when it's undone.
   claim every index, letter in @letters {
     (result.letters[index].fate is :withdrawn) == (letter.fate is :withdrawn)
+      and (result.letters[index].fate is :unsent) == (letter.fate is :unsent)
       and if letter.fate is :deleted | :lost { result.letters[index].fate is :deleted | :lost }
   }
 
@@ -210,12 +221,15 @@ pub fn History.expected(self) -> List<Text> {
   // Nobody waits for a letter that's already accounted for.
   claim every name in result {
     any letter in @letters {
-      letter.name == name and (letter.fate is :moving | :unread or letter.absence is some(:sought))
+      letter.name == name
+        and (letter.fate is :sending | :moving | :unread or letter.absence is some(:sought))
     }
   }
 
   @letters
-    .filter(letter => letter.fate is :moving | :unread or letter.absence is some(:sought))
+    .filter(
+      letter => letter.fate is :sending | :moving | :unread or letter.absence is some(:sought)
+    )
     .map(letter => letter.name)
 }
 

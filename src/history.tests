@@ -18,6 +18,14 @@ test "after a crash, the file shows how far a move got" {
   expect fate_after(:moving, []) == :lost
 }
 
+test "a letter that never left tmp/ is told from one that was taken back" {
+  held = copies.held_copy("a")
+  expect fate_after(each(Fate.sending, Fate.unsent), [held]) == :unsent
+  expect fate_after(:unsent, []) == :unsent
+  expect fate_after(:sending, [unread]) == :unread
+  expect fate_after(:sending, []) == :lost
+}
+
 test "a reader who links and then unlinks can open a letter that we've just withdrawn" {
   expect fate_after(:moving, [copies.held_copy("a"), opened]) == :opened
 }

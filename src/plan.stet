@@ -37,7 +37,8 @@ pub fn last_read(past: History) -> Letter? {
   }
 
   claim if result is some(last) {
-    past.letters.has(last) and last.fate is not (:moving | :unread | :withdrawn)
+    past.letters.has(last)
+      and last.fate is not (:sending | :unsent | :moving | :unread | :withdrawn)
   }
 
   past.letters.last_where(letter => may_be_read(letter))

@@ -26,7 +26,7 @@ pub fn visit_everyone<T: Owned, E: Shown>(
       maildir = Maildir.open(mail, person.folder)
 
       // A run that was killed during a move may not have synced it, and we're about to rely on it.
-      if record.history.letters.any(letter => letter.fate is :moving) { maildir.sync() }
+      if record.history.letters.any(letter => letter.fate is :sending | :moving) { maildir.sync() }
       Visit<T>.done(visit(person, maildir, edit record))
     } catch e {
       :failed("{e}")

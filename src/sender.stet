@@ -74,8 +74,8 @@ pub fn deliver(desk: Office, mail: io.Folder, name: Str) -> Summary {
 }
 
 // The order of the steps lets a later run finish from wherever this one is killed. A letter is
-// saved as moving before its file moves, and a held file is kept until its letter's fate has been
-// saved.
+// saved as sending or moving before its file moves, and a held file is kept until its letter's fate
+// has been saved.
 fn visit(
   desk: Office,
   maildir: Maildir,
@@ -190,7 +190,7 @@ fn send(maildir: Maildir, edit record: Record, snapshot: Snapshot, person: Perso
       and last message.write(letter) returned _
       and last Record.save(_, saved) returned _
       and saved.letters == (old record).history.letters + [letter]
-      and letter.fate is :moving
+      and letter.fate is :sending
   }
 
   claim if succeeds { Maildir.release returned _ }
@@ -202,7 +202,7 @@ fn send(maildir: Maildir, edit record: Record, snapshot: Snapshot, person: Perso
     version: snapshot.versions.size,
     groups: person.groups,
     corrects: base?.name,
-    fate: :moving,
+    fate: :sending,
   }
 
   maildir.hold(letter.name, message.write(letter, base, snapshot.versions, person.address, now))
