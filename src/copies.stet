@@ -26,6 +26,9 @@ pub fn letter_name(now: Moment, tag: Str, unique: Str) -> Text {
   "{now.seconds()}.{tag}_{unique}{ending}"
 }
 
+// When a letter was written, in seconds since 1970. No rename or touch of its file changes that.
+pub fn second_of(letter: Str) -> Int? { letter.cut('.').0.to_int() }
+
 pub fn held_copy(letter: Str) -> Copy {
   claim result.path() == "tmp/{letter}.held"
 

@@ -10,6 +10,10 @@ test "a letter is recognized under its new name" {
   expect found.letter == letter and found.path() == ".Archive/cur/{letter},U=5:2,S"
 }
 
+test "a letter's name says when it was written" (now: Moment) {
+  expect second_of(letter_name(now, "tag", "one")) == now.seconds()
+}
+
 test "other mail isn't recognized" {
   name = each("17.other_one.errata", "17.tag_one.host", "17.M1P2.host:2,S", ".{letter}.swp", "")
   expect recognize("tag", "", :new, name) is none

@@ -22,6 +22,10 @@ pub type Absence =
   | left_behind  // it wasn't there
   | left_last    // it wasn't there, and was the last that they'd opened
 
+// Why a letter was sent, if its person needed no delivery.
+pub type Reminder =
+  | of_unread  // it took the place of an unread letter
+
 pub data Letter {
   name: Text,
   version: Version,
@@ -29,9 +33,13 @@ pub data Letter {
   corrects: Text? = none,  // the name of the letter that it builds on, unless it's the whole notice
   fate: Fate,
   absence: Absence? = none,
+  reminder: Reminder? = none,
 }
 
 pub fn Letter.counts_as_opened(self) -> Bool { @fate is :opened and @absence is none }
+
+// Whether it reached its person's folder, or may have.
+pub fn Letter.has_arrived(self) -> Bool { @fate is not (:sending | :unsent) }
 
 // Whether they differ only in what became of them.
 spec fn Letter.is_same_as(self, other: Letter) -> Bool {

@@ -4,6 +4,7 @@ import system
 import ./maildir { Maildir }
 import ./notice { Name, Notice }
 import ./office { BadFile, Office }
+import ./reminders { Days }
 import ./report
 import ./sender { Outcome }
 import ./staff
@@ -46,9 +47,16 @@ data Options {
 }
 
 type Command =
-  | send(file: cli.File)    // publish a notice's new version, and deliver it
-  | deliver(notice: Name?)  // bring everyone up to date, for one notice or for all
-  | report(notice: Name?)   // show who has opened which version
+  | send(file: cli.File)           // publish a notice's new version, and deliver it
+  | deliver(notice: Name?)         // bring everyone up to date, for one notice or for all
+  | remind(notice: Name?, Remind)  // deliver, and remind those who haven't opened it
+  | report(notice: Name?)          // show who has opened which version
+
+data Remind {
+  days: Days = 7,  // leave alone those who had a message in the last N days
+}
+
+Remind is cli.Cli { days as "--days N" }
 
 Options is cli.Cli {
   office as "--office DIR", mail as "--mail DIR", command as "COMMAND"
@@ -87,11 +95,11 @@ fn warn_of_empty_groups(draft: Notice, people: [staff.Person]) {
   }
 }
 
-fn deliver(desk: Office, mail: io.Folder, name: Str) -> Ending {
+fn deliver(desk: Office, mail: io.Folder, name: Str, remind_after: Days? = none) -> Ending {
   claim (result is :complete)
     == (last sender.deliver(_, _, name) returned summary and summary.failures.is_empty())
 
-  summary = sender.deliver(desk, mail, name) catch e { return refuse("{e}") }
+  summary = sender.deliver(desk, mail, name, remind_after) catch e { return refuse("{e}") }
   for person, why in summary.failures { complain("{name}: {person}: {why}") }
 
   var counts = List<Text>()
@@ -134,7 +142,7 @@ fn run(options: Options) -> Ending {
   }
 
   // No notice is skipped, whatever became of the earlier ones.
-  claim if options.command is :deliver(none) {
+  claim if options.command is :deliver(none) | :remind(none, _) {
     after Office.notice_names returned names {
       every name in names { deliver(name: name) called }
     }
@@ -142,7 +150,14 @@ fn run(options: Options) -> Ending {
 
   // A notice that's refused publishes nothing, and changes nobody's mail.
   claim before Office.publish(_, published) { last read_draft returned published }
-  claim before sender.deliver(_) { options.command is :deliver(_) or Office.publish returned _ }
+  claim before sender.deliver(_) {
+    options.command is :deliver(_) | :remind(_, _) or Office.publish returned _
+  }
+
+  // Only `remind` asks for reminders, and it waits as long as it was told to.
+  claim before sender.deliver(_, _, _, days) {
+    if options.command is :remind(_, remind) { days == remind.days } else { days is none }
+  }
 
   // These come first, so that nothing is published if either is wrong.
   desk = Office { folder: options.office.path() }
@@ -157,6 +172,8 @@ fn run(options: Options) -> Ending {
       deliver(desk, mail, draft.name)
     }
     :deliver(chosen) => for_each_notice(desk, chosen, name => deliver(desk, mail, name))
+    :remind(chosen, remind) =>
+      for_each_notice(desk, chosen, name => deliver(desk, mail, name, remind.days))
     :report(chosen) => for_each_notice(desk, chosen, name => print_report(desk, mail, name))
   }
 }

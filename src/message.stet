@@ -70,6 +70,8 @@ pub fn write(
     mail.text = whole_text(view, letter.version)
   }
 
+  if letter.reminder is not none { mail.subject = "Reminder: {mail.subject}" }
+
   // The id is only for the boundaries between parts, and a letter has one part.
   var written = ""
   mail.write(now, "errata-letter", edit written)

@@ -101,5 +101,6 @@ test "any notice that's accepted can be mailed" (
   }
 
   to = smtp.Address.parse("ann@example.com") else panic("that's an address")
-  expect write(sent(1), none, [draft], to, Moment.epoch()).contains("\nTo: ann@example.com\n")
+  letter = Letter { ..sent(1), reminder: each(none, some(:of_unread)) }
+  expect write(letter, none, [draft], to, Moment.epoch()).contains("\nTo: ann@example.com\n")
 }

@@ -1,11 +1,12 @@
 // Brings each person's Maildir up to the newest version of a notice.
 import io
 import ./copies { Copy }
-import ./history { Fate, History, Letter }
+import ./history { Fate, History, Letter, Reminder }
 import ./maildir { Maildir }
 import ./message
 import ./office { Office, Record, Snapshot, random_name }
 import ./plan
+import ./reminders { Days }
 import ./rounds
 import ./staff { Person }
 import ./strays
@@ -17,6 +18,7 @@ pub type Outcome =
   | delivered  // they got the whole notice
   | swapped    // they got it in place of an unread letter
   | corrected  // they got a correction, perhaps in place of an unread one
+  | reminded   // they got a reminder, perhaps in place of an unread letter
   | withdrawn  // they no longer need their unread letter
   | unchanged
 
@@ -27,8 +29,8 @@ pub data Summary {
 }
 
 // If the notice or the staff list changes on the way, this starts again, which does nothing to
-// those who are up to date.
-pub fn deliver(desk: Office, mail: io.Folder, name: Str) -> Summary {
+// those who are up to date. With `remind_after`, it also reminds those who are due.
+pub fn deliver(desk: Office, mail: io.Folder, name: Str, remind_after: Days? = none) -> Summary {
   // Each person is visited in their own Maildir, with their own history.
   claim before visit(_, maildir, record, _, person) {
     (any Maildir.open(_, folder) returned opened {
@@ -47,11 +49,15 @@ pub fn deliver(desk: Office, mail: io.Folder, name: Str) -> Summary {
   }
 
   var outcomes = Map<Text, Outcome>()
+
+  // Those whose mail an earlier round changed, or may have before it failed, aren't reminded.
+  var served = Set<Text>()
   loop {
     snapshot = desk.snapshot(name)
     visits = with strays.Memo = strays.OpenedLetters {} {
       rounds.visit_everyone(desk, mail, snapshot, (person, maildir, edit record) => {
-        visit(desk, maildir, edit record, snapshot, person)
+        days = if served.has(person.name) { none } else { remind_after }
+        visit(desk, maildir, edit record, snapshot, person, days)
       })
     }
 
@@ -59,6 +65,7 @@ pub fn deliver(desk: Office, mail: io.Folder, name: Str) -> Summary {
     for index, person in snapshot.people {
       invariant failures.is_empty() == every done in 0..index { visits[done] is not :failed(_) }
 
+      if visits[index] is not (:done(:unchanged) | :out_of_date) { _ = served.add(person.name) }
       match visits[index] {
         :done(:unchanged) => _ = outcomes.get_or_insert(person.name, :unchanged)
         :done(outcome) => outcomes[person.name] = outcome
@@ -82,9 +89,15 @@ fn visit(
   edit record: Record,
   snapshot: Snapshot,
   person: Person,
+  remind_after: Days?,
 ) -> Outcome {
-  // Nothing is withdrawn or sent unless the latest plan said so.
-  claim before Maildir.withdraw(_, taken) { last plan.next_step returned :withdraw(taken) }
+  // Nothing is withdrawn or sent unless the latest plan said so, or it makes way for a reminder.
+  claim before Maildir.withdraw(_, taken) {
+    last plan.next_step returned :withdraw(taken)
+      or (last plan.next_step(past, found) returned :rest
+        and last reminders.next_step(past, found) returned :replace(taken))
+  }
+
   claim before send(_, _, _, _, base) { last plan.next_step returned :send(base) }
   claim before send(sent_in, _, sent_from, sent_to, _) {
     identical(sent_in, maildir) and identical(sent_from, snapshot) and sent_to == person
@@ -133,7 +146,8 @@ fn visit(
       and groups == person.groups
   }
 
-  var has_withdrawn = false
+  var has_withdrawn = false, needed_delivery = false
+  var reminder: Reminder? = none
   for _ in 0..max_steps {
     found = maildir.find(snapshot.tag, record.history.expected())
     elsewhere = strays.compare_notes(desk, snapshot, record.history, found)
@@ -144,13 +158,14 @@ fn visit(
 
     match plan.next_step(record.history, found, snapshot.versions, person.groups) {
       :withdraw(stale) => {
-        // Whether we win or lose, the next listing says what became of it.
-        save_fate(edit record, stale.letter, :moving)
-        if maildir.withdraw(stale) { has_withdrawn = true }
+        needed_delivery = true
+        if withdraw(maildir, edit record, stale) { has_withdrawn = true }
       }
       :send(base) => {
-        send(maildir, edit record, snapshot, person, base)
-        return if base is not none {
+        send(maildir, edit record, snapshot, person, base, reminder)
+        return if reminder is not none {
+          :reminded
+        } else if base is not none {
           :corrected
         } else if has_withdrawn {
           :swapped
@@ -158,14 +173,43 @@ fn visit(
           :delivered
         }
       }
-      :rest => return if has_withdrawn { :withdrawn } else { :unchanged }
+      :rest => {
+        step = if remind_after is some(days) and not needed_delivery {
+          reminders.next_step(record.history, found, days, Clock.now())
+        } else {
+          :leave
+        }
+
+        match step {
+          :replace(waiting) => {
+            reminder = :of_unread
+            if withdraw(maildir, edit record, waiting) { has_withdrawn = true }
+          }
+          :leave => return if has_withdrawn { :withdrawn } else { :unchanged }
+        }
+      }
     }
   }
 
   fail maildir.busy()
 }
 
-fn send(maildir: Maildir, edit record: Record, snapshot: Snapshot, person: Person, base: Letter?) {
+// Whether we win or lose, the next listing says what became of it.
+fn withdraw(maildir: Maildir, edit record: Record, unread: Copy) -> Bool {
+  proved require unread.state() is :unread
+
+  save_fate(edit record, unread.letter, :moving)
+  maildir.withdraw(unread)
+}
+
+fn send(
+  maildir: Maildir,
+  edit record: Record,
+  snapshot: Snapshot,
+  person: Person,
+  base: Letter?,
+  reminder: Reminder?,
+) {
   // The message is the newest version's, for this person's groups and address.
   claim before message.write(letter, corrected, versions, to, _) {
     letter.groups == person.groups
@@ -173,6 +217,7 @@ fn send(maildir: Maildir, edit record: Record, snapshot: Snapshot, person: Perso
       and identical(versions, snapshot.versions)
       and corrected == base
       and letter.corrects == base?.name
+      and letter.reminder == reminder
       and to == person.address
   }
 
@@ -203,6 +248,7 @@ fn send(maildir: Maildir, edit record: Record, snapshot: Snapshot, person: Perso
     groups: person.groups,
     corrects: base?.name,
     fate: :sending,
+    reminder,
   }
 
   maildir.hold(letter.name, message.write(letter, base, snapshot.versions, person.address, now))

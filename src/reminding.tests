@@ -1,0 +1,163 @@
+// `remind`, run by the real main on a simulated machine.
+import server/scenarios { CommandResult, day, move_clock, read_file, write_file }
+import ./main
+import ./workplace {
+  errata, files_in, flag_unread, hire, make_folder, move, open_unread, send, text_of, unread_of,
+  waiting_for,
+}
+
+const first = "## Days\n20\n## Keys [depot]\nAsk.\n"
+const more_days = "## Days\n25\n## Keys [depot]\nAsk.\n"
+const new_keys = "## Days\n20\n## Keys [depot]\nCode 1.\n"
+
+// Bo, who isn't in the depot, has just been sent the first version.
+fn with_bo(scene: fn()) {
+  scenarios.run(main.main, autostart: false, () => {
+    hire([("bo", "")])
+    _ = send(first)
+    scene()
+  })
+}
+
+// What a command that succeeds prints after the notice's name and version.
+fn counts(command: Str) -> Text {
+  ran = errata(command)
+  expect (ran.exit_code, ran.stderr) == (0, "")
+  ran.stdout.cut(':').1?.trim() else panic("no summary")
+}
+
+fn remind_now() -> Text { counts("remind --days 0") }
+
+// A header of Bo's one unread message.
+fn header(name: Str) -> Text? {
+  [path] = unread_of("bo") else panic("Bo should have one unread message")
+  line = try text_of(path).lines().first_where(line => line.starts_with("{name}: "))
+  "{line.trim_prefix("{name}: ")}"
+}
+
+fn bos_row() -> Text {
+  errata("report").stdout.lines()[2].words().list()[1..].join(" ")
+}
+
+test "a reminder takes an unread message's place in the inbox, with the same text" with scenarios {
+  with_bo(() => {
+    (text, date, id) = (waiting_for("bo"), header("Date"), header("Message-ID"))
+    make_folder("mail/bo/.Later/cur")
+    flagged = flag_unread("bo", "FT")[0]
+    if each(true, false) {
+      expect move(flagged, flagged.replace("/cur/", "/.Later/cur/"))
+    }
+
+    for _ in 0..2 {
+      move_clock(day * 8)
+      expect errata(each("remind", "remind leave"))
+        == CommandResult { stdout: "leave, version 1: 1 reminded\n" }
+      expect header("Subject") == "Reminder: Leave (version 1)" and waiting_for("bo") == text
+      expect header("Date") != date and header("Message-ID") != id
+      expect files_in("bo/new").size == 1 and files_in("bo/.Later/cur").is_empty()
+    }
+  })
+}
+
+test "a correction's reminder replies to the same opened message" with scenarios {
+  with_bo(() => {
+    opened = open_unread("bo")[0]
+    _ = send(more_days)
+    (text, base) = (waiting_for("bo"), header("In-Reply-To"))
+    expect remind_now() == "1 reminded"
+    expect header("Subject") == "Reminder: Correction: Leave (version 2)"
+    expect waiting_for("bo") == text and header("In-Reply-To") == base and base is not none
+    expect read_file(opened) is not none
+  })
+}
+
+test "a reminder is due N days after the last message, however that's flagged" with scenarios {
+  with_bo(() => {
+    (command, days) = each(("remind", 7), ("remind --days 1", 1), ("remind --days=365 leave", 365))
+    for _ in 0..2 {
+      move_clock(day * days - 2s)
+      _ = flag_unread("bo", "F")
+      expect counts(command) == "1 unchanged"
+      move_clock(3s)
+      expect counts(command) == "1 reminded"
+    }
+  })
+}
+
+test "a message that's dated in the future holds back all but --days 0" with scenarios {
+  with_bo(() => {
+    move_clock(day * -30)
+    expect counts("remind") == "1 unchanged" and remind_now() == "1 reminded"
+    move_clock(day * 8)
+    expect counts("remind") == "1 unchanged"
+  })
+}
+
+test "any other number of days is refused, and nothing is delivered" with scenarios {
+  with_bo(() => {
+    hire([("bo", "depot")])
+    had = unread_of("bo")
+    ran = errata("remind --days {each("366", "-1", "1.5", "7d", "x", "", "99999999999999999999")}")
+    expect (ran.exit_code, ran.stdout) == (2, "") and ran.stderr.contains("--days")
+    expect unread_of("bo") == had
+  })
+}
+
+test "nobody is reminded who's up to date, or whom the notice doesn't apply to" with scenarios {
+  with_bo(() => {
+    if each(true, false) {
+      opened = open_unread("bo")[0]
+      expect bos_row() == "1 - up to date"
+      if each(true, false) { expect move(opened, opened.trim_suffix("S")) }
+    } else {
+      _ = send("## Keys [depot]\nAsk.\n")
+    }
+
+    had = unread_of("bo")
+    expect remind_now() == "1 unchanged" and unread_of("bo") == had
+  })
+}
+
+test "someone who needs delivery gets an ordinary message instead" with scenarios {
+  with_bo(() => {
+    hire([("ann", ""), ("bo", "depot")])
+    expect remind_now() == "1 delivered, 1 swapped" and header("Subject") == "Leave (version 1)"
+  })
+}
+
+test "remind fails as deliver does, and goes on to the other people and notices" with scenarios {
+  with_bo(() => {
+    write_file("other", "Notice: pay\nSubject: Pay\nFrom: hr@example.com\n## Day\nFriday\n")
+    expect errata("send other").exit_code == 0
+    hire([("ann", ""), ("bo", "")])
+    expect move("mail/ann", "mail/away")
+    ran = errata("remind --days 0")
+    summary = "version 1: 1 reminded, 1 failed\n"
+    expect (ran.exit_code, ran.stdout) == (1, "leave, {summary}pay, {summary}")
+    expect errata("remind travel").exit_code == 2
+  })
+}
+
+test "deliver and send leave a reminder alone until it's out of date" with scenarios {
+  with_bo(() => {
+    move_clock(day * 8)
+    expect counts("deliver") == "1 unchanged" and counts("remind") == "1 reminded"
+    had = unread_of("bo")
+    move_clock(day * 8)
+    expect counts("deliver") == "1 unchanged" and send(first) == "leave, version 1: 1 unchanged\n"
+    expect unread_of("bo") == had
+    expect send(new_keys) == "leave, version 2: 1 swapped\n"
+    expect header("Subject") == "Leave (version 2)" and counts("remind") == "1 unchanged"
+  })
+}
+
+test "a later correction builds on an opened reminder" with scenarios {
+  with_bo(() => {
+    _ = remind_now()
+    id = header("Message-ID")
+    _ = open_unread("bo")
+    expect bos_row() == "1 - up to date"
+    expect send(more_days) == "leave, version 2: 1 corrected\n"
+    expect header("Subject") == "Correction: Leave (version 2)" and header("In-Reply-To") == id
+  })
+}
