@@ -24,7 +24,8 @@ pub type Absence =
 
 // Why a letter was sent, if its person needed no delivery.
 pub type Reminder =
-  | of_unread  // it took the place of an unread letter
+  | of_unread         // it took the place of an unread letter
+  | of_deleted(Text)  // the letter of this name had been deleted
 
 pub data Letter {
   name: Text,

@@ -44,6 +44,10 @@ pub fn last_read(past: History) -> Letter? {
   past.letters.last_where(letter => may_be_read(letter))
 }
 
+fn since_last_read(past: History) -> [Letter] {
+  past.letters[(past.letters.find_last_where(letter => may_be_read(letter)) else -1) + 1..]
+}
+
 // A copy that the person has yet to open. One that they've marked unread again isn't waiting.
 pub fn is_waiting(one: Copy, found: [Copy], past: History) -> Bool {
   claim result
@@ -65,6 +69,25 @@ pub fn is_in_doubt(letter: Letter, past: History) -> Bool {
     or past.letters.any(base => base.name == letter.corrects and base.absence is some(:left_last))
 }
 
+// Whether someone was reminded after deleting a letter, and has read or deleted none since. If the
+// deleted one turns up opened, they didn't need the reminder.
+pub fn is_owed_whole(past: History) -> Bool {
+  claim result == any index, letter in past.letters {
+    letter.reminder is some(:of_deleted(deleted))
+      and letter.fate is :moving | :unread | :withdrawn
+      and not past.knows_opened(deleted)
+      and every later in index..past.letters.size {
+        past.letters[later].fate is not (:opened | :deleted | :lost)
+      }
+  }
+
+  since_last_read(past).any(letter => {
+    letter.reminder is some(:of_deleted(deleted))
+      and letter.has_arrived()
+      and not past.knows_opened(deleted)
+  })
+}
+
 pub type Need = nothing | whole | correction(to: Letter)
 
 // What the person needs to read, leaving aside any letter that's waiting for them.
@@ -77,10 +100,11 @@ pub fn need(past: History, versions: Versions, groups: [Name]) -> Need {
   }
 
   // Someone who opened the last letter is sent the whole notice again exactly when that letter, or
-  // the one that they'd last opened before it came, was left in another folder.
+  // the one that they'd last opened before it came, was left in another folder, or they're owed
+  // it after a reminder.
   claim if last_read(past) is some(last) and last.fate is :opened {
     (result is :whole)
-      == (last.absence is not none or any base in past.letters {
+      == (last.absence is not none or is_owed_whole(past) or any base in past.letters {
         base.name == last.corrects and base.absence is some(:left_last)
       })
   }
@@ -88,13 +112,14 @@ pub fn need(past: History, versions: Versions, groups: [Name]) -> Need {
   // Someone needs nothing exactly when they've already had all that applies to them.
   claim (result is :nothing) == match last_read(past) {
     none => newest(versions).view(groups).is_empty()
-    some(last) =>
-      not is_in_doubt(last, past) and view_after(last, versions) == newest(versions).view(groups)
+    some(last) => not is_in_doubt(last, past)
+      and not is_owed_whole(past)
+      and view_after(last, versions) == newest(versions).view(groups)
   }
 
   wanted = newest(versions).view(groups)
   last = last_read(past) else return if wanted.is_empty() { :nothing } else { :whole }
-  if is_in_doubt(last, past) { return :whole }
+  if is_in_doubt(last, past) or is_owed_whole(past) { return :whole }
   if view_after(last, versions) == wanted { return :nothing }
   if last.fate is :opened { :correction(last) } else { :whole }
 }
@@ -171,8 +196,8 @@ pub fn next_step(past: History, found: [Copy], versions: Versions, groups: [Name
   waiting = found.filter(one => is_waiting(one, found, past))
 
   // A letter that turns up behind a later one isn't kept, since opening it wouldn't count as last.
-  newer = (past.letters.find_last_where(letter => may_be_read(letter)) else -1) + 1
-  kept = past.letters[newer..].last_where(letter => {
+  newer = since_last_read(past)
+  kept = newer.last_where(letter => {
     waiting.any(one => one.letter == letter.name) and is_current(letter, needed, versions, groups)
   })
 

@@ -1,7 +1,7 @@
 // Decides whether to remind one person of a notice. It touches no file.
 import ./copies { Copy }
 import ./history { History, Letter }
-import ./plan { Versions }
+import ./plan
 
 // How long someone is left in peace after a letter.
 pub type Days = Int where 0 <= it <= 365, "must be a whole number from 0 to 365"
@@ -14,13 +14,21 @@ fn is_recent(letter: Letter, days: Days, now: Moment) -> Bool {
 }
 
 pub type Step =
-  | replace(Copy)  // withdraw this, and send what the plan then asks for as a reminder
+  | replace(Copy)            // withdraw this, and send what the plan then asks for as a reminder
+  | resend(deleted: Letter)  // send the whole notice as a reminder
   | leave
 
 // `past` has to have observed `found`, and the plan has to be at rest.
 pub fn next_step(past: History, found: [Copy], days: Days, now: Moment) -> Step {
   // Only a letter that's waiting is withdrawn.
   claim if result is :replace(taken) { found.has(taken) and plan.is_waiting(taken, found, past) }
+
+  // The whole notice goes again only to someone who deleted their last letter, and has no other.
+  claim if result is :resend(last) {
+    plan.last_read(past) == last
+      and last.fate is :deleted
+      and every one in found { not plan.is_waiting(one, found, past) }
+  }
 
   // Nobody is chased within `days` of any letter that reached them, whatever became of it.
   claim if result is not :leave and days > 0 {
@@ -35,6 +43,9 @@ pub fn next_step(past: History, found: [Copy], days: Days, now: Moment) -> Step 
     return :leave
   }
 
-  waiting = found.first_where(one => plan.is_waiting(one, found, past)) else return :leave
-  :replace(waiting)
+  if found.first_where(one => plan.is_waiting(one, found, past)) is some(waiting) {
+    return :replace(waiting)
+  }
+
+  if plan.last_read(past) is some(last) and last.fate is :deleted { :resend(last) } else { :leave }
 }

@@ -1,5 +1,5 @@
 // `remind`, run by the real main on a simulated machine.
-import server/scenarios { CommandResult, day, move_clock, read_file, write_file }
+import server/scenarios { CommandResult, day, move_clock, read_file, remove_file, write_file }
 import ./main
 import ./workplace {
   errata, files_in, flag_unread, hire, make_folder, move, open_unread, send, text_of, unread_of,
@@ -159,5 +159,73 @@ test "a later correction builds on an opened reminder" with scenarios {
     expect bos_row() == "1 - up to date"
     expect send(more_days) == "leave, version 2: 1 corrected\n"
     expect header("Subject") == "Correction: Leave (version 2)" and header("In-Reply-To") == id
+  })
+}
+
+fn delete_unread() { remove_file(unread_of("bo")[0]) }
+
+const whole_second =
+  "This is version 2 of this notice. It replaces any earlier one.\n\n## Days\n\n25\n"
+
+test "someone who deleted a correction is reminded with the whole notice" with scenarios {
+  with_bo(() => {
+    _ = open_unread("bo")
+    move_clock(day * 8)
+    _ = send(more_days)
+    delete_unread()
+    expect counts("remind") == "1 unchanged"
+    move_clock(day * 8)
+    expect counts("deliver") == "1 unchanged" and counts("remind") == "1 reminded"
+    expect header("Subject") == "Reminder: Leave (version 2)" and header("In-Reply-To") is none
+    expect counts("deliver") == "1 unchanged" and remind_now() == "1 reminded"
+    expect waiting_for("bo") == whole_second
+  })
+}
+
+test "they're owed it until they open it or delete it again" with scenarios {
+  with_bo(() => {
+    delete_unread()
+    expect send(new_keys) == "leave, version 2: 1 unchanged\n" and remind_now() == "1 reminded"
+    expect header("Subject") == "Reminder: Leave (version 2)"
+    for draft in [first, more_days, new_keys] { expect send(draft).ends_with(": 1 swapped\n") }
+    expect header("Subject") == "Leave (version 5)"
+    if each(true, false) { delete_unread() } else { _ = open_unread("bo") }
+    expect send(first) == "leave, version 6: 1 unchanged\n" and unread_of("bo").is_empty()
+  })
+}
+
+test "a deleted message that turns up settles the debt only if it was opened" with scenarios {
+  with_bo(() => {
+    _ = open_unread("bo")
+    _ = send(more_days)
+    correction = flag_unread("bo", "")[0]
+    expect move(correction, "aside") and remind_now() == "1 reminded"
+    is_opened = each(true, false)
+    expect move("aside", if is_opened { "{correction}S" } else { correction })
+    expect remind_now() == "1 withdrawn"
+    if is_opened {
+      expect bos_row() == "1, 2 - up to date"
+    } else {
+      expect header("Subject") == "Reminder: Leave (version 2)"
+    }
+  })
+}
+
+test "a reminder of an unread message is withdrawn when its change is undone" with scenarios {
+  with_bo(() => {
+    if each(true, false) { delete_unread() } else { _ = open_unread("bo") }
+    _ = send(more_days)
+    expect remind_now() == "1 reminded" and send(first) == "leave, version 3: 1 withdrawn\n"
+  })
+}
+
+test "a message that was withdrawn lately holds back a reminder" with scenarios {
+  with_bo(() => {
+    delete_unread()
+    move_clock(day * 8)
+    _ = send(more_days)
+    expect send(first) == "leave, version 3: 1 withdrawn\n" and counts("remind") == "1 unchanged"
+    move_clock(day * 8)
+    expect counts("remind") == "1 reminded"
   })
 }

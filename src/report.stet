@@ -50,7 +50,9 @@ fn status_of(past: History, found: [Copy], versions: Versions, person: Person) -
   claim if not is_any_waiting {
     result == match plan.last_read(past) {
       none => if wanted.is_empty() { Status.unaffected } else { Status.undelivered }
-      some(last) => if plan.is_in_doubt(last, past) or plan.view_after(last, versions) != wanted {
+      some(last) => if plan.is_in_doubt(last, past)
+          or plan.is_owed_whole(past)
+          or plan.view_after(last, versions) != wanted {
         Status.undelivered
       } else if last.fate is :opened {
         Status.up_to_date

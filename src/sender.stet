@@ -91,14 +91,20 @@ fn visit(
   person: Person,
   remind_after: Days?,
 ) -> Outcome {
-  // Nothing is withdrawn or sent unless the latest plan said so, or it makes way for a reminder.
+  // Nothing is withdrawn or sent unless the latest plan said so, or a reminder is due.
   claim before Maildir.withdraw(_, taken) {
     last plan.next_step returned :withdraw(taken)
       or (last plan.next_step(past, found) returned :rest
         and last reminders.next_step(past, found) returned :replace(taken))
   }
 
-  claim before send(_, _, _, _, base) { last plan.next_step returned :send(base) }
+  claim before send(_, _, _, _, base) {
+    last plan.next_step returned :send(base)
+      or (base is none
+        and last plan.next_step(past, found) returned :rest
+        and last reminders.next_step(past, found) returned :resend(_))
+  }
+
   claim before send(sent_in, _, sent_from, sent_to, _) {
     identical(sent_in, maildir) and identical(sent_from, snapshot) and sent_to == person
   }
@@ -184,6 +190,10 @@ fn visit(
           :replace(waiting) => {
             reminder = :of_unread
             if withdraw(maildir, edit record, waiting) { has_withdrawn = true }
+          }
+          :resend(deleted) => {
+            send(maildir, edit record, snapshot, person, none, some(:of_deleted(deleted.name)))
+            return :reminded
           }
           :leave => return if has_withdrawn { :withdrawn } else { :unchanged }
         }
