@@ -49,8 +49,9 @@ spec fn Letter.is_same_as(self, other: Letter) -> Bool {
 
 pub data History {
   letters: List<Letter> = [],  // oldest first
-  folder: Text? = none,        // the Maildir that their fates are from; early releases didn't say
-  strays: List<Text> = [],     // other people's letters that were found opened in their Maildir
+  folder: Text? = none,  // the Maildir that their fates are from; early releases didn't say
+  strays: List<Text> = [],  // other people's letters that were found opened in their Maildir
+  counted_from: Size = 0,  // how many letters there were when the count of reminders last started
 }
 
 pub History is Json { is_saved = true }
@@ -151,6 +152,16 @@ pub fn History.observe(self, found: [Copy], opened_elsewhere: [Text] = []) -> Hi
     }
   }
 
+  // The count of reminders starts again exactly when a letter is first seen opened.
+  claim result.counted_from
+    == if any index, letter in @letters {
+      letter.fate is not :opened and result.letters[index].fate is :opened
+    } {
+      @letters.size
+    } else {
+      @counted_from
+    }
+
   last_opened = @letters.last_where(letter => {
     letter.fate is :opened or furthest_state(found, opened_elsewhere, letter.name) is some(:opened)
   })
@@ -161,9 +172,15 @@ pub fn History.observe(self, found: [Copy], opened_elsewhere: [Text] = []) -> Hi
       and furthest_state(found, opened_elsewhere, name) is some(:opened)
   })
 
+  has_opened_one = @letters.any(letter => {
+    letter.fate is not :opened
+      and furthest_state(found, opened_elsewhere, letter.name) is some(:opened)
+  })
+
   History {
     ..self,
     strays: @strays + new_strays,
+    counted_from: if has_opened_one { @letters.size } else { @counted_from },
     letters: @letters.map(letter => {
       seen = furthest_state(found, opened_elsewhere, letter.name)
       is_there = seen is some(:opened | :unread)
@@ -206,10 +223,18 @@ pub fn History.for_folder(self, folder: Str) -> History {
     result.letters == @letters
   }
 
+  // The count of reminders starts again in another folder, and only there.
+  claim if @folder is some(earlier) and earlier != folder {
+    result.counted_from == @letters.size
+  } else {
+    result.counted_from == @counted_from
+  }
+
   if @folder is none or @folder == folder { return History { ..self, folder } }
   History {
     ..self,
     folder,
+    counted_from: @letters.size,
     letters: @letters.map(letter => match letter.fate {
       :unread => Letter { ..letter, fate: :moving }
       :deleted => Letter { ..letter, fate: :lost }
@@ -251,8 +276,13 @@ pub fn History.accounts_for(self, name: Str) -> Bool {
   @knows_opened(name) or @expected().has(name)
 }
 
+// The reminders that have reached this person since the count last started.
+pub fn History.reminder_count(self) -> Int {
+  @letters[@counted_from..].count(letter => letter.reminder is not none and letter.has_arrived())
+}
+
 pub fn History.with_fate(self, name: Str, fate: Fate) -> History {
-  claim result.letters.size == @letters.size
+  claim result.letters.size == @letters.size and result.counted_from == @counted_from
   claim every index, letter in @letters {
     result.letters[index] == if letter.name == name { Letter { ..letter, fate } } else { letter }
   }

@@ -111,6 +111,7 @@ fn deliver(desk: Office, mail: io.Folder, name: Str, remind_after: Days? = none)
   if not summary.failures.is_empty() { counts.push("{summary.failures.size} failed") }
   if counts.is_empty() { counts.push("nobody is on the staff list") }
   Console.print("{name}, version {summary.version}: {counts.join(", ")}")
+  for person in summary.overdue { Console.print("ask in person: {person}") }
   if summary.failures.is_empty() { :complete } else { :partial }
 }
 

@@ -173,6 +173,10 @@ pub fn Office.take_turn(self, snapshot: Snapshot, person: Person) -> Record? {
     fail BadFile { path: "{path}", why: "it has a version that the notice doesn't" }
   }
 
+  if past.counted_from > past.letters.size {
+    fail BadFile { path: "{path}", why: "it counts reminders from a letter that it doesn't have" }
+  }
+
   // The run that saved it may have been killed before it synced. If we discarded a withdrawn file
   // and a power cut then undid that save, the letter would look lost.
   io.sync_parent(path)

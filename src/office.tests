@@ -61,6 +61,15 @@ test "a history is kept between turns, and refused if it's ahead of its notice" 
   }
 }
 
+test "a history is refused if it counts reminders from beyond its letters" {
+  office = office_with_notice()
+  snapshot = office.snapshot("leave")
+  var record = office.anns_turn(snapshot) else panic("nothing has changed")
+  record.save(History { folder: "ann", counted_from: 1 })
+  _ = take record
+  expect office.anns_turn(snapshot) fails BadFile { .. }
+}
+
 test "notices that can't be listed aren't taken for none" {
   office = office_with_notice()
   Fs.list.answer_next(:failed(:denied))

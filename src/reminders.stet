@@ -6,6 +6,8 @@ import ./plan
 // How long someone is left in peace after a letter.
 pub type Days = Int where 0 <= it <= 365, "must be a whole number from 0 to 365"
 
+const max_reminders = 3
+
 // A name gives only the second, and the letter may be from the very end of it.
 fn is_recent(letter: Letter, days: Days, now: Moment) -> Bool {
   if days == 0 { return false }
@@ -16,10 +18,13 @@ fn is_recent(letter: Letter, days: Days, now: Moment) -> Bool {
 pub type Step =
   | replace(Copy)            // withdraw this, and send what the plan then asks for as a reminder
   | resend(deleted: Letter)  // send the whole notice as a reminder
+  | ask_in_person            // they're due a reminder, but have had their last
+  | restart_count            // their unread letter was withdrawn as no longer needed
   | leave
 
-// `past` has to have observed `found`, and the plan has to be at rest.
-pub fn next_step(past: History, found: [Copy], days: Days, now: Moment) -> Step {
+// `past` has to have observed `found`, and the plan has to be at rest. With no `remind_after`,
+// nobody is due.
+pub fn next_step(past: History, found: [Copy], remind_after: Days?, now: Moment) -> Step {
   // Only a letter that's waiting is withdrawn.
   claim if result is :replace(taken) { found.has(taken) and plan.is_waiting(taken, found, past) }
 
@@ -30,22 +35,46 @@ pub fn next_step(past: History, found: [Copy], days: Days, now: Moment) -> Step 
       and every one in found { not plan.is_waiting(one, found, past) }
   }
 
-  // Nobody is chased within `days` of any letter that reached them, whatever became of it.
-  claim if result is not :leave and days > 0 {
-    every letter in past.letters {
-      letter.fate is :sending | :unsent
+  // Nobody is chased unasked, or within those days of any letter that reached them.
+  claim if result is :replace(_) | :resend(_) | :ask_in_person {
+    remind_after is some(days) and every letter in past.letters {
+      days == 0
+        or letter.fate is :sending | :unsent
         or (copies.second_of(letter.name) is some(sent)
           and (sent + 1) * 1000 + days * 24 * 60 * 60 * 1000 <= now.ms())
     }
   }
 
+  // Nobody gets a fourth reminder, and nobody is given up on before their third.
+  claim if result is :replace(_) | :resend(_) { past.reminder_count() < 3 }
+  claim if result is :ask_in_person { past.reminder_count() >= 3 }
+
+  // The count goes on while a letter is waiting, or if the last to arrive was deleted.
+  claim if result is :restart_count {
+    (every one in found { not plan.is_waiting(one, found, past) })
+      and past.letters.last_where(letter => letter.has_arrived())?.fate == :withdrawn
+  }
+
+  count = past.reminder_count()
+  if count == 0 and remind_after is none { return :leave }
+
+  // This goes by the history, and not by what this run did, in case the run that did it was killed.
+  waiting = found.first_where(one => plan.is_waiting(one, found, past))
+  latest = past.letters.last_where(letter => letter.has_arrived())
+  if count > 0 and waiting is none and latest?.fate == :withdrawn { return :restart_count }
+
+  days = remind_after else return :leave
   if past.letters.any(letter => letter.has_arrived() and is_recent(letter, days, now)) {
     return :leave
   }
 
-  if found.first_where(one => plan.is_waiting(one, found, past)) is some(waiting) {
-    return :replace(waiting)
+  due: Step = if waiting is some(unread) {
+    :replace(unread)
+  } else if plan.last_read(past) is some(last) and last.fate is :deleted {
+    :resend(last)
+  } else {
+    return :leave
   }
 
-  if plan.last_read(past) is some(last) and last.fate is :deleted { :resend(last) } else { :leave }
+  if count < max_reminders { due } else { :ask_in_person }
 }

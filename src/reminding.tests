@@ -2,8 +2,8 @@
 import server/scenarios { CommandResult, day, move_clock, read_file, remove_file, write_file }
 import ./main
 import ./workplace {
-  errata, files_in, flag_unread, hire, make_folder, move, open_unread, send, text_of, unread_of,
-  waiting_for,
+  errata, files_in, flag_unread, hire, make_folder, make_maildir, move, open_unread, relocate, send,
+  text_of, unread_of, waiting_for,
 }
 
 const first = "## Days\n20\n## Keys [depot]\nAsk.\n"
@@ -227,5 +227,82 @@ test "a message that was withdrawn lately holds back a reminder" with scenarios 
     expect send(first) == "leave, version 3: 1 withdrawn\n" and counts("remind") == "1 unchanged"
     move_clock(day * 8)
     expect counts("remind") == "1 reminded"
+  })
+}
+
+fn remind_thrice() {
+  for _ in 0..3 { expect remind_now() == "1 reminded" }
+}
+
+const given_up = "1 unchanged\nask in person: bo"
+
+test "someone who's due a fourth reminder is left alone, and named" with scenarios {
+  with_bo(() => {
+    expect remind_now() == "1 reminded" and bos_row() == "- 1 yet to read (1 reminder)"
+    delete_unread()
+    expect bos_row() == "- - deleted, perhaps unread (1 reminder)" and remind_now() == "1 reminded"
+    expect send(more_days) == "leave, version 2: 1 swapped\n" and remind_now() == "1 reminded"
+    had = unread_of("bo")
+    expect remind_now() == given_up and unread_of("bo") == had
+    expect counts("remind") == "1 unchanged" and counts("deliver") == "1 unchanged"
+    delete_unread()
+    expect remind_now() == given_up and bos_row() == "- - deleted, perhaps unread (3 reminders)"
+    expect send(first) == "leave, version 3: 1 delivered\n" and remind_now() == given_up
+    hire([("bo", "depot")])
+    expect bos_row() == "- 3 needs delivery" and remind_now() == "1 swapped"
+  })
+}
+
+test "they're named under their own notice, in the staff list's order" with scenarios {
+  with_bo(() => {
+    hire([("cy", ""), ("ann", ""), ("bo", "")])
+    _ = errata("deliver")
+    for _ in 0..3 { expect remind_now() == "3 reminded" }
+    _ = open_unread("ann")
+    write_file("other", "Notice: pay\nSubject: Pay\nFrom: hr@example.com\n## Day\nFriday\n")
+    _ = errata("send other")
+    expect errata("remind --days 0") == CommandResult {
+      stdout: "leave, version 1: 3 unchanged\nask in person: cy\nask in person: bo\n"
+        + "pay, version 1: 3 reminded\n",
+    }
+  })
+}
+
+test "the count starts again when they open a message" with scenarios {
+  with_bo(() => {
+    remind_thrice()
+    _ = open_unread("bo")
+    if each(true, false) { expect bos_row() == "1 - up to date" }
+    _ = send(more_days)
+    expect bos_row() == "1 2 (correction) yet to read"
+    remind_thrice()
+    expect remind_now() == given_up
+  })
+}
+
+test "the count starts again when their unread message is no longer needed" with scenarios {
+  with_bo(() => {
+    way = each("opened", "deleted", "unaffected")
+    if way == "opened" { _ = open_unread("bo") }
+    if way == "deleted" { delete_unread() }
+    _ = send(more_days)
+    remind_thrice()
+    undone = if way == "unaffected" { "## Keys [depot]\nAsk.\n" } else { first }
+    expect send(undone) == "leave, version 3: 1 withdrawn\n" and not bos_row().contains("remind")
+    _ = send(more_days)
+    remind_thrice()
+    expect remind_now() == given_up
+  })
+}
+
+test "the count starts again when their folder changes, but no message gets older" with scenarios {
+  with_bo(() => {
+    remind_thrice()
+    if each(true, false) { expect move("mail/bo", "mail/bo2") } else { make_maildir("bo2") }
+    relocate("bo", "bo2")
+    _ = errata("deliver")
+    expect bos_row() == "- 1 yet to read" and counts("remind") == "1 unchanged"
+    remind_thrice()
+    expect remind_now() == given_up
   })
 }

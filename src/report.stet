@@ -18,7 +18,7 @@ table Status  | words: Str {
   undelivered | "needs delivery"
 }
 
-data Row { opened: List<Version>, unread: List<Letter>, status: Status }
+data Row { opened: List<Version>, unread: List<Letter>, status: Status, reminders: Int }
 
 fn opened_versions(past: History) -> List<Version> {
   claim every version: Version {
@@ -89,6 +89,7 @@ fn visit(
       and record.history == (old record).history.observe(found, elsewhere)
       and result.opened == opened_versions(record.history)
       and result.status == status_of(record.history, found, snapshot.versions, person)
+      and result.reminders == record.history.reminder_count()
   }
 
   found = maildir.find(snapshot.tag, record.history.expected())
@@ -98,6 +99,7 @@ fn visit(
     opened: opened_versions(record.history),
     unread: record.history.letters.filter(letter => letter.fate is :unread),
     status: status_of(record.history, found, snapshot.versions, person),
+    reminders: record.history.reminder_count(),
   }
 }
 
@@ -110,7 +112,9 @@ fn Row.cells(self) -> List<Text> {
     if letter.corrects is none { "{letter.version}" } else { "{letter.version} (correction)" }
   })
 
-  [cell(@opened.map(version => "{version}")), cell(unread), @status.words]
+  shows_count = @reminders > 0 and @status is :waiting | :deleted
+  count = if shows_count { " ({@reminders.with_noun("reminder")})" } else { "" }
+  [cell(@opened.map(version => "{version}")), cell(unread), "{@status.words}{count}"]
 }
 
 pub data Report { text: Text, failures: Map<Text, Text> }

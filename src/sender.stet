@@ -21,11 +21,13 @@ pub type Outcome =
   | reminded   // they got a reminder, perhaps in place of an unread letter
   | withdrawn  // they no longer need their unread letter
   | unchanged
+  | overdue  // they're due a fourth reminder, which a summary counts as unchanged
 
 pub data Summary {
   version: Int,
   outcomes: Map<Text, Outcome>,  // by person
   failures: Map<Text, Text>,
+  overdue: List<Text>,  // in the staff list's order
 }
 
 // If the notice or the staff list changes on the way, this starts again, which does nothing to
@@ -61,21 +63,25 @@ pub fn deliver(desk: Office, mail: io.Folder, name: Str, remind_after: Days? = n
       })
     }
 
-    var failures = Map<Text, Text>()
+    var failures = Map<Text, Text>(), overdue = List<Text>()
     for index, person in snapshot.people {
       invariant failures.is_empty() == every done in 0..index { visits[done] is not :failed(_) }
 
-      if visits[index] is not (:done(:unchanged) | :out_of_date) { _ = served.add(person.name) }
+      if visits[index] is :done(:overdue) { overdue.push(person.name) }
       match visits[index] {
-        :done(:unchanged) => _ = outcomes.get_or_insert(person.name, :unchanged)
+        :done(:unchanged | :overdue) => _ = outcomes.get_or_insert(person.name, :unchanged)
         :done(outcome) => outcomes[person.name] = outcome
         :failed(why) => failures[person.name] = why
         :out_of_date => {}
       }
+
+      if visits[index] is not (:done(:unchanged | :overdue) | :out_of_date) {
+        _ = served.add(person.name)
+      }
     }
 
     if not visits.has(:out_of_date) {
-      return Summary { version: snapshot.versions.size, outcomes, failures }
+      return Summary { version: snapshot.versions.size, outcomes, failures, overdue }
     }
   }
 }
@@ -128,7 +134,7 @@ fn visit(
 
   // It succeeds only once the plan has nothing left to do, or its letter has gone out.
   claim if succeeds { last plan.next_step returned :rest or send returned _ }
-  claim if succeeds and result is :unchanged | :withdrawn { send never called }
+  claim if succeeds and result is :unchanged | :overdue | :withdrawn { send never called }
   claim if succeeds and result is :unchanged { Maildir.withdraw never returned true }
 
   // Each plan comes from the latest listing, which waited for every letter that was expected.
@@ -180,13 +186,8 @@ fn visit(
         }
       }
       :rest => {
-        step = if remind_after is some(days) and not needed_delivery {
-          reminders.next_step(record.history, found, days, Clock.now())
-        } else {
-          :leave
-        }
-
-        match step {
+        days = if needed_delivery { none } else { remind_after }
+        match reminders.next_step(record.history, found, days, Clock.now()) {
           :replace(waiting) => {
             reminder = :of_unread
             if withdraw(maildir, edit record, waiting) { has_withdrawn = true }
@@ -195,6 +196,9 @@ fn visit(
             send(maildir, edit record, snapshot, person, none, some(:of_deleted(deleted.name)))
             return :reminded
           }
+          :restart_count =>
+            record.save(History { ..record.history, counted_from: record.history.letters.size })
+          :ask_in_person => return :overdue
           :leave => return if has_withdrawn { :withdrawn } else { :unchanged }
         }
       }
