@@ -1,6 +1,6 @@
 // Random days at work, compared with a model of everyone's mail.
 import random
-import server/scenarios { write_file }
+import server/scenarios { day, minute, move_clock, write_file }
 import ./mailboxes { Action, Mailbox, needs_delivery }
 import ./main
 import ./readers { Beliefs }
@@ -19,6 +19,8 @@ table Groups | names: Str {
   both       | "depot shop"
 }
 
+type Days = Int where 0 <= it <= 2
+
 // A section that names neither group is for everyone.
 data Draft { wording: Wording, only_for: Groups }
 
@@ -28,6 +30,8 @@ type Event =
   | act(Who, Action)
   | regroup(Who, Groups)
   | deliver
+  | remind(Topic, Days)
+  | wait(Days)
   | report
 
 data Handbook { sections: Map<Heading, Draft>, sent: Text = "", version: Int = 0 }
@@ -58,7 +62,12 @@ fn Handbook.meant_for(self, groups: Groups) -> Beliefs {
   beliefs
 }
 
-data Workplace { notices: List<Handbook>, mailboxes: List<Mailbox>, groups: List<Groups> }
+data Workplace {
+  notices: List<Handbook>,
+  mailboxes: List<Mailbox>,
+  groups: List<Groups>,
+  today: Int = 0,
+}
 
 fn Workplace.new() -> Workplace {
   first = Handbook {
@@ -110,18 +119,36 @@ fn headers(topic: Topic) -> Text {
   "Notice: {topic.name}\nSubject: {topic.name}\nFrom: hr@example.com\n"
 }
 
-fn Workplace.run_sender(edit self, command: Str, topic: Topic) {
+fn Workplace.run_sender(edit self, command: Str, topic: Topic, days: Int? = none) {
+  for edit mailbox in @mailboxes { mailbox.before_run(topic.name) }
+  rows = @rows(topic)
+  duties =
+    Who.all.map(who => @mailboxes[Int(who)].duty(topic.name, rows[Int(who)][3], @today, days))
+
   ran = errata(command)
   expect ran.exit_code == 0
   expect ran.stdout.starts_with("{topic.name}, version {@notices[Int(topic)].version}: ")
-  for edit mailbox in @mailboxes { mailbox.after_run(topic.name, may_change_mail: true) }
+  reminded = duties.count(duty => duty is :remind)
+  expect ran.stdout.contains(" {reminded} reminded") == (reminded > 0)
+  overdue = Who.all.filter(who => duties[Int(who)] is :ask_in_person)
+  expect ran.stdout.lines()[1..].join("\n")
+    == overdue.map(who => "ask in person: {who.name}").join("\n")
+
+  for who in Who.all {
+    @mailboxes[Int(who)].after_run(topic.name, duties[Int(who)], @today)
+  }
+
   for row in @rows(topic) { expect not row.has(needs_delivery) }
 }
 
 fn Workplace.check_report(edit self, topic: Topic) {
   ran = errata("report {topic.name}")
   expect ran.exit_code == 0
-  for edit mailbox in @mailboxes { mailbox.after_run(topic.name, may_change_mail: false) }
+  for edit mailbox in @mailboxes {
+    mailbox.before_run(topic.name)
+    mailbox.after_run(topic.name, :leave, @today)
+  }
+
   shown = ran.stdout.trim().lines()[2..].map(line => {
     line.split_text("  ").map(cell => "{cell.trim()}").filter(cell => not cell.is_empty())
   })
@@ -146,6 +173,11 @@ fn Workplace.apply(edit self, event: Event) {
       @list_staff()
     }
     :deliver => for topic in Topic.all { @run_sender("deliver {topic.name}", topic) }
+    :remind(topic, days) => @run_sender("remind {topic.name} --days {days}", topic, days)
+    :wait(days) => {
+      move_clock(day * days + minute)
+      @today += days
+    }
     :report => for topic in Topic.all { @check_report(topic) }
   }
 }
@@ -182,6 +214,27 @@ test "the same holds through a long and busy history" (seed: u32) with scenarios
       7..=12 => :act(who, pick(edit rng, Action.all))
       13 => :regroup(who, groups)
       14 => :deliver
+      else => :report
+    })
+  }
+
+  play(events)
+}
+
+// One section of one notice, so that reminders pile up and their changes are often undone.
+test "the same holds for people who are reminded again and again" (seed: u32) with scenarios {
+  set_time_limit(120s)
+  var rng = random.new(seed), events = List<Event>()
+  for _ in 0..60 {
+    (who, groups) = (pick(edit rng, Who.all), pick(edit rng, Groups.all))
+    events.push(match rng.below(20) {
+      0..=3 =>
+        :write(:leave, :days, Draft { wording: pick(edit rng, Wording.all), only_for: groups })
+      4..=6 => :act(who, pick(edit rng, Action.all))
+      7..=8 => :act(who, :delete_unread)
+      9 => :regroup(who, groups)
+      10..=15 => :remind(:leave, rng.below(3))
+      16..=18 => :wait(rng.below(3))
       else => :report
     })
   }

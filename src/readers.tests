@@ -11,11 +11,17 @@ pub data Reader {
   kept: Map<Text, Text> = Map(),  // the text of each opened message, by path
 }
 
+pub fn is_reminder(message: Str) -> Bool { message.contains("\nSubject: Reminder: ") }
+
+pub fn is_correction(message: Str) -> Bool {
+  message.contains("\nSubject: Correction: ")
+    or message.contains("\nSubject: Reminder: Correction: ")
+}
+
 // What someone believes after reading a message. It fails the test if a correction is needless, or
 // doesn't start from what they believed.
 pub fn after_reading(before: Beliefs, message: Str) -> Beliefs {
-  is_correction = message.contains("\nSubject: Correction: ")
-  var beliefs = if is_correction { copy before } else { Beliefs() }
+  var beliefs = if is_correction(message) { copy before } else { Beliefs() }
   lines = message.lines()
   for at, line in lines {
     title = line.strip_prefix("## ") else continue
@@ -32,13 +38,13 @@ pub fn after_reading(before: Beliefs, message: Str) -> Beliefs {
       }
       ("No longer applies to you", some(heading)) => expect beliefs.swap_remove(heading) is not none
       else => {
-        expect not is_correction
+        expect not is_correction(message)
         beliefs[title] = lines[at + 2]
       }
     }
   }
 
-  if is_correction { expect beliefs != before }
+  if is_correction(message) { expect beliefs != before }
   beliefs
 }
 
@@ -59,7 +65,7 @@ pub fn Reader.expect_led_to(self, newest: Beliefs, version: Int) {
   if unread.first() is some(path) {
     message = text_of(path)
     expect message.contains("(version {version})\n")
-    expect message.contains("\nSubject: Correction: ") == not @kept.is_empty()
+    expect is_correction(message) == not @kept.is_empty()
     expect after_reading(@beliefs, message) == newest
   }
 }
