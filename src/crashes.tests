@@ -1,8 +1,8 @@
 // A sender is killed, another run builds on what it left unsynced, and then the power fails.
-import server/scenarios { power_loss }
+import server/scenarios { day, move_clock, power_loss, remove_file }
 import ./main
-import ./readers { Beliefs, Reader }
-import ./workplace { errata, hire, send, unread_of, write_draft }
+import ./readers { Beliefs, Reader, is_reminder }
+import ./workplace { errata, hire, send, text_of, unread_of, write_draft }
 
 fn days(count: Int) -> Text { "## Days\n{count}\n" }
 fn believing(count: Int) -> Beliefs { Map.of_pairs([("Days", "{count}")]) }
@@ -58,5 +58,57 @@ test "a power cut doesn't make a withdrawn correction look lost" with scenarios 
 
     expect send(days(10)) == "leave, version 3: 1 unchanged\n"
     expect unread_of("ann").is_empty()
+  })
+}
+
+fn reminders_waiting() -> List<Text> { unread_of("ann").filter(path => is_reminder(text_of(path))) }
+
+test "whatever stops a remind, just the reminders that arrived are counted" with scenarios {
+  set_time_limit(120s)
+  with_ann((edit ann) => {
+    _ = send(days(10))
+    has_deleted = each(true, false)
+    if has_deleted { remove_file(unread_of("ann")[0]) }
+    move_clock(day * 8)
+    _ = simulate(() => errata("remind"))
+    had = unread_of("ann")
+    var arrived = Set.of(reminders_waiting())
+
+    // A reminder that arrived stays, and one that didn't is still due.
+    expect errata("remind").exit_code == 0
+    power_loss()
+    if not arrived.is_empty() { expect unread_of("ann") == had }
+    if has_deleted or not had.is_empty() { expect reminders_waiting().size == 1 }
+    for _ in 0..4 {
+      ann.expect_led_to(believing(10), 1)
+      arrived.extend(reminders_waiting())
+      expect errata("remind --days 0").exit_code == 0
+    }
+
+    expect arrived.size == 3 and arrived.has_all(Set.of(unread_of("ann")))
+  })
+}
+
+test "a reminder that never arrived leaves nobody owed the whole notice" with scenarios {
+  with_ann((edit _ann) => {
+    _ = send(days(10))
+    remove_file(unread_of("ann")[0])
+    _ = simulate(only: [:crash], () => errata("remind --days 0"))
+    had = unread_of("ann")
+    expect errata("deliver").stdout == "leave, version 1: 1 unchanged\n" and unread_of("ann") == had
+  })
+}
+
+test "the count starts again even if the run that withdrew a needless letter is killed"
+    with scenarios {
+  with_ann((edit ann) => {
+    _ = send(days(10))
+    ann.open_mail()
+    _ = send(days(20))
+    for _ in 0..3 { _ = errata("remind --days 0") }
+    kill_a_send(days(10))
+    _ = send(days(10))
+    _ = send(days(30))
+    expect errata("remind --days 0").stdout == "leave, version 4: 1 reminded\n"
   })
 }

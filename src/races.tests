@@ -1,14 +1,14 @@
 // Senders racing a reader, each other and failures.
 import sim
 import tasks
-import server/scenarios { power_loss, read_file, remove_file, write_file }
+import server/scenarios { day, move_clock, power_loss, read_file, remove_file, write_file }
 import ./main
-import ./readers { Beliefs, Reader }
+import ./readers { Beliefs, Reader, is_correction, is_reminder }
 import ./workplace {
   errata, files_in, flag_unread, hire, make_folder, move, send, text_of, unread_of, write_draft,
 }
 
-// More than a send makes, which each test that uses it checks.
+// More than a send or a remind makes, which each test that uses it checks.
 const file_operations = 300
 
 // Longer than a send takes. A second sender may wait for the paused one, so the pause has to end.
@@ -184,5 +184,85 @@ test "after a kill, a power cut or a failing disk, sending again finishes the jo
     expect errata("send 30").exit_code == 0
     power_loss()
     ann.expect_led_to(believing(30), 3)
+  })
+}
+
+fn reminders_for(person: Str) -> List<Text> {
+  unread_of(person).filter(path => is_reminder(text_of(path)))
+}
+
+test "a reader who opens a letter at any moment of a remind gets no reminder of it" with scenarios {
+  set_time_limit(120s)
+  with_letter_waiting((edit ann) => {
+    after_opening = interrupt("remind --days 0", () => {
+      var reading = copy ann
+      reading.open_mail()
+      reading
+    })
+
+    after_opening.expect_led_to(believing(20), 2)
+    expect reminders_for("ann") == unread_of("ann")
+  })
+}
+
+test "a reader who deletes a letter at any moment of a remind gets it whole" with scenarios {
+  set_time_limit(120s)
+  with_letter_waiting((edit _ann) => {
+    deleted = interrupt("remind --days 0", () => unread_of("ann").map(path => {
+      text = text_of(path)
+      remove_file(path)
+      text
+    }))
+
+    expect reminders_for("ann") == unread_of("ann")
+    expect unread_of("ann").size + deleted.count(text => is_reminder(text)) == 1
+    if deleted.any(text => not is_reminder(text)) {
+      expect not is_correction(text_of(unread_of("ann")[0]))
+    }
+  })
+}
+
+test "a second remind can start at any moment, and nobody is reminded twice" with scenarios {
+  set_time_limit(120s)
+  with_letter_waiting((edit ann) => {
+    remove_file(unread_of("bo")[0])
+    move_clock(day * 8)
+    expect interrupt("remind", () => errata("remind")).exit_code == 0
+    expect errata("report").stdout.count("yet to read (1 reminder)") == 2
+    ann.expect_led_to(believing(20), 2)
+  })
+}
+
+test "a remind that starts again reminds once, and not after an ordinary letter" with scenarios {
+  set_time_limit(120s)
+  with_letter_waiting((edit ann) => {
+    hire([("ann", ""), ("cy", ""), ("bo", "depot")])
+    interrupt("remind --days 0", () => hire([("ann", ""), ("cy", ""), ("bo", "shop depot")]))
+    expect errata("report").stdout.count("yet to read (1 reminder)") == 2
+    expect reminders_for("cy").is_empty()
+    ann.expect_led_to(believing(20), 2)
+  })
+}
+
+test "a remind, a send and a reader can all run at once" with scenarios {
+  set_time_limit(120s)
+  with_letter_waiting((edit ann) => {
+    reading_delay = each(20ms, 60ms, 150ms)
+    (reminder, sender, after_opening) = simulate(
+      only: [],
+      () => tasks.all(
+        () => errata("remind --days 0"),
+        () => errata("send 30"),
+        () => {
+          var reading = copy ann
+          _ = tasks.sleep(reading_delay)
+          reading.open_mail()
+          reading
+        },
+      ),
+    )
+
+    expect (reminder.exit_code, sender.exit_code) == (0, 0)
+    after_opening.expect_led_to(believing(30), 3)
   })
 }
