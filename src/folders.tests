@@ -3,6 +3,7 @@
 import random
 import server/scenarios { read_file, remove_file, write_file }
 import ./main
+import ./readers
 import ./workplace { errata, files_in, make_maildir, move, send, text_of }
 
 const people = ["ann", "bo"]
@@ -21,6 +22,7 @@ type Event =
   | carry(pick: u8, to: Slot)  // one message is moved to another Maildir
   | revise
   | deliver
+  | remind
   | report
 
 data Message {
@@ -28,13 +30,14 @@ data Message {
   version: Int,
   is_correction: Bool,
   text: Text,
-  folder: Text?,                 // none once it's gone
-  file: Text,                    // its path in that folder
-  was_noticed: Bool = false,     // a run saw it opened
-  was_read: Bool = false,        // and saw it in its addressee's folder, then or later
-  is_stranded: Bool = false,     // their folder has changed, and no run has seen it in the new one
+  folder: Text?,  // none once it's gone
+  file: Text,  // its path in that folder
+  was_noticed: Bool = false,  // a run saw it opened
+  was_read: Bool = false,  // and saw it in its addressee's folder, then or later
+  is_stranded: Bool = false,  // their folder has changed, and no run has seen it in the new one
   was_taken_back: Bool = false,  // it was withdrawn from their folder
-  is_owed: Bool = false,         // it was the last that they'd read when it was stranded
+  is_owed: Bool = false,  // it was the last that they'd read when it was stranded
+  revives: Int? = none,  // it's a reminder of the message at this index, which had been deleted
 }
 
 fn Message.path(self) -> Text? { "mail/{try @folder}/{@file}" }
@@ -61,6 +64,7 @@ data World {
   visited: List<Text> = ["a", "b", "c"],  // the folders as of the last run
   messages: List<Message> = [],           // oldest first
   version: Int = 0,
+  reminders: List<Int> = [0, 0],  // each person's count
 }
 
 fn World.list_staff(self) {
@@ -73,10 +77,12 @@ fn World.list_staff(self) {
 fn World.notice(edit self, slot: Int) {
   (name, folder) = (people[slot], copy @folders[slot])
   counted = @messages.map(message => message.counts())
+  if folder != @visited[slot] { @reminders[slot] = 0 }
   for edit message in @messages {
     if message.folder == folder and message.is_marked() { message.was_noticed = true }
     if message.to != name { continue }
     if message.folder == folder {
+      if message.was_noticed and not message.was_read { @reminders[slot] = 0 }
       (message.was_read, message.is_stranded, message.is_owed) = (message.was_noticed, false, false)
     } else if folder != @visited[slot] {
       message.is_stranded = true
@@ -108,7 +114,7 @@ fn World.after_run(edit self, may_change_mail: Bool) {
       @messages.push(Message {
         to,
         version: @version,
-        is_correction: text.contains("\nSubject: Correction: "),
+        is_correction: readers.is_correction(text),
         text,
         folder,
         file: path.trim_prefix("mail/{folder}/"),
@@ -117,13 +123,18 @@ fn World.after_run(edit self, may_change_mail: Bool) {
   }
 }
 
+// Whether a message has reached this person, and is no longer waiting for them.
+fn World.has_had(self, slot: Int, message: Message) -> Bool {
+  message.to == people[slot]
+    and not message.was_taken_back
+    and not message.is_waiting_in(@folders[slot])
+}
+
 // The report's cells for a person's opened versions and status. Every other version has the same
 // text.
 fn World.cells(self, slot: Int) -> (Text, Text) {
   (name, folder) = (people[slot], @folders[slot])
-  had = @messages.filter(message => {
-    message.to == name and not message.was_taken_back and not message.is_waiting_in(folder)
-  })
+  had = @messages.filter(message => @has_had(slot, message))
 
   var opened = List<Text>()
   for message in had {
@@ -132,7 +143,12 @@ fn World.cells(self, slot: Int) -> (Text, Text) {
 
   // A correction is no use to someone who's owed the whole notice.
   is_owed = had.last_where(message => message.is_owed or not message.is_correction)?.is_owed == true
-  last = if is_owed or had.last()?.is_stranded == true { none } else { had.last() }
+  since = (@messages.find_last_where(message => @has_had(slot, message)) else -1) + 1
+  was_revived = @messages[since..].any(message => {
+    message.to == name and message.revives is some(deleted) and not @messages[deleted].was_read
+  })
+
+  last = if is_owed or was_revived or had.last()?.is_stranded == true { none } else { had.last() }
   is_current = last is some(known) and known.version % 2 == @version % 2
   is_sure = last is some(known) and known.was_read
 
@@ -145,7 +161,9 @@ fn World.cells(self, slot: Int) -> (Text, Text) {
     else => "needs delivery"
   }
 
-  (if opened.is_empty() { "-" } else { opened.join(", ") }, status)
+  count = if status is "up to date" | "needs delivery" { 0 } else { @reminders[slot] }
+  suffix = ["", " (1 reminder)", " (2 reminders)", " (3 reminders)"][count]
+  (if opened.is_empty() { "-" } else { opened.join(", ") }, "{status}{suffix}")
 }
 
 fn World.is_latest(self, next: Message, had: [Message]) -> Bool {
@@ -154,7 +172,33 @@ fn World.is_latest(self, next: Message, had: [Message]) -> Bool {
 
 fn World.after_sender(edit self) {
   @after_run(may_change_mail: true)
-  for slot in 0..people.size { expect @cells(slot).1 != "needs delivery" }
+  for slot, name in people {
+    expect @cells(slot).1 != "needs delivery"
+    latest = @messages.last_where(message => message.to == name) else continue
+    is_any_waiting = @messages.any(message => message.is_waiting_in(@folders[slot]))
+    if latest.was_taken_back and not is_any_waiting { @reminders[slot] = 0 }
+  }
+}
+
+fn World.remind(edit self) {
+  for slot in 0..people.size { @notice(slot) }
+  statuses = [0, 1].map(slot => @cells(slot).1)
+  last_had = [0, 1].map(slot => @messages.find_last_where(message => @has_had(slot, message)))
+  known = @messages.size
+  expect errata("remind --days 0").exit_code == 0
+  @after_run(may_change_mail: true)
+  for slot, name in people {
+    is_due = statuses[slot] is not ("up to date" | "needs delivery") and @reminders[slot] < 3
+    reminder = @messages[known..].find_where(
+      message => message.to == name and readers.is_reminder(message.text)
+    )
+    expect (reminder is not none) == is_due
+    at = reminder else continue
+    @reminders[slot] += 1
+    if statuses[slot].starts_with("deleted") { @messages[known + at].revives = last_had[slot] }
+  }
+
+  @after_sender()
 }
 
 fn World.check_report(edit self) {
@@ -218,6 +262,7 @@ fn World.apply(edit self, event: Event, step: Int) {
       expect errata("deliver").exit_code == 0
       @after_sender()
     }
+    :remind => @remind()
     :report => @check_report()
   }
 }
@@ -243,9 +288,9 @@ test "an opened message is kept, and counts only once it has been in its reader'
 test "the same holds through many changes of folder" (seed: u32) with scenarios {
   set_time_limit(120s)
   var rng = random.new(seed), events = List<Event>()
-  for _ in 0..50 {
+  for _ in 0..60 {
     slot = rng.below(3)
-    events.push(match rng.below(18) {
+    events.push(match rng.below(22) {
       0 => :reassign(slot, rng.below(3))
       1..=2 => :rename(slot)
       3..=5 => :act(slot, :open)
@@ -254,6 +299,7 @@ test "the same holds through many changes of folder" (seed: u32) with scenarios 
       10..=11 => :revise
       12 => :deliver
       13..=14 => :lend(slot)
+      15..=18 => :remind
       else => :report
     })
   }
