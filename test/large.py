@@ -46,6 +46,9 @@ write_draft(25)
 half = STAFF // 2
 assert run("send", "draft") == f"leave, version 2: {half} swapped, {half} corrected\n"
 assert run("report").count("yet to read") == STAFF
+assert run("remind") == f"leave, version 2: {STAFF} unchanged\n"
+assert run("remind", "--days", "0") == f"leave, version 2: {STAFF} reminded\n"
+assert run("report").count("yet to read (1 reminder)") == STAFF
 
 # A large draft's only group in brackets is on its last line.
 Path("hr/staff.csv").write_text(Path("hr/staff.csv").read_text().replace(",p0,", ",p0,managers"))

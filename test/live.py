@@ -1,9 +1,10 @@
 #!/usr/bin/env python3
-"""Runs real senders together, killing some, while real readers rename their mail."""
+"""Runs real senders and reminders together, killing some, while real readers rename their mail."""
 import email
 import email.policy
 import os
 import random
+import re
 import subprocess
 import threading
 import time
@@ -52,7 +53,8 @@ class Reader:
     def read(self, raw):
         message = email.message_from_bytes(raw, policy=email.policy.default)
         assert not message.defects and message["From"] == "Zoë <hr@example.com>"
-        assert message["Subject"].startswith("Correction: Congés") == bool(self.versions)
+        subject = message["Subject"].removeprefix("Reminder: ")
+        assert subject.startswith("Correction: Congés") == bool(self.versions)
         self.versions.append(int(message["Subject"].split()[-1].rstrip(")")))
         body = message.get_content()
         assert ("for shop" if PEOPLE[self.name] == "depot" else "for depot") not in body
@@ -71,12 +73,15 @@ def send_drafts(number, problems):
     rng = random.Random(number)
     for _ in range(DRAFTS_EACH):
         write_draft(f"draft{number}", rng)
-        sender = subprocess.Popen(ERRATA + ["send", f"draft{number}"], stdout=subprocess.DEVNULL)
-        if rng.random() < 0.4:
-            time.sleep(rng.random() * 0.04)
-            sender.kill()
-        if sender.wait() not in (0, -9):
-            problems.append(f"a sender exited with {sender.returncode}")
+        for command in [["send", f"draft{number}"], ["remind", "leave", "--days", "0"]]:
+            sender = subprocess.Popen(ERRATA + command, stdout=subprocess.DEVNULL)
+            if rng.random() < 0.4:
+                time.sleep(rng.random() * 0.04)
+                sender.kill()
+            if sender.wait() not in (0, -9):
+                problems.append(f"a sender exited with {sender.returncode}")
+            if command[0] == "send" and not Path("hr/notices/leave.json").exists():
+                break  # There's nothing to remind anyone of yet.
 
 
 def main():
@@ -109,6 +114,17 @@ def main():
         assert reader.beliefs == {h: text for h, (group, text) in newest.items() if group in mine}
         assert all(path.read_bytes() == raw for path, raw in reader.opened.items())
     print(f"{sum(len(reader.opened) for reader in readers)} messages were opened")
+
+    # Everyone has just opened their mail, so five reminds at once have three each to give.
+    with open("last", "a") as draft:
+        draft.write("## Parking\nBehind the shop.\n")
+    subprocess.run(ERRATA + ["send", "last"], check=True)
+    command = ERRATA + ["remind", "--days", "0"]
+    runs = [subprocess.Popen(command, stdout=subprocess.PIPE, text=True) for _ in range(5)]
+    output = "".join(run.communicate()[0] for run in runs)
+    assert sum(map(int, re.findall(r"(\d+) reminded", output))) == 3 * len(readers), output
+    for reader in readers:
+        assert output.count(f"ask in person: {reader.name}\n") == 2 and len(reader.unread()) == 1
 
 
 main()
