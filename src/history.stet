@@ -278,6 +278,12 @@ pub fn History.accounts_for(self, name: Str) -> Bool {
 
 // The reminders that have reached this person since the count last started.
 pub fn History.reminder_count(self) -> Int {
+  // One counts whatever became of it, unless it never left tmp/.
+  claim result == @letters[@counted_from..].count(letter => {
+    letter.reminder is not none
+      and letter.fate is :moving | :unread | :opened | :withdrawn | :deleted | :lost
+  })
+
   @letters[@counted_from..].count(letter => letter.reminder is not none and letter.has_arrived())
 }
 

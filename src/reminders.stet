@@ -45,6 +45,25 @@ pub fn next_step(past: History, found: [Copy], remind_after: Days?, now: Moment)
     }
   }
 
+  // Nobody is chased who opened their last letter and has none waiting.
+  claim if result is :replace(_) | :resend(_) | :ask_in_person {
+    (any one in found { plan.is_waiting(one, found, past) })
+      or plan.last_read(past)?.fate == :deleted
+  }
+
+  // Nobody who's due is passed over.
+  claim if result is :leave
+      and remind_after is some(days)
+      and ((any one in found { plan.is_waiting(one, found, past) })
+        or plan.last_read(past)?.fate == :deleted) {
+    days > 0 and any letter in past.letters {
+      letter.fate is not (:sending | :unsent) and match copies.second_of(letter.name) {
+        none => true
+        some(sent) => (sent + 1) * 1000 + days * 24 * 60 * 60 * 1000 > now.ms()
+      }
+    }
+  }
+
   // Nobody gets a fourth reminder, and nobody is given up on before their third.
   claim if result is :replace(_) | :resend(_) { past.reminder_count() < 3 }
   claim if result is :ask_in_person { past.reminder_count() >= 3 }

@@ -43,6 +43,9 @@ pub fn deliver(desk: Office, mail: io.Folder, name: Str, remind_after: Days? = n
       }
   }
 
+  // Nobody is reminded sooner than was asked for.
+  claim before visit(_, _, _, _, _, days) { days is none or days == remind_after }
+
   // It ends only after a round that reached everyone in time, and hides no failure from that round.
   claim if succeeds {
     last rounds.visit_everyone<Outcome> returned visits
@@ -117,6 +120,19 @@ fn visit(
 
   claim send.calls.size <= 1
 
+  // A letter is a reminder only if one was found to be due, by the days that were asked for.
+  claim before send(_, _, _, _, _, kind) {
+    if kind is not none {
+      remind_after is not none
+        and (reminders.next_step returned :replace(_)
+          or last reminders.next_step returned :resend(_))
+    }
+  }
+
+  claim before reminders.next_step(_, _, days, now) {
+    (days is none or days == remind_after) and last Clock.now returned now
+  }
+
   // The history says that a letter is moving before it's withdrawn, and has its fate before it's
   // discarded.
   claim before Maildir.withdraw(_, taken) {
@@ -161,6 +177,10 @@ fn visit(
   var has_withdrawn = false, needed_delivery = false
   var reminder: Reminder? = none
   for _ in 0..max_steps {
+    invariant if reminder is not none {
+      remind_after is not none and reminders.next_step returned :replace(_)
+    }
+
     found = maildir.find(snapshot.tag, record.history.expected())
     elsewhere = strays.compare_notes(desk, snapshot, record.history, found)
     record.save(record.history.observe(found, elsewhere))
