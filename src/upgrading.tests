@@ -1,0 +1,91 @@
+// The first reminders in an office that was kept by the release before them.
+import server/scenarios { CommandResult, day, move_clock, write_file }
+import ./main
+import ./workplace { errata, hire }
+
+const tag = "86ecc1adc00ee4c6"
+
+fn saved_version(days: Int) -> Text {
+  headers =
+    `"name":"leave","subject":"Annual leave","sender_name":"","sender_address":"hr@example.com"`
+  sections = `"Days":{"groups":[],"text":"N days."},"Pay":{"groups":["managers"],"text":"A bonus."}`
+  "\{{headers},\"sections\":\{{sections.replace("N", "{days}")}}}"
+}
+
+fn save_history(person: Str, letters: [Text]) {
+  saved = "\{\"letters\":[{letters.join(",")}],\"folder\":\"{person}\"}"
+  write_file("hr/people/{person}/leave.{tag}.json", saved)
+}
+
+fn name(second: Int, unique: Str) -> Text { "{second}.{tag}_{unique.repeat(16)}.errata" }
+fn letter(file: Str, fields: Str) -> Text { "\{\"name\":\"{file}\",{fields}}" }
+
+// Ann is up to date, Bo has yet to read his, Cy deleted hers, Di has a flagged correction, and Ed
+// is new.
+fn write_old_office() {
+  hire([("ann", "managers"), ("bo", ""), ("cy", ""), ("di", ""), ("ed", "")])
+  versions = "[{saved_version(20)},{saved_version(25)}]"
+  write_file("hr/notices/leave.json", "\{\"tag\":\"{tag}\",\"versions\":{versions}}")
+
+  sent = 1_790_000_000
+  (anns, bos, cys) = (name(sent, "a"), name(sent, "b"), name(sent, "c"))
+  (opened, correction) = (name(sent - 86_400, "d"), name(sent, "e"))
+  save_history("ann", [letter(anns, `"version":2,"groups":["managers"],"fate":"opened"`)])
+  save_history("bo", [letter(bos, `"version":2,"groups":[],"fate":"unread"`)])
+  save_history("cy", [letter(cys, `"version":2,"groups":[],"fate":"deleted"`)])
+  save_history("di", [
+    letter(opened, `"version":1,"groups":[],"fate":"opened"`),
+    letter(correction, "\"version\":2,\"groups\":[],\"corrects\":\"{opened}\",\"fate\":\"unread\""),
+  ])
+
+  files = ["ann/cur/{anns}:2,S", "bo/new/{bos}", "di/cur/{opened}:2,S", "di/cur/{correction}:2,F"]
+  for file in files { write_file("mail/{file}", "letter\n") }
+  move_clock(Moment.from_seconds(sent) + day * 100 - Clock.now())
+}
+
+fn expect_output(command: Str, stdout: Str) { expect errata(command) == CommandResult { stdout } }
+
+test "messages from before reminders have their age, and are chased three times" with scenarios {
+  scenarios.run(main.main, autostart: false, () => {
+    write_old_office()
+    expect_output("remind leave", "leave, version 2: 1 delivered, 3 reminded, 1 unchanged\n")
+    expect_output("remind", "leave, version 2: 5 unchanged\n")
+    expect_output("remind leave --days 0", "leave, version 2: 4 reminded, 1 unchanged\n")
+
+    write_file(
+      "leave.txt",
+      "Notice: leave\nSubject: Annual leave\nFrom: hr@example.com\n\n"
+        + "## Days\n25 days.\n\n## Pay [managers]\nA larger bonus.\n",
+    )
+    expect_output("send leave.txt", "leave, version 3: 3 swapped, 2 corrected\n")
+    expect_output("remind --days 0", "leave, version 3: 5 reminded\n")
+    expect_output(
+      "remind leave --days 0",
+      """
+        leave, version 3: 2 reminded, 3 unchanged
+        ask in person: bo
+        ask in person: cy
+        ask in person: di
+
+        """,
+    )
+
+    expect_output(
+      "report leave",
+      """
+        leave, version 3: Annual leave
+        PERSON  OPENED  UNREAD          STATUS
+        ann     2       3 (correction)  yet to read (2 reminders)
+        bo      -       3               yet to read (3 reminders)
+        cy      -       3               yet to read (3 reminders)
+        di      1       3 (correction)  yet to read (3 reminders)
+        ed      -       3               yet to read (3 reminders)
+
+
+        """,
+    )
+
+    refused = errata("remind leave --days 366")
+    expect (refused.exit_code, refused.stdout) == (2, "")
+  })
+}
