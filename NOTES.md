@@ -1,8 +1,8 @@
 # Notes
 
 ## Open questions about the spec
-- Who was "reminded after deleting"? I took it to be someone who was reminded while the report said `deleted, perhaps unread`. Someone who deleted one version, was sent the next, and was reminded of that unread one isn't owed the whole notice, so theirs is withdrawn if the change is undone.
-- Should a notice whose own subject begins with `Reminder: ` get another? For now it does, once, so that a reminder can be told from the first message.
+- What is someone who had read everything, and then deletes their fresh copy unread? For now their last message decides, as it does for anyone. The report says `deleted, perhaps unread`, so they can be reminded, and their next change brings the whole notice.
+- Is a message that was sent to me still "my mail" once the staff list gives its folder to someone else? I took it not to be. Resending to them withdraws it if it's unread, since rule 2 allows them only one.
 
 ## Rules that must always hold
 1. A message that I've opened is never removed or rewritten, and nor is any of my other mail. That holds however often my folder changes.
@@ -14,12 +14,14 @@
 7. The report says that I opened a version only if I did. It never says that I opened a message that was left in a folder that's no longer mine.
 8. A notice that's refused publishes nothing and changes nobody's mail.
 9. However runs overlap, or are killed and run again, I'm never reminded when I'm up to date, within `--days` of my last message for that notice, or a fourth time running.
+10. My fresh copy has every section that applies to me, and no other.
+11. Resending to someone else never changes my mail.
 
 ## Other rules
 - A message is unread while it has its delivered name in new/, or a Maildir name (`:2,`) without the flags S (seen), R (replied) and P (passed on). Any other rename counts as opening it, including a move to cur/ with no `:2,`.
 - A message that's marked unread again stays opened, if any run, even a report, saw it opened. If none did, nothing tells it from an unread one, and it's swapped.
 - If a section that someone has read stops applying to them, because it was removed or narrowed or they changed groups, they're told its heading and that it no longer applies, and none of its new text.
-- A message that disappears before any run saw it opened isn't sent again until they're reminded or their sections change, and then they get the whole notice. If that change is undone while it's unread, it's withdrawn, unless they're owed the whole notice.
+- A message that disappears before any run saw it opened isn't sent again until they're reminded, it's resent or their sections change, and then they get the whole notice. If that change is undone while it's unread, it's withdrawn, unless they're owed the whole notice.
 - Only the inbox and Maildir++ subfolders are searched. An unread message that's filed anywhere else, such as Archive/cur, or left in a tmp/, counts as deleted. It stays there, and its reader gets the next version as well.
 - A name is one person for good, and their history stays with it. So a newcomer needs a new name, and not a leaver's.
 - An unread message is swapped at each new version, even if that person's sections are the same.
@@ -44,8 +46,16 @@
 - `remind` does all that `deliver` does. Someone is due a reminder if the report would say `yet to read` or `deleted, perhaps unread`, and no message of that notice was delivered to them in the last N × 24 hours. N is from 0 to 365, and is 7 unless given.
 - A message's age comes from the time in its name, and counts from the end of that second. One that was later withdrawn or deleted still counts, and one that never left tmp/ doesn't. One that's dated in the future, or has no date, holds back every reminder but those of `--days 0`.
 - A run reminds someone of a notice once at most, and not if they needed delivery, even if that only meant withdrawing a message. If it starts again for a new version or staff list, it doesn't remind someone whose turn has already failed, since their message may have arrived.
-- A reminder is a new message in the inbox, in place of the unread one, with the same text and `Reminder: ` before its subject. Someone who opens the old one first gets none. If a run is killed or fails after withdrawing the old one, the next sends an ordinary message.
+- A reminder is a new message in the inbox, in place of the unread one, with the same text and `Reminder: ` before its subject. A notice whose own subject begins that way gets one more. Someone who opens the old one first gets none. If a run is killed or fails after withdrawing the old one, the next sends an ordinary message.
 - Someone who deleted theirs, even as it was being withdrawn, is reminded with the whole of the newest version. They're then owed the whole notice until they open it or delete it again, whatever later versions change. If the deleted message turns up opened, they're no longer owed it. If it turns up unread, it's withdrawn.
+- That's only for someone who's reminded while the report says `deleted, perhaps unread`. Someone who deleted one version, was sent the next, and was reminded of that unread one isn't owed the whole notice.
 - Only `remind` sends reminders. Once it's delivered, a reminder is a message like any other.
 - Each person has a count, for each notice, of the reminders that reached their folder. One that vanished while it was being delivered counts. At three they're left alone, and named in an `ask in person` line whenever they're due.
 - The count starts again when they first open one of their messages of that notice, when their latest is withdrawn and they need no other, or when their folder changes. A new version or a deletion doesn't restart it.
+
+## Other rules for fresh copies
+- `resend` puts an ordinary whole notice of the newest version in one person's inbox, in place of any unread message. They get it whatever they've had, even if they open the old one first.
+- They're then owed the whole notice until they open or delete the copy, or a message that took its place. That holds even if an earlier message turns up opened, or no section applies to them any more.
+- A copy that never left tmp/ leaves nobody owed it. If a `resend` is killed or fails after withdrawing the old message, the next sender sends what they'd otherwise need.
+- Sending a copy leaves the count of reminders as it was, even if the message that it replaces was no longer needed. After that it's a message like any other: it holds back reminders for `--days`, they can be reminded of it, and opening it restarts the count.
+- An unknown notice, someone who isn't on the staff list, and someone whom no section applies to are refused with 2, before their mail is looked at. A `--mail` that can't be opened is 2 as well, as for every command.
