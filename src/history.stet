@@ -35,6 +35,7 @@ pub data Letter {
   fate: Fate,
   absence: Absence? = none,
   reminder: Reminder? = none,
+  is_resent: Bool = false,  // it's a fresh copy of the whole notice, which `resend` was asked for
 }
 
 pub fn Letter.counts_as_opened(self) -> Bool { @fate is :opened and @absence is none }

@@ -4,6 +4,7 @@ import system
 import ./maildir { Maildir }
 import ./notice { Name, Notice }
 import ./office { BadFile, Office }
+import ./plan
 import ./reminders { Days }
 import ./report
 import ./sender { Outcome }
@@ -31,7 +32,7 @@ claim never uses Maildir.discard except [sender.visit]
 claim never uses Maildir.hold except [sender.send]
 claim never uses Maildir.release except [sender.send]
 claim never uses sender.send except [sender.visit]
-claim never uses sender.visit except [sender.deliver]
+claim never uses sender.visit except [sender.deliver, sender.resend]
 
 // No version is published that would cancel a whole notice.
 claim before Office.publish(_, draft) { not draft.sections.is_empty() }
@@ -47,10 +48,11 @@ data Options {
 }
 
 type Command =
-  | send(file: cli.File)           // publish a notice's new version, and deliver it
-  | deliver(notice: Name?)         // bring everyone up to date, for one notice or for all
-  | remind(notice: Name?, Remind)  // deliver, and remind those who haven't opened it
-  | report(notice: Name?)          // show who has opened which version
+  | send(file: cli.File)                // publish a notice's new version, and deliver it
+  | deliver(notice: Name?)              // bring everyone up to date, for one notice or for all
+  | remind(notice: Name?, Remind)       // deliver, and remind those who haven't opened it
+  | resend(notice: Text, person: Text)  // send one person a fresh copy of the whole notice
+  | report(notice: Name?)               // show who has opened which version
 
 data Remind {
   days: Days = 7,  // leave alone those who had a message in the last N days
@@ -115,6 +117,34 @@ fn deliver(desk: Office, mail: io.Folder, name: Str, remind_after: Days? = none)
   if summary.failures.is_empty() { :complete } else { :partial }
 }
 
+fn resend(desk: Office, mail: Path, name: Str, who: Str) -> Ending {
+  if not desk.notice_names().has(name) { return refuse("{name}: there's no such notice") }
+  loop {
+    snapshot = desk.snapshot(name)
+    person = snapshot.people.first_where(listed => listed.name == who)
+      else return refuse("{name}: {who}: isn't on the staff list")
+    if plan.newest(snapshot.versions).view(person.groups).is_empty() {
+      return refuse("{name}: {who}: no section applies to them")
+    }
+
+    visited = sender.resend(desk, io.Folder.open_to_edit(mail), snapshot, person) catch e {
+      :failed("{e}")
+    }
+
+    match visited {
+      :done(_) => {
+        Console.print("{name}, version {snapshot.versions.size}: resent to {who}")
+        return :complete
+      }
+      :failed(why) => {
+        complain("{name}: {who}: {why}")
+        return :partial
+      }
+      :out_of_date => {}
+    }
+  }
+}
+
 fn print_report(desk: Office, mail: io.Folder, name: Str) -> Ending {
   made = report.make(desk, mail, name) catch e { return refuse("{e}") }
   for person, why in made.failures { complain("{name}: {person}: {why}") }
@@ -139,6 +169,7 @@ fn run(options: Options) -> Ending {
   claim if succeeds {
     (result is :complete)
       == ((every deliver returned ending { ending is :complete })
+        and (every resend returned ending { ending is :complete })
         and every print_report returned ending { ending is :complete })
   }
 
@@ -160,8 +191,10 @@ fn run(options: Options) -> Ending {
     if options.command is :remind(_, remind) { days == remind.days } else { days is none }
   }
 
-  // These come first, so that nothing is published if either is wrong.
   desk = Office { folder: options.office.path() }
+  if options.command is :resend(name, who) { return resend(desk, options.mail.path(), name, who) }
+
+  // These come first, so that nothing is published if either is wrong.
   people = desk.staff()
   mail = io.Folder.open_to_edit(options.mail.path())
 
@@ -175,6 +208,7 @@ fn run(options: Options) -> Ending {
     :deliver(chosen) => for_each_notice(desk, chosen, name => deliver(desk, mail, name))
     :remind(chosen, remind) =>
       for_each_notice(desk, chosen, name => deliver(desk, mail, name, remind.days))
+    :resend(_, _) => panic("a resend opens the mail itself, since that's one person's failure")
     :report(chosen) => for_each_notice(desk, chosen, name => print_report(desk, mail, name))
   }
 }

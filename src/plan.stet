@@ -69,19 +69,24 @@ pub fn is_in_doubt(letter: Letter, past: History) -> Bool {
     or past.letters.any(base => base.name == letter.corrects and base.absence is some(:left_last))
 }
 
-// Whether someone was reminded after deleting a letter, and has read or deleted none since. If the
-// deleted one turns up opened, they didn't need the reminder.
+// Whether the notice was resent to someone, and they've read or deleted no letter since.
+pub fn was_resent(past: History) -> Bool {
+  since_last_read(past).any(letter => letter.is_resent and letter.has_arrived())
+}
+
+// Whether someone was sent a fresh copy, or reminded after deleting a letter, and has read or
+// deleted none since. If the deleted one turns up opened, they didn't need the reminder.
 pub fn is_owed_whole(past: History) -> Bool {
   claim result == any index, letter in past.letters {
-    letter.reminder is some(:of_deleted(deleted))
+    (letter.is_resent
+        or (letter.reminder is some(:of_deleted(deleted)) and not past.knows_opened(deleted)))
       and letter.fate is :moving | :unread | :withdrawn
-      and not past.knows_opened(deleted)
       and every later in index..past.letters.size {
         past.letters[later].fate is not (:opened | :deleted | :lost)
       }
   }
 
-  since_last_read(past).any(letter => {
+  was_resent(past) or since_last_read(past).any(letter => {
     letter.reminder is some(:of_deleted(deleted))
       and letter.has_arrived()
       and not past.knows_opened(deleted)
@@ -101,7 +106,7 @@ pub fn need(past: History, versions: Versions, groups: [Name]) -> Need {
 
   // Someone who opened the last letter is sent the whole notice again exactly when that letter, or
   // the one that they'd last opened before it came, was left in another folder, or they're owed
-  // it after a reminder.
+  // it after a reminder or a resend.
   claim if last_read(past) is some(last) and last.fate is :opened {
     (result is :whole)
       == (last.absence is not none or is_owed_whole(past) or any base in past.letters {
@@ -111,12 +116,13 @@ pub fn need(past: History, versions: Versions, groups: [Name]) -> Need {
 
   // Someone needs nothing exactly when they've already had all that applies to them.
   claim (result is :nothing) == match last_read(past) {
-    none => newest(versions).view(groups).is_empty()
+    none => newest(versions).view(groups).is_empty() and not was_resent(past)
     some(last) => not is_in_doubt(last, past)
       and not is_owed_whole(past)
       and view_after(last, versions) == newest(versions).view(groups)
   }
 
+  if was_resent(past) { return :whole }
   wanted = newest(versions).view(groups)
   last = last_read(past) else return if wanted.is_empty() { :nothing } else { :whole }
   if is_in_doubt(last, past) or is_owed_whole(past) { return :whole }
@@ -208,4 +214,10 @@ pub fn next_step(past: History, found: [Copy], versions: Versions, groups: [Name
     :whole => :send(none)
     :correction(base) => :send(base)
   }
+}
+
+// The next step toward a fresh copy, which takes the place of whatever is waiting.
+pub fn next_resend_step(past: History, found: [Copy]) -> Step {
+  stale = found.first_where(one => is_waiting(one, found, past)) else return :send(none)
+  :withdraw(stale)
 }

@@ -49,7 +49,11 @@ fn status_of(past: History, found: [Copy], versions: Versions, person: Person) -
   // With nothing waiting, the last letter that they may have read decides it.
   claim if not is_any_waiting {
     result == match plan.last_read(past) {
-      none => if wanted.is_empty() { Status.unaffected } else { Status.undelivered }
+      none => if wanted.is_empty() and not plan.was_resent(past) {
+        Status.unaffected
+      } else {
+        Status.undelivered
+      }
       some(last) => if plan.is_in_doubt(last, past)
           or plan.is_owed_whole(past)
           or plan.view_after(last, versions) != wanted {

@@ -1,4 +1,4 @@
-// Takes a turn with everyone on the staff list.
+// Takes a turn with one person, or with everyone on the staff list.
 import io
 import tasks
 import ./maildir { Maildir }
@@ -21,15 +21,25 @@ pub fn visit_everyone<T: Owned, E: Shown>(
   visit: concurrent fn(Person, Maildir, edit Record) -> T fails E,
 ) -> List<Visit<T>> {
   tasks.map(snapshot.people, max_tasks: visits_at_once, person => {
-    {
-      var record = desk.take_turn(snapshot, person) else return Visit<T>.out_of_date
-      maildir = Maildir.open(mail, person.folder)
-
-      // A run that was killed during a move may not have synced it, and we're about to rely on it.
-      if record.history.letters.any(letter => letter.fate is :sending | :moving) { maildir.sync() }
-      Visit<T>.done(visit(person, maildir, edit record))
-    } catch e {
-      :failed("{e}")
-    }
+    visit_one(desk, mail, snapshot, person, visit)
   })
+}
+
+pub fn visit_one<T: Owned, E: Shown>(
+  desk: Office,
+  mail: io.Folder,
+  snapshot: Snapshot,
+  person: Person,
+  visit: fn(Person, Maildir, edit Record) -> T fails E,
+) -> Visit<T> {
+  {
+    var record = desk.take_turn(snapshot, person) else return :out_of_date
+    maildir = Maildir.open(mail, person.folder)
+
+    // A run that was killed during a move may not have synced it, and we're about to rely on it.
+    if record.history.letters.any(letter => letter.fate is :sending | :moving) { maildir.sync() }
+    Visit<T>.done(visit(person, maildir, edit record))
+  } catch e {
+    :failed("{e}")
+  }
 }

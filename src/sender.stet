@@ -89,6 +89,20 @@ pub fn deliver(desk: Office, mail: io.Folder, name: Str, remind_after: Days? = n
   }
 }
 
+// Sends one person a fresh copy of the whole notice, unless the snapshot is out of date.
+pub fn resend(
+  desk: Office,
+  mail: io.Folder,
+  snapshot: Snapshot,
+  person: Person,
+) -> rounds.Visit<Outcome> {
+  with strays.Memo = strays.OpenedLetters {} {
+    rounds.visit_one(desk, mail, snapshot, person, (_, maildir, edit record) => {
+      visit(desk, maildir, edit record, snapshot, person, none, is_resend: true)
+    })
+  }
+}
+
 // The order of the steps lets a later run finish from wherever this one is killed. A letter is
 // saved as sending or moving before its file moves, and a held file is kept until its letter's fate
 // has been saved.
@@ -99,16 +113,19 @@ fn visit(
   snapshot: Snapshot,
   person: Person,
   remind_after: Days?,
+  is_resend: Bool = false,
 ) -> Outcome {
   // Nothing is withdrawn or sent unless the latest plan said so, or a reminder is due.
   claim before Maildir.withdraw(_, taken) {
     last plan.next_step returned :withdraw(taken)
+      or (is_resend and last plan.next_resend_step returned :withdraw(taken))
       or (last plan.next_step(past, found) returned :rest
         and last reminders.next_step(past, found) returned :replace(taken))
   }
 
   claim before send(_, _, _, _, base) {
     last plan.next_step returned :send(base)
+      or (is_resend and last plan.next_resend_step returned :send(base))
       or (base is none
         and last plan.next_step(past, found) returned :rest
         and last reminders.next_step(past, found) returned :resend(_))
@@ -188,13 +205,19 @@ fn visit(
       if one.state() is :held { maildir.discard(one) }
     }
 
-    match plan.next_step(record.history, found, snapshot.versions, person.groups) {
+    step = if is_resend {
+      plan.next_resend_step(record.history, found)
+    } else {
+      plan.next_step(record.history, found, snapshot.versions, person.groups)
+    }
+
+    match step {
       :withdraw(stale) => {
         needed_delivery = true
         if withdraw(maildir, edit record, stale) { has_withdrawn = true }
       }
       :send(base) => {
-        send(maildir, edit record, snapshot, person, base, reminder)
+        send(maildir, edit record, snapshot, person, base, reminder, is_resend)
         return if reminder is not none {
           :reminded
         } else if base is not none {
@@ -243,6 +266,7 @@ fn send(
   person: Person,
   base: Letter?,
   reminder: Reminder?,
+  is_resent: Bool = false,
 ) {
   // The message is the newest version's, for this person's groups and address.
   claim before message.write(letter, corrected, versions, to, _) {
@@ -283,6 +307,7 @@ fn send(
     corrects: base?.name,
     fate: :sending,
     reminder,
+    is_resent,
   }
 
   maildir.hold(letter.name, message.write(letter, base, snapshot.versions, person.address, now))
