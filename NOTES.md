@@ -58,4 +58,5 @@
 - They're then owed the whole notice until they open or delete the copy, or a message that took its place. That holds even if an earlier message turns up opened, or no section applies to them any more.
 - A copy that never left tmp/ leaves nobody owed it. If a `resend` is killed or fails after withdrawing the old message, the next sender sends what they'd otherwise need.
 - Sending a copy leaves the count of reminders as it was, even if the message that it replaces was no longer needed. After that it's a message like any other: it holds back reminders for `--days`, they can be reminded of it, and opening it restarts the count.
+- If their folder has just been someone else's, that person is noted as having moved, as on any run, but is sent nothing. So if the staff list is put back, the next sender replaces a message that the `resend` withdrew.
 - An unknown notice, someone who isn't on the staff list, and someone whom no section applies to are refused with 2, before their mail is looked at. For `resend` alone, a `--mail` that can't be opened is that person's failure, and gives 1.

@@ -185,6 +185,20 @@ pub fn Office.take_turn(self, snapshot: Snapshot, person: Person) -> Record? {
   record
 }
 
+// The Maildir that someone's history was last about, if they have one that can be read.
+fn Office.saved_folder(self, snapshot: Snapshot, person: Str) -> Text? {
+  path = @history_file(snapshot, person)
+  past = decode<History>(path, io.read(path)) catch _ { return none }
+  past.folder
+}
+
+// The others whose histories don't yet say that this person has been given their Maildir. One that
+// can't be read is left out, since `opened_letters` then fails before their letter is withdrawn.
+pub fn Office.displaced_by(self, snapshot: Snapshot, person: Person) -> List<Person> {
+  if @saved_folder(snapshot, person.name) == person.folder { return [] }
+  snapshot.people.filter(other => @saved_folder(snapshot, other.name) == person.folder)
+}
+
 // Every letter of a notice that its own person's history has as opened, even if they've left. It
 // takes no lock, since a history is saved whole, and never forgets an opened letter.
 pub fn Office.opened_letters(self, snapshot: Snapshot) -> Set<Text> {

@@ -219,3 +219,33 @@ test "mail that can't be reached fails, and leaves nobody owed a copy" with scen
     expect move("aside", gone) and bos_row() == "1 - up to date"
   })
 }
+
+test "someone whose folder was mixed up with theirs still gets the notice" with scenarios {
+  with_bo(() => {
+    hire([("ann", "depot"), ("bo", "")])
+    _ = errata("deliver")
+    bos = unread_of("bo")
+    write_file(
+      "hr/staff.csv",
+      "name,address,folder,groups\nann,ann@example.com,bo,depot\nbo,bo@example.com,ann,\n",
+    )
+
+    resend(1)
+    expect unread_of("bo") == bos and not waiting_for("ann").contains("Keys")
+    hire([("ann", "depot"), ("bo", "")])
+    _ = errata("deliver")
+    expect waiting_for("ann").contains("Keys") and not waiting_for("bo").contains("Keys")
+  })
+}
+
+test "someone else's damaged history doesn't hold up a newcomer's copy" with scenarios {
+  with_bo(() => {
+    tag = unread_of("bo")[0].split('.').get(1)?.cut('_').0 else panic("a name has a tag")
+    expect read_file("hr/people/bo/leave.{tag}.json") is not none
+    write_file("hr/people/bo/leave.{tag}.json", "\{")
+    hire([("bo", ""), ("cy", "")])
+    expect counts("resend leave cy") == "resent to cy" and unread_of("cy").size == 1
+    ran = errata("resend leave bo")
+    expect (ran.exit_code, ran.stdout) == (1, "") and ran.stderr.starts_with("errata: leave: bo: ")
+  })
+}

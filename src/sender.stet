@@ -96,6 +96,12 @@ pub fn resend(
   snapshot: Snapshot,
   person: Person,
 ) -> rounds.Visit<Outcome> {
+  // Whoever had this Maildir may have a letter in it, which is about to be withdrawn. A turn notes
+  // that they've moved, or they'd seem to have deleted it if the staff list were put back.
+  for other in desk.displaced_by(snapshot, person) {
+    _turn = desk.take_turn(snapshot, other) else return :out_of_date
+  }
+
   with strays.Memo = strays.OpenedLetters {} {
     rounds.visit_one(desk, mail, snapshot, person, (_, maildir, edit record) => {
       visit(desk, maildir, edit record, snapshot, person, none, is_resend: true)
