@@ -54,7 +54,7 @@ fn Message.delete(edit self, path: Str) {
 // How far one person has been chased about one notice.
 data Chase {
   reminders: Int = 0,
-  is_owed: Bool = false,  // they were reminded after deleting
+  is_owed: Bool = false,  // they were reminded after deleting, or sent a fresh copy
   last_day: Int = 0,      // when their last message came
 }
 
@@ -101,7 +101,7 @@ pub fn Mailbox.before_run(edit self, notice: Str) {
 }
 
 // What a run should do with one person.
-pub type Duty = deliver | remind | ask_in_person | leave
+pub type Duty = deliver | remind | resend | ask_in_person | leave
 
 // `days` is none unless the run is a `remind`.
 pub fn Mailbox.duty(self, notice: Str, shown: Str, today: Int, days: Int?) -> Duty {
@@ -114,7 +114,7 @@ pub fn Mailbox.duty(self, notice: Str, shown: Str, today: Int, days: Int?) -> Du
 
 // Catches up with a run for this notice, and fails the test unless that did its duty and no more.
 pub fn Mailbox.after_run(edit self, notice: Str, duty: Duty, today: Int) {
-  may_change_mail = duty is :deliver | :remind
+  may_change_mail = duty is :deliver | :remind | :resend
   replaced = @waiting(notice)
   var chase = @chase(notice)
   @messages.retain(message => {
@@ -145,6 +145,12 @@ pub fn Mailbox.after_run(edit self, notice: Str, duty: Duty, today: Int) {
     }
 
     chase.reminders += 1
+  }
+
+  if duty is :resend {
+    fresh = @waiting(notice) else panic("a copy was asked for")
+    expect fresh.path != replaced?.path and not fresh.is_correction()
+    chase.is_owed = true
   }
 
   if replaced is not none and @waiting(notice) is none { chase.reminders = 0 }
@@ -189,7 +195,7 @@ fn status(had: [Message], waiting: Message?, newest: Beliefs, version: Int, is_o
   if waiting is some(next) {
     is_right = (beliefs != newest or is_owed)
       and next.version() == version
-      and next.is_correction() == is_sure
+      and next.is_correction() == (is_sure and not is_owed)
       and after_reading(beliefs, next.text) == newest
     return if is_right { "yet to read" } else { needs_delivery }
   }

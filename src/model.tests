@@ -31,6 +31,7 @@ type Event =
   | regroup(Who, Groups)
   | deliver
   | remind(Topic, Days)
+  | resend(Topic, Who)
   | wait(Days)
   | report
 
@@ -141,6 +142,27 @@ fn Workplace.run_sender(edit self, command: Str, topic: Topic, days: Int? = none
   for row in @rows(topic) { expect not row.has(needs_delivery) }
 }
 
+fn Workplace.resend(edit self, topic: Topic, who: Who) {
+  notice = copy @notices[Int(topic)]
+  applies = not notice.meant_for(@groups[Int(who)]).is_empty()
+  ran = errata("resend {topic.name} {who.name}")
+  if applies {
+    expect ran.exit_code == 0
+    expect ran.stdout == "{topic.name}, version {notice.version}: resent to {who.name}\n"
+    @mailboxes[Int(who)].before_run(topic.name)
+  } else {
+    expect (ran.exit_code, ran.stdout) == (2, "")
+  }
+
+  // Nobody else's mail is changed, or even looked at.
+  for other in Who.all {
+    is_served = applies and other == who
+    @mailboxes[Int(other)].after_run(topic.name, if is_served { :resend } else { :leave }, @today)
+  }
+
+  if applies { expect @rows(topic)[Int(who)][3].starts_with("yet to read") }
+}
+
 fn Workplace.check_report(edit self, topic: Topic) {
   ran = errata("report {topic.name}")
   expect ran.exit_code == 0
@@ -174,6 +196,7 @@ fn Workplace.apply(edit self, event: Event) {
     }
     :deliver => for topic in Topic.all { @run_sender("deliver {topic.name}", topic) }
     :remind(topic, days) => @run_sender("remind {topic.name} --days {days}", topic, days)
+    :resend(topic, who) => @resend(topic, who)
     :wait(days) => {
       move_clock(day * days + minute)
       @today += days
@@ -235,6 +258,27 @@ test "the same holds for people who are reminded again and again" (seed: u32) wi
       9 => :regroup(who, groups)
       10..=15 => :remind(:leave, rng.below(3))
       16..=18 => :wait(rng.below(3))
+      else => :report
+    })
+  }
+
+  play(events)
+}
+
+test "the same holds for people who keep asking for a fresh copy" (seed: u32) with scenarios {
+  set_time_limit(120s)
+  var rng = random.new(seed), events = List<Event>()
+  for _ in 0..60 {
+    (who, groups) = (pick(edit rng, Who.all), pick(edit rng, Groups.all))
+    draft = Draft { wording: pick(edit rng, Wording.all), only_for: groups }
+    events.push(match rng.below(20) {
+      0..=2 => :write(:leave, pick(edit rng, [Heading.days, Heading.keys]), draft)
+      3..=4 => :act(who, :open)
+      5..=7 => :act(who, pick(edit rng, Action.all))
+      8..=9 => :regroup(who, groups)
+      10..=13 => :resend(:leave, who)
+      14..=17 => :remind(:leave, rng.below(3))
+      18 => :wait(rng.below(3))
       else => :report
     })
   }
