@@ -10,6 +10,7 @@ const people = ["ann", "bo"]
 
 // A place in the list of Maildirs, which has each person's and then one that's nobody's.
 type Slot = Int where 0 <= it <= 2
+type Who = Int where 0 <= it <= 1
 
 // Each applies to all of a Maildir's messages that it can, whoever they're addressed to.
 type Action = open | unmark | delete_unread | delete_opened
@@ -23,6 +24,7 @@ type Event =
   | revise
   | deliver
   | remind
+  | resend(Who)
   | report
 
 data Message {
@@ -38,6 +40,7 @@ data Message {
   was_taken_back: Bool = false,  // it was withdrawn from their folder
   is_owed: Bool = false,  // it was the last that they'd read when it was stranded
   revives: Int? = none,  // it's a reminder of the message at this index, which had been deleted
+  is_resent: Bool = false,
 }
 
 fn Message.path(self) -> Text? { "mail/{try @folder}/{@file}" }
@@ -61,8 +64,9 @@ fn Message.delete(edit self) {
 
 data World {
   folders: List<Text> = ["a", "b", "c"],
-  visited: List<Text> = ["a", "b", "c"],  // the folders as of the last run
-  messages: List<Message> = [],           // oldest first
+  visited: List<Text> = ["a", "b", "c"],   // each folder as of its person's last turn
+  has_moved: List<Bool> = [false, false],  // a turn found a new folder, and none has listed it
+  messages: List<Message> = [],            // oldest first
   version: Int = 0,
   reminders: List<Int> = [0, 0],  // each person's count
 }
@@ -73,18 +77,24 @@ fn World.list_staff(self) {
   write_file("hr/staff.csv", list)
 }
 
+fn World.take_turn(edit self, slot: Int) {
+  if @folders[slot] == @visited[slot] { return }
+  (@visited[slot], @has_moved[slot], @reminders[slot]) = (@folders[slot], true, 0)
+}
+
 // Catches up with what a run saw of one person's folder.
 fn World.notice(edit self, slot: Int) {
   (name, folder) = (people[slot], copy @folders[slot])
   counted = @messages.map(message => message.counts())
-  if folder != @visited[slot] { @reminders[slot] = 0 }
+  @take_turn(slot)
+  has_moved = replace(edit @has_moved[slot], false)
   for edit message in @messages {
     if message.folder == folder and message.is_marked() { message.was_noticed = true }
     if message.to != name { continue }
     if message.folder == folder {
       if message.was_noticed and not message.was_read { @reminders[slot] = 0 }
       (message.was_read, message.is_stranded, message.is_owed) = (message.was_noticed, false, false)
-    } else if folder != @visited[slot] {
+    } else if has_moved {
       message.is_stranded = true
     }
   }
@@ -96,13 +106,17 @@ fn World.notice(edit self, slot: Int) {
 // Catches up with a run, and fails the test if that touched what it mustn't.
 fn World.after_run(edit self, may_change_mail: Bool) {
   for slot in 0..people.size { @notice(slot) }
-  @visited = @folders
+  @check_mail(if may_change_mail { [0, 1] } else { [] })
+}
+
+// Fails the test if any mail has changed but that of these people.
+fn World.check_mail(edit self, served: List<Int>) {
   for edit message in @messages {
     path = message.path() else continue
     if read_file(path) == message.text { continue }
     slot = @folders.find_where(folder => message.is_waiting_in(folder))
       else panic("{path} was opened, and has been removed or rewritten")
-    expect may_change_mail and slot < people.size and read_file(path) is none
+    expect served.has(slot) and read_file(path) is none
     (message.folder, message.was_taken_back) = (none, message.to == people[slot])
   }
 
@@ -110,7 +124,7 @@ fn World.after_run(edit self, may_change_mail: Bool) {
     for path in files_in("{folder}/new") {
       if @messages.any(message => message.path() == path) { continue }
       (to, text) = (people[slot], text_of(path))
-      expect may_change_mail and text.contains("\nTo: {to}@") and text.contains(" {@version})\n")
+      expect served.has(slot) and text.contains("\nTo: {to}@") and text.contains(" {@version})\n")
       @messages.push(Message {
         to,
         version: @version,
@@ -145,7 +159,9 @@ fn World.cells(self, slot: Int) -> (Text, Text) {
   is_owed = had.last_where(message => message.is_owed or not message.is_correction)?.is_owed == true
   since = (@messages.find_last_where(message => @has_had(slot, message)) else -1) + 1
   was_revived = @messages[since..].any(message => {
-    message.to == name and message.revives is some(deleted) and not @messages[deleted].was_read
+    message.to == name
+      and (message.is_resent
+        or (message.revives is some(deleted) and not @messages[deleted].was_read))
   })
 
   last = if is_owed or was_revived or had.last()?.is_stranded == true { none } else { had.last() }
@@ -199,6 +215,18 @@ fn World.remind(edit self) {
   }
 
   @after_sender()
+}
+
+fn World.resend(edit self, slot: Int) {
+  other = 1 - slot
+  if @visited[slot] != @folders[slot] and @visited[other] == @folders[slot] { @take_turn(other) }
+  @notice(slot)
+  known = @messages.size
+  expect errata("resend leave {people[slot]}").exit_code == 0
+  @check_mail([slot])
+  expect @messages.size == known + 1
+  @messages[known].is_resent = true
+  expect @cells(slot).1.starts_with("yet to read")
 }
 
 fn World.check_report(edit self) {
@@ -263,6 +291,7 @@ fn World.apply(edit self, event: Event, step: Int) {
       @after_sender()
     }
     :remind => @remind()
+    :resend(slot) => @resend(slot)
     :report => @check_report()
   }
 }
@@ -290,7 +319,7 @@ test "the same holds through many changes of folder" (seed: u32) with scenarios 
   var rng = random.new(seed), events = List<Event>()
   for _ in 0..60 {
     slot = rng.below(3)
-    events.push(match rng.below(22) {
+    events.push(match rng.below(25) {
       0 => :reassign(slot, rng.below(3))
       1..=2 => :rename(slot)
       3..=5 => :act(slot, :open)
@@ -300,6 +329,7 @@ test "the same holds through many changes of folder" (seed: u32) with scenarios 
       12 => :deliver
       13..=14 => :lend(slot)
       15..=18 => :remind
+      19..=21 => :resend(rng.below(2))
       else => :report
     })
   }
