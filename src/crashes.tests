@@ -1,7 +1,7 @@
 // A sender is killed, another run builds on what it left unsynced, and then the power fails.
 import server/scenarios { day, move_clock, power_loss, remove_file }
 import ./main
-import ./readers { Beliefs, Reader, is_reminder }
+import ./readers { Beliefs, Reader, is_correction, is_reminder }
 import ./workplace { errata, hire, send, text_of, unread_of, write_draft }
 
 fn days(count: Int) -> Text { "## Days\n{count}\n" }
@@ -110,5 +110,26 @@ test "the count starts again even if the run that withdrew a needless letter is 
     _ = send(days(10))
     _ = send(days(30))
     expect errata("remind --days 0").stdout == "leave, version 4: 1 reminded\n"
+  })
+}
+
+test "whatever stops a resend, the count is kept, and they're owed a copy only if it arrived"
+    with scenarios {
+  set_time_limit(120s)
+  with_ann((edit ann) => {
+    _ = send(days(10))
+    ann.open_mail()
+    _ = send(days(20))
+    for _ in 0..2 { _ = errata("remind --days 0") }
+    ran = simulate(() => errata("resend leave ann"))
+    expect unread_of("ann").size <= 1
+    has_arrived = unread_of("ann").any(path => not is_correction(text_of(path)))
+    if ran.exit_code == 0 { expect has_arrived }
+
+    expect errata("deliver").exit_code == 0
+    power_loss()
+    expect errata("report").stdout.contains("yet to read (2 reminders)")
+    outcome = if has_arrived { "swapped" } else { "withdrawn" }
+    expect send(days(10)) == "leave, version 3: 1 {outcome}\n"
   })
 }

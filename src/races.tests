@@ -3,12 +3,12 @@ import sim
 import tasks
 import server/scenarios { day, move_clock, power_loss, read_file, remove_file, write_file }
 import ./main
-import ./readers { Beliefs, Reader, is_correction, is_reminder }
+import ./readers { Beliefs, Reader, after_reading, is_correction, is_reminder }
 import ./workplace {
   errata, files_in, flag_unread, hire, make_folder, move, send, text_of, unread_of, write_draft,
 }
 
-// More than a send or a remind makes, which each test that uses it checks.
+// More than any command makes, which each test that uses it checks.
 const file_operations = 300
 
 // Longer than a send takes. A second sender may wait for the paused one, so the pause has to end.
@@ -264,5 +264,68 @@ test "a remind, a send and a reader can all run at once" with scenarios {
 
     expect (reminder.exit_code, sender.exit_code) == (0, 0)
     after_opening.expect_led_to(believing(30), 3)
+  })
+}
+
+// Ann has one unread message, which is an ordinary whole notice, and all that she opened is kept.
+fn expect_fresh_copy(ann: Reader, newest: Beliefs, version: Int) {
+  for path, text in ann.kept { expect read_file(path) == text }
+  expect files_in("ann/tmp").is_empty() and unread_of("ann").size == 1
+  message = text_of(unread_of("ann")[0])
+  expect message.contains("\nSubject: Leave (version {version})\n")
+  expect after_reading(Beliefs(), message) == newest
+}
+
+test "a reader who opens a letter at any moment of a resend keeps it, and gets the copy"
+    with scenarios {
+  set_time_limit(120s)
+  with_letter_waiting((edit ann) => {
+    (old_letter, bos) = (text_of(unread_of("ann")[0]), unread_of("bo"))
+    after_opening = interrupt("resend leave ann", () => {
+      var reading = copy ann
+      reading.open_mail()
+      reading
+    })
+
+    if after_opening.kept.any((path, text) => not ann.kept.has(path) and text != old_letter) {
+      after_opening.expect_led_to(believing(20), 2)
+    } else {
+      expect_fresh_copy(after_opening, believing(20), 2)
+    }
+
+    expect unread_of("bo") == bos
+  })
+}
+
+test "a send can start at any moment of a resend, which leaves the newest version whole"
+    with scenarios {
+  set_time_limit(120s)
+  with_letter_waiting((edit ann) => {
+    expect interrupt("resend leave ann", () => errata("send 30")).exit_code == 0
+    expect_fresh_copy(ann, believing(30), 3)
+  })
+}
+
+test "a resend can start at any moment of a remind, or of another resend" with scenarios {
+  set_time_limit(120s)
+  with_letter_waiting((edit ann) => {
+    move_clock(day * 8)
+    command = each("remind", "resend leave ann")
+    expect interrupt(command, () => errata("resend leave ann")).exit_code == 0
+    expect_fresh_copy(ann, believing(20), 2)
+  })
+}
+
+test "a slow resend doesn't bring back someone's old groups" with scenarios {
+  set_time_limit(120s)
+  with_letter_waiting((edit ann) => {
+    hire([("ann", "depot"), ("bo", "depot")])
+    second = interrupt("resend leave ann", () => {
+      hire([("ann", ""), ("bo", "depot")])
+      errata("deliver")
+    })
+
+    expect second.exit_code == 0
+    expect_fresh_copy(ann, believing(20), 2)
   })
 }
