@@ -1,7 +1,7 @@
-// The first reminders in an office that was kept by the release before them.
+// The first reminders, and the first fresh copies, in offices that earlier releases kept.
 import server/scenarios { CommandResult, day, move_clock, write_file }
 import ./main
-import ./workplace { errata, hire }
+import ./workplace { errata, hire, text_of }
 
 const tag = "86ecc1adc00ee4c6"
 
@@ -12,8 +12,9 @@ fn saved_version(days: Int) -> Text {
   "\{{headers},\"sections\":\{{sections.replace("N", "{days}")}}}"
 }
 
-fn save_history(person: Str, letters: [Text]) {
-  saved = "\{\"letters\":[{letters.join(",")}],\"folder\":\"{person}\"}"
+fn save_history(person: Str, letters: [Text], counted_from: Int? = none) {
+  later_fields = if counted_from is some(at) { ",\"strays\":[],\"counted_from\":{at}" } else { "" }
+  saved = "\{\"letters\":[{letters.join(",")}],\"folder\":\"{person}\"{later_fields}}"
   write_file("hr/people/{person}/leave.{tag}.json", saved)
 }
 
@@ -87,5 +88,90 @@ test "messages from before reminders have their age, and are chased three times"
 
     refused = errata("remind leave --days 366")
     expect (refused.exit_code, refused.stdout) == (2, "")
+  })
+}
+
+const staff = [("ann", "staff managers"), ("bo", "staff"), ("cy", "staff"), ("dora", "")]
+
+// Ann has opened the notice and a correction, Bo deleted his third reminder, Cy is up to date, and
+// nothing applies to Dora.
+fn write_reminded_office() {
+  hire(staff)
+  versions =
+    "[{saved_version(20)},{saved_version(25)}]".replace(`"groups":[]`, `"groups":["staff"]`)
+  write_file("hr/notices/leave.json", "\{\"tag\":\"{tag}\",\"versions\":{versions}}")
+
+  sent = 1_790_000_000
+  (opened, correction, cys) = (name(sent, "a"), name(sent, "b"), name(sent, "c"))
+  anns = `"groups":["staff","managers"],"fate":"opened"`
+  save_history(
+    "ann",
+    [
+      letter(opened, "\"version\":1,{anns}"),
+      letter(correction, "\"version\":2,{anns},\"corrects\":\"{opened}\""),
+    ],
+    counted_from: 2,
+  )
+
+  (first, second) = (`"version":1,"groups":["staff"]`, `"version":2,"groups":["staff"]`)
+  (withdrawn, reminder) = (`"fate":"withdrawn"`, `"reminder":"of_unread"`)
+  save_history(
+    "bo",
+    [
+      letter(name(sent, "1"), "{first},{withdrawn}"),
+      letter(name(sent, "2"), "{second},{withdrawn}"),
+      letter(name(sent, "3"), "{second},{withdrawn},{reminder}"),
+      letter(name(sent, "4"), "{second},{withdrawn},{reminder}"),
+      letter(name(sent, "5"), "{second},\"fate\":\"deleted\",{reminder}"),
+    ],
+    counted_from: 0,
+  )
+
+  save_history(
+    "cy",
+    [letter(name(sent, "d"), "{first},{withdrawn}"), letter(cys, "{second},\"fate\":\"opened\"")],
+    counted_from: 2,
+  )
+
+  for file in ["ann/cur/{opened}", "ann/cur/{correction}", "cy/cur/{cys}"] {
+    write_file("mail/{file}:2,S", "letter\n")
+  }
+
+  move_clock(Moment.from_seconds(sent) + day * 100 - Clock.now())
+}
+
+test "people with histories from before resend get fresh copies" with scenarios {
+  scenarios.run(main.main, autostart: false, () => {
+    write_reminded_office()
+    expect_output("resend leave bo", "leave, version 2: resent to bo\n")
+    expect_output("remind leave --days 0", "leave, version 2: 4 unchanged\nask in person: bo\n")
+    expect_output("resend leave ann", "leave, version 2: resent to ann\n")
+    expect_output("remind leave", "leave, version 2: 4 unchanged\n")
+    expect_output(
+      "report leave",
+      """
+        leave, version 2: Annual leave
+        PERSON  OPENED  UNREAD  STATUS
+        ann     1, 2    2       yet to read
+        bo      -       2       yet to read (3 reminders)
+        cy      2       -       up to date
+        dora    -       -       doesn't apply
+
+
+        """,
+    )
+
+    write_file(
+      "leave.txt",
+      "Notice: leave\nSubject: Annual leave and pay\nFrom: hr@example.com\n\n"
+        + "## Days [staff]\n25 days.\n\n## Pay [managers]\nA bonus.\n",
+    )
+    expect_output("send leave.txt", "leave, version 3: 2 swapped, 2 unchanged\n")
+
+    refused = errata("resend leave dora")
+    expect (refused.exit_code, refused.stdout) == (2, "") and refused.stderr.contains("dora")
+    write_file("hr/staff.csv", text_of("hr/staff.csv") + "emil,emil@example.com,emil,staff\n")
+    failed = errata("resend leave emil")
+    expect (failed.exit_code, failed.stdout) == (1, "") and failed.stderr.contains("emil")
   })
 }
