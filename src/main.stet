@@ -33,6 +33,7 @@ claim never uses Maildir.hold except [sender.send]
 claim never uses Maildir.release except [sender.send]
 claim never uses sender.send except [sender.visit]
 claim never uses sender.visit except [sender.deliver, sender.resend]
+claim never uses sender.resend except [resend]
 
 // No version is published that would cancel a whole notice.
 claim before Office.publish(_, draft) { not draft.sections.is_empty() }
@@ -118,6 +119,24 @@ fn deliver(desk: Office, mail: io.Folder, name: Str, remind_after: Days? = none)
 }
 
 fn resend(desk: Office, mail: Path, name: Str, who: Str) -> Ending {
+  // It goes only to the person who was named, as the latest staff list has them, and only if some
+  // section of the newest version applies to them.
+  claim before sender.resend(_, _, sent_from, person) {
+    last Office.snapshot(_, name) returned snapshot
+      and identical(snapshot, sent_from)
+      and snapshot.people.has(person)
+      and person.name == who
+      and not plan.newest(snapshot.versions).view(person.groups).is_empty()
+  }
+
+  claim if succeeds {
+    (result is :complete) == (last sender.resend returned :done(_))
+  }
+
+  claim if succeeds and result is :refused {
+    every sender.resend returned visited { visited is :out_of_date }
+  }
+
   if not desk.notice_names().has(name) { return refuse("{name}: there's no such notice") }
   loop {
     snapshot = desk.snapshot(name)
@@ -184,6 +203,13 @@ fn run(options: Options) -> Ending {
   claim before Office.publish(_, published) { last read_draft returned published }
   claim before sender.deliver(_) {
     options.command is :deliver(_) | :remind(_, _) or Office.publish returned _
+  }
+
+  // A resend publishes nothing, and is only for the notice and the person that the command names.
+  claim before Office.publish(_) { options.command is :send(_) }
+  claim before sender.deliver(_) { options.command is not :resend(_, _) }
+  claim before resend(_, _, name, who) {
+    options.command is :resend(notice_name, person) and name == notice_name and who == person
   }
 
   // Only `remind` asks for reminders, and it waits as long as it was told to.

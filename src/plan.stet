@@ -71,6 +71,14 @@ pub fn is_in_doubt(letter: Letter, past: History) -> Bool {
 
 // Whether the notice was resent to someone, and they've read or deleted no letter since.
 pub fn was_resent(past: History) -> Bool {
+  claim result == any index, letter in past.letters {
+    letter.is_resent
+      and letter.fate is :moving | :unread | :withdrawn
+      and every later in index..past.letters.size {
+        past.letters[later].fate is not (:opened | :deleted | :lost)
+      }
+  }
+
   since_last_read(past).any(letter => letter.is_resent and letter.has_arrived())
 }
 
@@ -113,6 +121,9 @@ pub fn need(past: History, versions: Versions, groups: [Name]) -> Need {
         base.name == last.corrects and base.absence is some(:left_last)
       })
   }
+
+  // Someone who's owed a fresh copy gets neither a correction nor silence.
+  claim if was_resent(past) { result is :whole }
 
   // Someone needs nothing exactly when they've already had all that applies to them.
   claim (result is :nothing) == match last_read(past) {
@@ -218,6 +229,13 @@ pub fn next_step(past: History, found: [Copy], versions: Versions, groups: [Name
 
 // The next step toward a fresh copy, which takes the place of whatever is waiting.
 pub fn next_resend_step(past: History, found: [Copy]) -> Step {
+  // It withdraws only what's waiting, and once nothing is, it always sends the whole notice.
+  claim match result {
+    :withdraw(taken) => found.has(taken) and is_waiting(taken, found, past)
+    :send(corrects) => corrects is none and every one in found { not is_waiting(one, found, past) }
+    :rest => false
+  }
+
   stale = found.first_where(one => is_waiting(one, found, past)) else return :send(none)
   :withdraw(stale)
 }

@@ -43,8 +43,10 @@ pub fn deliver(desk: Office, mail: io.Folder, name: Str, remind_after: Days? = n
       }
   }
 
-  // Nobody is reminded sooner than was asked for.
-  claim before visit(_, _, _, _, _, days) { days is none or days == remind_after }
+  // Nobody is reminded sooner than was asked for, or sent a fresh copy.
+  claim before visit(_, _, _, _, _, days, is_resend) {
+    (days is none or days == remind_after) and not is_resend
+  }
 
   // It ends only after a round that reached everyone in time, and hides no failure from that round.
   claim if succeeds {
@@ -96,6 +98,22 @@ pub fn resend(
   snapshot: Snapshot,
   person: Person,
 ) -> rounds.Visit<Outcome> {
+  // The only Maildir that's opened is this person's, and it's visited with their own history.
+  claim before Maildir.open(_, folder) { folder == person.folder }
+  claim before visit(_, maildir, record, visited_from, visited, _, is_resend) {
+    is_resend
+      and visited == person
+      and identical(visited_from, snapshot)
+      and (any Maildir.open returned opened { identical(opened, maildir) })
+      and any Office.take_turn(_, _, whose) returned some(turn) {
+        whose == person and identical(turn, record)
+      }
+  }
+
+  claim visit.calls.size <= 1
+  claim if succeeds { (result is :done(_)) == (visit returned _) }
+  claim if succeeds and result is :out_of_date { visit never called }
+
   // Whoever had this Maildir may have a letter in it, which is about to be withdrawn. A turn notes
   // that they've moved, or they'd seem to have deleted it if the staff list were put back.
   for other in desk.displaced_by(snapshot, person) {
@@ -141,7 +159,17 @@ fn visit(
     identical(sent_in, maildir) and identical(sent_from, snapshot) and sent_to == person
   }
 
+  claim before Maildir.withdraw(taken_from, _) { identical(taken_from, maildir) }
+  claim before Maildir.discard(held_in, _) { identical(held_in, maildir) }
   claim send.calls.size <= 1
+
+  // A resend, and nothing else, sends a fresh copy, which is whole and isn't a reminder.
+  claim before send(_, _, _, _, base, kind, is_resent) {
+    is_resent == is_resend and if is_resend { base is none and kind is none }
+  }
+
+  claim if succeeds and is_resend { send returned _ }
+  claim if is_resend { reminders.next_step never called }
 
   // A letter is a reminder only if one was found to be due, by the days that were asked for.
   claim before send(_, _, _, _, _, kind) {
@@ -188,6 +216,10 @@ fn visit(
   // Nothing is planned before that listing has been compared with what other visits saw.
   claim before History.observe(past, found, elsewhere) {
     last strays.compare_notes(_, _, past, found) returned elsewhere
+  }
+
+  claim before plan.next_resend_step(past, found) {
+    last Maildir.find returned found and last History.observe(_, found) returned past
   }
 
   claim before plan.next_step(past, found, versions, groups) {
@@ -282,6 +314,7 @@ fn send(
       and corrected == base
       and letter.corrects == base?.name
       and letter.reminder == reminder
+      and letter.is_resent == is_resent
       and to == person.address
   }
 
@@ -302,6 +335,7 @@ fn send(
       and letter.fate is :sending
   }
 
+  claim before Maildir.release(released_in, _) { identical(released_in, maildir) }
   claim if succeeds { Maildir.release returned _ }
   claim Maildir.release.calls.size <= 1
 
