@@ -48,6 +48,7 @@ assert run("send", "draft") == f"leave, version 2: {half} swapped, {half} correc
 assert run("report").count("yet to read") == STAFF
 assert run("remind") == f"leave, version 2: {STAFF} unchanged\n"
 assert run("remind", "--days", "0") == f"leave, version 2: {STAFF} reminded\n"
+assert run("resend", "leave", "p0") == "leave, version 2: resent to p0\n"
 assert run("report").count("yet to read (1 reminder)") == STAFF
 
 # A large draft's only group in brackets is on its last line.
@@ -78,3 +79,9 @@ for name in names[1::2]:
 assert run("deliver") == f"leave, version 2: {STAFF} swapped\n"
 assert all(len(os.listdir(f"mail/{name}/cur")) == 1 for name in names[1::2])
 assert run("report").count("-       2       yet to read") == STAFF
+
+# A resend to a newcomer looks through every history for whoever last had their folder.
+hire(["newcomer"] + names)
+for place in ["tmp", "new", "cur"]:
+    Path("mail/newcomer", place).mkdir(parents=True)
+assert run("resend", "leave", "newcomer") == "leave, version 2: resent to newcomer\n"

@@ -1,5 +1,5 @@
 #!/usr/bin/env python3
-"""Runs real senders and reminders together, killing some, while real readers rename their mail."""
+"""Runs real sends, reminds and resends together, killing some, while readers rename their mail."""
 import email
 import email.policy
 import os
@@ -125,6 +125,26 @@ def main():
     assert sum(map(int, re.findall(r"(\d+) reminded", output))) == 3 * len(readers), output
     for reader in readers:
         assert output.count(f"ask in person: {reader.name}\n") == 2 and len(reader.unread()) == 1
+
+    # Resends at once, some of them killed, leave one whole copy, and touch nobody else's mail.
+    asker, others = readers[0], readers[1:]
+    had = [reader.unread() for reader in others]
+    command = ERRATA + ["resend", "leave", asker.name]
+    for _ in range(5):
+        runs = [subprocess.Popen(command, stdout=subprocess.DEVNULL) for _ in range(4)]
+        time.sleep(rng.random() * 0.02)
+        runs[0].kill()
+        assert runs[0].wait() in (0, -9) and all(run.wait() == 0 for run in runs[1:])
+    subprocess.run(command, check=True)
+    (fresh,) = asker.unread()
+    message = email.message_from_bytes(fresh.read_bytes(), policy=email.policy.default)
+    sections = re.findall(r"^## (.*)\n\n(.*)$", message.get_content(), re.MULTILINE)
+    assert message["Subject"].startswith("Congés")
+    assert dict(sections) == asker.beliefs | {"Parking": "Behind the shop."}
+    assert all(path.read_bytes() == raw for path, raw in asker.opened.items())
+    assert [reader.unread() for reader in others] == had
+    report = subprocess.run(ERRATA + ["report"], check=True, capture_output=True, text=True).stdout
+    assert report.count("yet to read (3 reminders)") == len(readers)
 
 
 main()
