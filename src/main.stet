@@ -212,6 +212,8 @@ fn run(options: Options) -> Ending {
     options.command is :resend(notice_name, person) and name == notice_name and who == person
   }
 
+  claim if succeeds and options.command is :resend(_, _) { resend returned result }
+
   // Only `remind` asks for reminders, and it waits as long as it was told to.
   claim before sender.deliver(_, _, _, days) {
     if options.command is :remind(_, remind) { days == remind.days } else { days is none }
