@@ -55,3 +55,73 @@ I tried each of these. README.md or NOTES.md allows or admits them, but they cou
 - Staff lists that are empty, have a BOM and CRLF, or have missing, extra or repeated columns. Names such as `help`, `none` and `007`. A notice from a pipe. Histories and notices cut short. `resend`'s exit codes.
 - Links in a Maildir, and file and subfolder names that aren't UTF-8.
 - 50,000 sections, a 5 MB line of brackets, 500 versions for 1,000 people, and 5,000 people who all change folders. None took over 6 s.
+
+## 2027-01-09, a second look, at 8ea5192
+
+Four more bugs, each seen in the built program. The code hasn't changed since the review above, and I didn't repeat its cases. Unless it says otherwise, every case starts from README.md's example with nothing sent yet, and every command exits with 0.
+
+### 4. After mail is moved or restored, errata takes my only message and sends no other
+It ends as bugs 1 and 3 do, but the staff list is right, the office is untouched, and nothing is killed.
+
+**Input.** `send leave.txt`. Nobody opens or deletes anything. Then any one of these, followed by `deliver` and `report`:
+
+- **The mail moves after the staff list does.** Make an empty Maildir ann2, give it to Ann in staff.csv, and `deliver`. Then put her real mail in its place, with `rm -r mail/ann2; mv mail/ann mail/ann2`.
+- **The mail is restored from a backup.** `cp -a mail bak`, change 20 days to 25, `send`, and put bak in mail's place.
+- **One run had another `--mail`.** `cp -a mail trial`, change 20 days to 25, and `send` with `--mail trial`, and then with `--mail mail`. Empty Maildirs that stand in for the real ones during one `send` do the same.
+
+**Right answer.** Ann has one unread message for the newest version (SPEC.md, and rule 3). In the first case she already had it before that last `deliver`. errata can't tell a message that vanished from one that she deleted, but it needn't destroy the one that she still has. NOTES.md withdraws a message with no replacement only "if the change is undone, or if nothing in the notice applies to that person any more".
+
+**What it did.** It printed `1 withdrawn, 1 unchanged` in the first case, and `2 withdrawn` after the restore. Each time Ann's Maildir ended empty, and the report said `deleted, perhaps unread`. In the third case, someone who had opened version 1 got no correction: the real `send` counted her as `unchanged`.
+
+### 5. A message that's opened by adding to the front or middle of its name is deleted
+**Input.** `send leave.txt`. Ann marks hers as opened, and then `deliver` runs, with no new version.
+
+```sh
+for f in mail/ann/new/*; do mv "$f" "mail/ann/new/read-${f##*/}"; done
+```
+
+Putting `-seen` before `.errata` does the same. The usual Maildir programs don't rename that way, but SPEC.md says only that readers "mark messages as opened by renaming them".
+
+**Right answer.** The file stays. NOTES.md says that "any other rename counts as opening it", and an opened message is never removed (SPEC.md, and rule 1). If this is instead "a wholly new name", then it's her other mail, which rule 1 protects too.
+
+**What it did.** It printed `1 withdrawn`, deleted the file, and sent nothing. The report says `deleted, perhaps unread`. Renamed to `cur/read-…:2,S`, the file is kept, but the report says the same.
+
+### 6. I'm "up to date" though the last that I was told of a section is wrong
+**Input.** This needs a copy of Ann's mail that's synced back under the same names, as from a laptop that was offline.
+
+1. `send leave.txt`, which Ann opens. Change 20 days to 25, and `send`.
+2. Copy her unread correction out of the Maildir, with `mkdir laptop; cp mail/ann/new/* laptop`.
+3. Change 25 back to 20, reword Cover, and `send`. She opens that correction, which has only Cover.
+4. The copy comes back opened: move it to mail/ann/cur, with `:2,S` after its name.
+5. `deliver`, and `report`.
+
+**Right answer.** She's told that the allowance is 20 days again (rule 3). errata does tell her if version 3's correction is still unread at step 4.
+
+**What it did.** It printed `2 unchanged`, and the report says `ann  1, 2, 3  -  up to date`. Her three messages say 20 days, "Changed: 25 days", and nothing about it.
+
+### 7. One damaged history makes a run take minutes
+**Input.** `send` to 5,000 people and one more, zed. Take zed off the staff list, and cut his history short with `truncate -s 10 hr/people/zed/*`. Give everyone the next row's folder, and run `report`.
+
+**Right answer.** NOTES.md lets those people fail, but that should take seconds. With zed's history whole, the same report took 3 s.
+
+**What it did.** It took 121 s to exit with 1, and gave the same error for everyone. The time grows as the square of the staff. With one damaged history, `deliver` after bug 4's restore took 5 s for 1,000 people, and 22 s for 2,000.
+
+### More for the owner to decide
+I tried each of these too.
+
+- **A staff list that's still being written is taken as whole.** An export rewrote staff.csv during a `send` to 3,002 people, and paused halfway. `send` printed `1499 swapped` and exited with 0, and 1,503 people kept the old version. README.md does say to run `deliver` after editing the list.
+- **Stray quotes can drop people without a warning.** With an extra column of notes, `"6 ft` in Ann's row and `5 ft 2"` in Bo's make one cell, which is valid CSV. Bo gets nothing.
+- **A message can be unreadable, and count as delivered.** If mail/ann is root's, and only its tmp, new and cur are Ann's, her message is root's with mode 640.
+- **One reader can slow a run, and fill the office.** 40,000 empty files in Ann's cur/, named like opened messages with the tag from her own, made a `send` to two people take 28 s. They left 40,000 folders in hr/strays.
+- **Two notices in one file go out as one.** The second's headers become text of the first's last section.
+- **A trailing no-break space makes a correction,** whose old and new text look the same.
+- **A kill can leave a count of reminders running.** Someone has had three reminders of a correction, the change is undone, and `send` is killed just after withdrawing their message. If `resend` comes before the next `deliver`, they stay at `3 reminders`, and get none for the copy. Without the kill, the count starts again.
+
+### Tried, and found right
+- 1,000 random histories of 45 steps, checked against a model of my own that goes by the messages' words. They mixed `send`, `deliver`, `remind` and `resend` with changes of group and folder, leaving and rejoining the list, and messages that are opened, marked unread, or filed out of sight and brought back.
+- 1,500 notices with odd addresses, senders, subjects and text. Each was refused with 2 or delivered with its text whole.
+- Running out of open files, a write that's cut short by a limit on file size, and SIGINT, SIGTERM and SIGHUP during a `send`. The next `deliver` put everything right.
+- A pipe in place of cur/, linked `--office` and `--mail` folders, paths with `..`, drafts in Latin-1 and UTF-16, and a delivered message as a draft. A staff.csv that links out of the office is refused.
+- 40 notices for 500 people: `report` took 3 s, and 20,000 reminders took 33 s.
+
+Neither review has run errata as a user other than root.
