@@ -1,8 +1,7 @@
 # Notes
 
 ## Open questions about the spec
-- What is someone who had read everything, and then deletes their fresh copy unread? For now their last message decides, as it does for anyone. The report says `deleted, perhaps unread`, so they can be reminded, and their next change brings the whole notice.
-- Is a message that was sent to me still "my mail" once the staff list gives its folder to someone else? I took it not to be. Resending to them withdraws it if it's unread, since rule 2 allows them only one.
+None.
 
 ## Rules that must always hold
 1. A message that I've opened is never removed or rewritten, and nor is any of my other mail. That holds however often my folder changes.
@@ -35,6 +34,7 @@
 - After a change of folder, an opened message still counts as opened only if it's in the new one when a run for its notice can first list that. Otherwise the report leaves it out. If it turns up in their folder later, it counts again, whatever its flags. With no change of folder, deleting an opened message loses nothing.
 - If the message that was left behind is the last that they'd read, they get the whole notice again, in place of any unread correction. They still get it if they open that correction before it can be withdrawn.
 - In a folder that's now someone else's, an unread message is withdrawn, and one that any run saw opened is kept, even if it's marked unread again. To tell which, every history of that notice is read whenever an unread message turns up where it isn't expected. If one is damaged, the person who has that folder fails too.
+- A message is no longer its addressee's mail once the staff list gives its folder to someone else. So resending to that person withdraws it, if it's unread.
 - Someone who's taken off the staff list is no longer visited or reported, and their mail stays as it is.
 - A Maildir that's missing isn't created. That person fails, as does one whose Maildir keeps changing through 100 tries.
 - One person's failure holds up nobody else, but for that damaged history, and no other notice. Nor does a notice whose saved file is damaged hold up the others, though the exit code is then 2. A copy of that file under another name in notices/ counts as damaged.
@@ -47,7 +47,7 @@
 - A message's age comes from the time in its name, and counts from the end of that second. One that was later withdrawn or deleted still counts, and one that never left tmp/ doesn't. One that's dated in the future, or has no date, holds back every reminder but those of `--days 0`.
 - A run reminds someone of a notice once at most, and not if they needed delivery, even if that only meant withdrawing a message. If it starts again for a new version or staff list, it doesn't remind someone whose turn has already failed, since their message may have arrived.
 - A reminder is a new message in the inbox, in place of the unread one, with the same text and `Reminder: ` before its subject. A notice whose own subject begins that way gets one more. Someone who opens the old one first gets none. If a run is killed or fails after withdrawing the old one, the next sends an ordinary message.
-- Someone who deleted theirs, even as it was being withdrawn, is reminded with the whole of the newest version. They're then owed the whole notice until they open it or delete it again, whatever later versions change. If the deleted message turns up opened, they're no longer owed it. If it turns up unread, it's withdrawn.
+- Someone who deleted theirs, even as it was being withdrawn, is reminded with the whole of the newest version. They're then owed the whole notice until they open it or delete it again, whatever later versions change. If the deleted message turns up opened, they're no longer owed it. If it turns up unread, it's withdrawn, and so is the reminder if they've read nothing and no section applies to them any more.
 - That's only for someone who's reminded while the report says `deleted, perhaps unread`. Someone who deleted one version, was sent the next, and was reminded of that unread one isn't owed the whole notice.
 - Only `remind` sends reminders. Once it's delivered, a reminder is a message like any other.
 - Each person has a count, for each notice, of the reminders that reached their folder. One that vanished while it was being delivered counts. At three they're left alone, and named in an `ask in person` line whenever they're due.
@@ -56,6 +56,7 @@
 ## Other rules for fresh copies
 - `resend` puts an ordinary whole notice of the newest version in one person's inbox, in place of any unread message. They get it whatever they've had, even if they open the old one first.
 - They're then owed the whole notice until they open or delete the copy, or a message that took its place. That holds even if an earlier message turns up opened, or no section applies to them any more.
+- Someone who had read everything, and deletes their fresh copy unread, is `deleted, perhaps unread`. So they can be reminded, and their next change brings the whole notice.
 - A copy that never left tmp/ leaves nobody owed it. If a `resend` is killed or fails after withdrawing the old message, the next sender sends what they'd otherwise need.
 - Sending a copy leaves the count of reminders as it was, even if the message that it replaces was no longer needed. After that it's a message like any other: it holds back reminders for `--days`, they can be reminded of it, and opening it restarts the count.
 - If their folder has just been someone else's, that person is noted as having moved, as on any run, but is sent nothing. So if the staff list is put back, the next sender replaces a message that the `resend` withdrew.

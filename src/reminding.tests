@@ -211,6 +211,16 @@ test "a deleted message that turns up settles the debt only if it was opened" wi
   })
 }
 
+test "one that turns up unread is withdrawn with its reminder if nothing applies any more"
+    with scenarios {
+  with_bo(() => {
+    original = unread_of("bo")[0]
+    expect move(original, "aside") and remind_now() == "1 reminded" and move("aside", original)
+    expect send("## Keys [depot]\nAsk.\n") == "leave, version 2: 1 withdrawn\n"
+    expect unread_of("bo").is_empty() and bos_row() == "- - doesn't apply"
+  })
+}
+
 test "a reminder of an unread message is withdrawn when its change is undone" with scenarios {
   with_bo(() => {
     if each(true, false) { delete_unread() } else { _ = open_unread("bo") }
