@@ -2,8 +2,8 @@
 import server/scenarios { CommandResult, day, move_clock, read_file, remove_file, write_file }
 import ./main
 import ./workplace {
-  errata, files_in, flag_unread, hire, make_folder, make_maildir, move, open_unread, relocate, send,
-  text_of, unread_of, waiting_for,
+  counts, errata, files_in, flag_unread, hire, make_folder, make_maildir, move, open_unread,
+  relocate, send, text_of, unread_of, waiting_for,
 }
 
 const first = "## Days\n20\n## Keys [depot]\nAsk.\n"
@@ -17,13 +17,6 @@ fn with_bo(scene: fn()) {
     _ = send(first)
     scene()
   })
-}
-
-// What a command that succeeds prints after the notice's name and version.
-fn counts(command: Str) -> Text {
-  ran = errata(command)
-  expect (ran.exit_code, ran.stderr) == (0, "")
-  ran.stdout.cut(':').1?.trim() else panic("no summary")
 }
 
 fn remind_now() -> Text { counts("remind --days 0") }

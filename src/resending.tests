@@ -2,8 +2,8 @@
 import server/scenarios { CommandResult, day, move_clock, read_file, remove_file, write_file }
 import ./main
 import ./workplace {
-  errata, files_in, flag_unread, hire, make_folder, move, open_unread, send, text_of, unread_of,
-  waiting_for,
+  counts, errata, files_in, flag_unread, hire, make_folder, move, open_unread, send, text_of,
+  unread_of, waiting_for,
 }
 
 const first = "## Days\n20\n## Keys [depot]\nAsk.\n## Pets\nNone.\n"
@@ -23,13 +23,6 @@ fn with_bo(scene: fn()) {
 fn resend(version: Int) {
   expect errata("resend leave bo")
     == CommandResult { stdout: "leave, version {version}: resent to bo\n" }
-}
-
-// What a command that succeeds prints after the notice's name and version.
-fn counts(command: Str) -> Text {
-  ran = errata(command)
-  expect (ran.exit_code, ran.stderr) == (0, "")
-  ran.stdout.cut(':').1?.trim() else panic("no summary")
 }
 
 // A header of Bo's one unread message.

@@ -88,3 +88,28 @@ pub fn waiting_for(person: Str) -> Text {
   expect unread.size == 1
   text_of(unread[0]).cut_text("\n\n").1 else panic("a message has a body")
 }
+
+// The notice in README.md's example.
+pub fn leave(days: Int, shift: Str = "your") -> Text {
+  "## Allowance\nYou have {days} days a year.\n## Cover [depot]\nFind someone to take {shift} shift.\n"
+}
+
+// Does what README.md's example does, as far as its first `send`.
+pub fn start_example() {
+  hire([("ann", "depot drivers"), ("bo", "")])
+  expect send(leave(20)) == "leave, version 1: 2 delivered\n"
+}
+
+// What a command that succeeds prints after the notice's name and version.
+pub fn counts(command: Str) -> Text {
+  ran = errata(command)
+  expect (ran.exit_code, ran.stderr) == (0, "")
+  ran.stdout.cut(':').1?.trim() else panic("no summary")
+}
+
+// What a report says of a person, with single spaces.
+pub fn row_of(person: Str) -> Text {
+  shown = errata("report").stdout
+  row = shown.lines().first_where(line => line.starts_with("{person} ")) else panic("no such row")
+  row.words().list()[1..].join(" ")
+}
