@@ -17,7 +17,7 @@ None.
 11. Resending to someone else never changes my mail.
 
 ## Other rules
-- A message is unread while it has its delivered name in new/, or a Maildir name (`:2,`) without the flags S (seen), R (replied) and P (passed on). Any other rename counts as opening it, including a move to cur/ with no `:2,`.
+- A message is unread while it has its delivered name in new/, or a Maildir name (`:2,`) without the flags S (seen), R (replied) and P (passed on). Any other rename that keeps the delivered name at the front counts as opening it, including a move to cur/ with no `:2,`.
 - A message that's marked unread again stays opened, if any run, even a report, saw it opened. If none did, nothing tells it from an unread one, and it's swapped.
 - If a section that someone has read stops applying to them, because it was removed or narrowed or they changed groups, they're told its heading and that it no longer applies, and none of its new text.
 - A message that disappears before any run saw it opened isn't sent again until they're reminded, it's resent or their sections change, and then they get the whole notice. If that change is undone while it's unread, it's withdrawn, unless they're owed the whole notice.
@@ -28,7 +28,7 @@ None.
 - A new subject, sender or order of sections makes a new version, but no correction. Line endings and trailing spaces make neither.
 - When two senders publish at once, each gets its own version, and the later one is the newest.
 - An unread message that was filed in a subfolder or flagged as trash is swapped too, and the new one goes to the inbox.
-- A mail program that gives a message a wholly new name has, as far as we can tell, deleted it.
+- A name that doesn't begin with the delivered one is wholly new. The file is then other mail, and the message counts as deleted.
 - A message that vanishes while a sender is moving it may never have arrived, so the whole notice is sent again.
 - If the staff list gives someone another folder, the letters that came along count as before. If their last one isn't there, and no run saw it opened, they get the whole notice again. The old folder is left as it is, unless it's now someone else's.
 - After a change of folder, an opened message still counts as opened only if it's in the new one when a run for its notice can first list that. Otherwise the report leaves it out. If it turns up in their folder later, it counts again, whatever its flags. With no change of folder, deleting an opened message loses nothing.

@@ -19,6 +19,7 @@ pub data Copy {
 
 const ending = ".errata"
 const held_suffix = ".held"
+const unique_size = 16  // in hex digits
 
 // A Maildir name is a time, something unique and a host. The tag is the same in every letter of a
 // notice, which is how they're told from other mail without reading any.
@@ -29,13 +30,25 @@ pub fn letter_name(now: Moment, tag: Str, unique: Str) -> Text {
 // When a letter was written, in seconds since 1970. No rename or touch of its file changes that.
 pub fn second_of(letter: Str) -> Int? { letter.cut('.').0.to_int() }
 
+// The rest of a letter's name, which no other letter has, whatever its time.
+pub fn id_of(letter: Str) -> Str { letter.cut('.').1 else letter }
+
+// Whether `letter_name` could have made this name, less its ending.
+fn is_well_formed(stem: Str, tag: Str) -> Bool {
+  (time, some(rest)) = stem.cut('.') else return false
+  unique = rest.strip_prefix(tag)?.strip_prefix("_") else return false
+  time.parse_digits(10) is not none
+    and unique.size == unique_size
+    and unique.bytes.all(byte => byte is '0'..='9' | 'a'..='f')
+}
+
 pub fn held_copy(letter: Str) -> Copy {
   claim result.path() == "tmp/{letter}.held"
 
   Copy { place: :tmp, letter, suffix: held_suffix }
 }
 
-// Returns none unless the file is one of the letters that have this tag.
+// Returns none unless the file's name begins like that of a letter with this tag.
 pub fn recognize(tag: Str, subfolder: Str, place: Place, file_name: Str) -> Copy? {
   // A copy names the file that it was made from, so that no other can be moved in its place.
   claim if result is some(one) {
@@ -53,6 +66,7 @@ pub fn recognize(tag: Str, subfolder: Str, place: Place, file_name: Str) -> Copy
   (_, some(rest)) = file_name.cut('.') else return none
   if not rest.starts_with(tag) { return none }
   (stem, some(suffix)) = file_name.cut_text(ending) else return none
+  if not is_well_formed(stem, tag) { return none }
 
   // Anything else in tmp/ belongs to a reader that's in the middle of moving it.
   if place is :tmp and suffix != held_suffix { return none }

@@ -1,21 +1,30 @@
-const letter = "17.tag_one.errata"
+const letter = "17.tag_0123456789abcdef.errata"
 
 fn state_of(place: Place, suffix: Str) -> State? {
   recognize("tag", "", place, letter + suffix)?.state()
 }
 
 test "a letter is recognized under its new name" {
-  expect letter_name(Moment.from_seconds(17), "tag", "one") == letter
+  expect letter_name(Moment.from_seconds(17), "tag", "0123456789abcdef") == letter
   found = recognize("tag", ".Archive/", :cur, "{letter},U=5:2,S") else panic("it has the tag")
   expect found.letter == letter and found.path() == ".Archive/cur/{letter},U=5:2,S"
 }
 
 test "a letter's name says when it was written" (now: Moment) {
-  expect second_of(letter_name(now, "tag", "one")) == now.seconds()
+  expect second_of(letter_name(now, "tag", "0123456789abcdef")) == now.seconds()
 }
 
 test "other mail isn't recognized" {
-  name = each("17.other_one.errata", "17.tag_one.host", "17.M1P2.host:2,S", ".{letter}.swp", "")
+  name = each(
+    letter.replace("tag", "other"),
+    letter.replace("errata", "host"),
+    "17.M1P2.host:2,S",
+    ".{letter}.swp",
+    "",
+    "read-{letter}",
+    letter.replace(".errata", "-seen.errata"),
+  )
+
   expect recognize("tag", "", :new, name) is none
 }
 

@@ -1,6 +1,6 @@
 import system { FakeDisk }
 
-const letter = "17.tag_one.errata"
+const letter = "17.tag_0123456789abcdef.errata"
 
 with Fs, Disk, FileInfo, FileControl = FakeDisk.new()
 

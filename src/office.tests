@@ -1,5 +1,4 @@
 import system { FakeDisk }
-import ./history { Letter }
 
 with Fs, Disk, FileInfo, FileControl = FakeDisk.new()
 

@@ -1,20 +1,25 @@
 // A Maildir that changes hands can hold a letter that was opened and then marked unread again,
 // which only someone else's visit has seen.
 import ./copies { Copy }
-import ./history { History }
+import ./history { History, Letter }
 import ./office { Office, Snapshot }
 
 // Each round has its own, so that it doesn't read every history again for each person.
 pub shared port Memo = OpenedLetters { among, keep }
 
-pub data OpenedLetters { names: Set<Text>? = none }  // none until they've been read
+pub data OpenedLetters { by_id: Map<Text, Letter>? = none }  // none until they've been read
 
-pub fn OpenedLetters.among(self, letters: [Text]) -> List<Text>? {
-  names = try @names
-  letters.filter(letter => names.has(letter))
+// A file whose time was renamed looks like a letter that no history has. It's kept as opened too.
+pub fn OpenedLetters.among(self, names: [Text]) -> List<Text>? {
+  by_id = try @by_id
+  names.filter(name => {
+    by_id.get(copies.id_of(name)) is some(sent) and (sent.fate is :opened or sent.name != name)
+  })
 }
 
-pub fn OpenedLetters.keep(edit self, take names: Set<Text>) { @names = names }
+pub fn OpenedLetters.keep(edit self, letters: [Letter]) {
+  @by_id = Map.of(letters, letter => ("{copies.id_of(letter.name)}", letter))
+}
 
 // Notes the opened letters here that are someone else's, and returns those that look unread but
 // were seen opened on another visit.
@@ -35,6 +40,6 @@ pub fn compare_notes(desk: Office, snapshot: Snapshot, past: History, found: [Co
 fn opened_by_owner(desk: Office, snapshot: Snapshot, letters: [Text]) -> List<Text> {
   if letters.is_empty() { return [] }
   if Memo.among(letters) is some(opened) { return opened }
-  Memo.keep(desk.opened_letters(snapshot))
+  Memo.keep(desk.all_letters(snapshot))
   Memo.among(letters) else panic("they've just been read")
 }
