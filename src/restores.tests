@@ -1,7 +1,10 @@
 // A notice's saved file is restored from a backup, and the histories aren't.
-import server/scenarios { write_file }
+import server/scenarios { remove_file, write_file }
 import ./main
-import ./workplace { errata, leave, open_unread, send, start_example, text_of, write_draft }
+import ./workplace {
+  errata, hire, history_of, leave, open_unread, send, start_example, text_of, unread_of,
+  waiting_for, write_draft,
+}
 
 const saved = "hr/notices/leave.json"
 
@@ -17,5 +20,65 @@ test "a new version is refused while people have had a later one than is saved" 
     expect (ran.exit_code, ran.stdout) == (2, "")
     expect ran.stderr.starts_with("errata: leave: ann was sent version 2, ")
     expect text_of(saved) == backup
+  })
+}
+
+const people = ["ann", "bo"]
+
+type Who = Int where 0 <= it <= 1
+
+type Event =
+  | revise
+  | restore(pick: u8)    // any copy of the file that has had only its present versions
+  | toggle_listing(Who)  // they're taken off the staff list, or put back
+  | open(Who)
+  | forget(Who)  // their history is moved away, as README.md says
+
+test "whatever is restored, a send reaches everyone, or is refused for someone who's ahead" (
+  events: List<Event>,
+) with scenarios {
+  set_time_limit(120s)
+  scenarios.run(main.main, autostart: false, () => {
+    start_example()
+    var copies: List<Text> = [text_of(saved)], version = 1
+    var is_listed = [true, true], latest_sent = [1, 1]
+    for step, event in events + [Event.revise] {
+      match event {
+        :restore(pick) => {
+          version = 1 + Int(pick) % copies.size
+          write_file(saved, copies[version - 1])
+        }
+        :toggle_listing(who) => {
+          is_listed[who] = not is_listed[who]
+          hire([0, 1].filter(one => is_listed[one]).map(one => (people[one], "depot")))
+        }
+        :open(who) => _ = open_unread(people[who])
+        :forget(who) => if latest_sent[who] > 0 {
+          remove_file(history_of(people[who]))
+          latest_sent[who] = 0
+        }
+        :revise => {
+          had = people.map(name => unread_of(name))
+          write_draft("draft", leave(100 + step))
+          ran = errata("send draft")
+          ahead = [0, 1].filter(who => latest_sent[who] > version)
+          if not ahead.is_empty() {
+            expect (ran.exit_code, ran.stdout, text_of(saved)) == (2, "", copies[version - 1])
+            expect ahead.any(who => ran.stderr.contains("leave: {people[who]} was sent"))
+            expect people.map(name => unread_of(name)) == had
+            continue
+          }
+
+          expect ran.exit_code == 0
+          copies.truncate(version)
+          copies.push(text_of(saved))
+          version += 1
+          for who in [0, 1].filter(one => is_listed[one]) {
+            expect waiting_for(people[who]).contains("You have {100 + step} days")
+            latest_sent[who] = version
+          }
+        }
+      }
+    }
   })
 }

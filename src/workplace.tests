@@ -113,3 +113,9 @@ pub fn row_of(person: Str) -> Text {
   row = shown.lines().first_where(line => line.starts_with("{person} ")) else panic("no such row")
   row.words().list()[1..].join(" ")
 }
+
+// The path of a person's first history.
+pub fn history_of(person: Str) -> Text {
+  folder = "hr/people/{person}"
+  "{folder}/{main_host().run_function(() => io.list_names(path_of(folder)))[0]}"
+}
