@@ -40,6 +40,7 @@ None.
 - One person's failure holds up nobody else, but for that damaged history, and no other notice. Nor does a notice whose saved file is damaged hold up the others, though the exit code is then 2. A copy of that file under another name in notices/ counts as damaged.
 - A line that looks like a mistyped heading is refused, so that a restricted section can't become part of the one above it. That includes a line of text that ends with what could be groups, such as `[hr]` or `[sic]` but not `[1]`, one that has both a heading's hashes and square brackets, unless they're a link's, a heading behind an invisible character or with full-width brackets, and any line with a Unicode line break in it, such as U+2028.
 - Only `send` refuses a notice. A version that's already published is delivered, whatever `send` would say of it now.
+- Only a new version is refused because someone's history is ahead of the saved notice. A letter that never left tmp/ doesn't count for that, and nor does a history that can't be read. If the notice's file is missing, `send` starts another notice of that name.
 - A group in brackets is refused as README.md says. Brackets can nest, can be full-width, and in a section's text can span lines. One with no partner encloses nothing. A link is `]` followed at once by `(`, with a `)` later. A group whose name ends with a full stop is never a whole word.
 
 ## Other rules for reminders

@@ -42,8 +42,19 @@ fn Published.add(edit self, draft: Notice) {
 fn Office.staff_file(self) -> Path { "{@folder}/staff.csv" }
 fn Office.notice_file(self, name: Str) -> Path { "{@folder}/notices/{name}.json" }
 
-fn Office.history_file(self, snapshot: Snapshot, person: Str) -> Path {
-  "{@folder}/people/{person}/{snapshot.name}.{snapshot.tag}.json"
+fn Office.history_file(self, name: Str, tag: Str, person: Str) -> Path {
+  "{@folder}/people/{person}/{name}.{tag}.json"
+}
+
+// Returns none if they have no history of the notice, or it can't be read.
+fn Office.readable_history(self, name: Str, tag: Str, person: Str) -> History? {
+  path = @history_file(name, tag, person)
+  decode<History>(path, io.read(path)) catch _ { return none }
+}
+
+// The names in one of the office's folders, which are made when they're first needed.
+fn names_in(folder: Path) -> List<Text> {
+  io.list_names(folder) catch io.Error { reason: :missing, .. } { [] }
 }
 
 fn decode<T: Json + Owned>(path: Path, saved: [u8]) -> T {
@@ -73,8 +84,7 @@ pub fn Office.staff(self) -> List<Person> {
 }
 
 pub fn Office.notice_names(self) -> List<Text> {
-  files = io.list_names("{@folder}/notices") catch io.Error { reason: :missing, .. } { return [] }
-  files
+  names_in("{@folder}/notices")
     .filter_map(file => file.strip_suffix(".json"))
     .filter(name => notice.is_name(name))
     .map(name => "{name}")
@@ -82,7 +92,7 @@ pub fn Office.notice_names(self) -> List<Text> {
 
 // Makes the draft the newest version of its notice, unless it already is. Senders take turns here.
 pub fn Office.publish(self, draft: Notice) {
-  claim never uses files except [io.make_folders, io.update]
+  claim never uses files except [files.read, io.make_folders, io.update]
 
   io.make_folders("{@folder}/notices")
   path = @notice_file(draft.name)
@@ -94,9 +104,38 @@ pub fn Office.publish(self, draft: Notice) {
       Published { tag: new_tag, versions: [draft] }
     }
 
+    saved_count = published.versions.size
     published.add(draft)
+    if published.versions.size > saved_count {
+      @check_nobody_is_ahead(draft.name, published.tag, saved_count)
+    }
+
     json.encode(published).into_bytes()
   })
+}
+
+data Outrun { notice: Text, saved_count: Int, person: Text, version: Int }
+
+Outrun is Shown {
+  fn text(self) -> LogLine {
+    system.unquoted_line(
+      "{@notice}: {@person} was sent version {@version}, but the saved notice ends at version "
+        + "{@saved_count}, so restore a later copy or move their history away"
+    )
+  }
+}
+
+// If a notice's file was restored from a backup, its next number may have been used. Whoever had
+// that version would then seem to have the new one.
+fn Office.check_nobody_is_ahead(self, name: Str, tag: Str, saved_count: Int) {
+  for person in names_in("{@folder}/people") {
+    past = @readable_history(name, tag, person) else continue
+    for letter in reverse past.letters {
+      if letter.version > saved_count and letter.fate is not :unsent {
+        fail Outrun { notice: name, saved_count, person, version: letter.version }
+      }
+    }
+  }
 }
 
 // A notice and the staff list, as they were at one time.
@@ -136,7 +175,7 @@ pub fn Office.snapshot(self, name: Str) -> Snapshot {
   // Its sender may have been killed before it synced. A power cut mustn't undo a version once it
   // has been mailed, or its number would be used again.
   io.sync_parent(path)
-  strays = io.list_names("{@folder}/strays") catch io.Error { reason: :missing, .. } { [] }
+  strays = names_in("{@folder}/strays")
   Snapshot { name, tag, versions, people: @staff(), strays: Set.of(strays), stamp }
 }
 
@@ -164,7 +203,7 @@ pub fn Office.take_turn(self, snapshot: Snapshot, person: Person) -> Record? {
   lock = io.lock("{folder}/")
   if @stamp(snapshot.name) != snapshot.stamp { return none }
 
-  path = @history_file(snapshot, person.name)
+  path = @history_file(snapshot.name, snapshot.tag, person.name)
   past = decode<History>(path, io.read(path)) catch io.Error { reason: :missing, .. } {
     History { folder: person.folder }
   }
@@ -187,9 +226,7 @@ pub fn Office.take_turn(self, snapshot: Snapshot, person: Person) -> Record? {
 
 // The Maildir that someone's history was last about, if they have one that can be read.
 fn Office.saved_folder(self, snapshot: Snapshot, person: Str) -> Text? {
-  path = @history_file(snapshot, person)
-  past = decode<History>(path, io.read(path)) catch _ { return none }
-  past.folder
+  @readable_history(snapshot.name, snapshot.tag, person)?.folder
 }
 
 // The others whose histories don't yet say that this person has been given their Maildir. One that
@@ -204,7 +241,7 @@ pub fn Office.displaced_by(self, snapshot: Snapshot, person: Person) -> List<Per
 pub fn Office.all_letters(self, snapshot: Snapshot) -> List<Letter> {
   var letters = List<Letter>()
   for person in io.list_names("{@folder}/people") {
-    path = @history_file(snapshot, person)
+    path = @history_file(snapshot.name, snapshot.tag, person)
     saved = io.read(path) catch io.Error { reason: :missing | :not_folder, .. } { continue }
     letters.append(decode<History>(path, saved).letters)
   }

@@ -82,3 +82,31 @@ test "whatever is restored, a send reaches everyone, or is refused for someone w
     }
   })
 }
+
+test "the refusal needs a new version, and a readable history of this very notice" with scenarios {
+  scenarios.run(main.main, autostart: false, () => {
+    start_example()
+    backup = text_of(saved)
+    _ = send(leave(25))
+    write_file(saved, backup)
+    write_file("hr/people/notes.txt", "This isn't a person.")
+    write_file(history_of("ann"), "damaged")
+    write_draft("draft", leave(30))
+    expect errata("send draft").stderr.starts_with("errata: leave: bo was sent version 2, ")
+
+    var printed = "leave, version 1: 2 failed\n"
+    match each("same draft", "damaged", "another notice") {
+      "same draft" => write_draft("draft", leave(20))
+      "damaged" => {
+        write_file(history_of("bo"), "damaged")
+        printed = "leave, version 2: 2 failed\n"
+      }
+      else => {
+        remove_file(saved)
+        printed = "leave, version 1: 2 delivered\n"
+      }
+    }
+
+    expect errata("send draft").stdout == printed
+  })
+}
