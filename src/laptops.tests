@@ -1,8 +1,10 @@
 // A laptop copies a message while it's unread, and syncs it back later, opened.
+import random
 import server/scenarios { remove_file, write_file }
 import ./main
+import ./readers { Beliefs, is_correction }
 import ./workplace {
-  counts, leave, open_unread, row_of, send, start_example, text_of, unread_of, waiting_for,
+  counts, hire, leave, open_unread, row_of, send, start_example, text_of, unread_of, waiting_for,
 }
 
 data Offline { path: Text, text: Text }
@@ -66,5 +68,70 @@ test "a later correction that she hasn't opened doesn't make up for it" with sce
     anns.sync_back()
     expect counts("deliver") == "1 {if is_deleted { "delivered" } else { "swapped" }}, 1 unchanged"
     expect row_of("ann") == "1, 2, 3 4 yet to read"
+  })
+}
+
+// Unlike `readers.after_reading`, this lets a correction start from what its reader never knew.
+fn after_reading(before: Beliefs, message: Str) -> Beliefs {
+  var beliefs = if is_correction(message) { copy before } else { Beliefs() }
+  lines = message.lines()
+  for at, line in lines {
+    title = line.strip_prefix("## ") else continue
+    match title.cut_text(": ") {
+      ("No longer applies to you", some(heading)) => _ = beliefs.swap_remove(heading)
+      (_, some(heading)) => beliefs[heading] = lines[at + 2]
+      (heading, none) => beliefs[heading] = lines[at + 2]
+    }
+  }
+
+  beliefs
+}
+
+data Sent { file: Offline, leads_to: Beliefs, is_opened: Bool = false }
+
+test "whichever messages turn up opened, she's led to the newest version, and sent no more" (
+  seed: u32,
+) with scenarios {
+  set_time_limit(120s)
+  scenarios.run(main.main, autostart: false, () => {
+    hire([("ann", "")])
+    var rng = random.new(seed), sent = List<Sent>()
+    var newest: Beliefs = Map.of_pairs([("Days", "0")])
+    for _ in 0..25 {
+      heading = ["Days", "Keys", "Pets"][rng.below(3)]
+      match rng.below(5) {
+        0 if heading != "Days" => newest.retain((other, _) => other != heading)
+        0..=3 => newest[heading] = "{rng.below(2)}"
+        else => {}
+      }
+
+      _ = send(newest.map((title, text) => "## {title}\n{text}\n").join(""))
+      waiting = copy_unread("ann")
+      for file in waiting {
+        if not sent.any(one => one.file == file) { sent.push(Sent { file, leads_to: newest }) }
+      }
+
+      // She takes each section from the latest of her opened messages that has it.
+      opened = sent.filter(one => one.is_opened)
+      var beliefs = Beliefs()
+      for one in opened { beliefs = after_reading(beliefs, one.file.text) }
+      is_in_step = opened.last()?.leads_to == beliefs
+      if is_in_step and beliefs == newest {
+        expect waiting.is_empty() and row_of("ann").ends_with("up to date")
+      } else {
+        expect waiting.size == 1 and is_correction(waiting[0].text) == is_in_step
+        expect after_reading(beliefs, waiting[0].text) == newest
+      }
+
+      if rng.below(3) == 0 and not open_unread("ann").is_empty() {
+        sent[sent.size - 1].is_opened = true
+      }
+
+      edit late = sent[max(sent.size - 1 - rng.below(4), 0)]
+      if rng.below(3) == 0 and not unread_of("ann").has(late.file.path) {
+        late.file.sync_back()
+        late.is_opened = true
+      }
+    }
   })
 }

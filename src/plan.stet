@@ -15,7 +15,7 @@ pub fn newest(versions: Versions) -> read Notice {
 // What a section said in a letter's version, if it was meant for the groups that the letter went
 // to.
 pub spec fn text_for(letter: Letter, versions: Versions, heading: Text) -> Text? {
-  section = try versions[letter.version - 1].sections.get(heading)
+  section = try versions.get(letter.version - 1)?.sections.get(heading)
   if notice.is_meant_for(section, letter.groups) { section.text } else { none }
 }
 
@@ -24,6 +24,20 @@ pub fn view_after(letter: Letter, versions: Versions) -> View {
   claim every heading: Text { result.get(heading) == text_for(letter, versions, heading) }
 
   versions[letter.version - 1].view(letter.groups)
+}
+
+// What the last of these letters to mention a section said of it. A whole notice speaks for every
+// section, and a correction only for those that differ from its base's.
+pub spec fn last_told(letters: [Letter], versions: Versions, heading: Text) -> Text? {
+  letter = letters.last() else return none
+  earlier = letters[..letters.size - 1]
+  text = text_for(letter, versions, heading)
+  base = earlier.last_where(other => other.name == letter.corrects) else return text
+  if text_for(base, versions, heading) == text {
+    last_told(earlier, versions, heading)
+  } else {
+    text
+  }
 }
 
 fn may_be_read(letter: Letter) -> Bool { letter.fate is :opened | :deleted | :lost }

@@ -46,6 +46,14 @@ fn status_of(past: History, found: [Copy], versions: Versions, person: Person) -
     }
   }
 
+  // Nor unless the last that they were told of each section, in what they opened, is still true.
+  claim if result is :up_to_date {
+    every heading: Text {
+      plan.last_told(past.letters.filter(letter => letter.fate is :opened), versions, heading)
+        == wanted.get(heading)
+    }
+  }
+
   // With nothing waiting, the last letter that they may have read decides it.
   claim if not is_any_waiting {
     result == match plan.last_read(past) {
