@@ -15,6 +15,7 @@ None.
 9. However runs overlap, or are killed and run again, I'm never reminded when I'm up to date, within `--days` of my last message for that notice, or a fourth time running.
 10. My fresh copy has every section that applies to me, and no other.
 11. Resending to someone else never changes my mail.
+12. If I'm `up to date`, nothing that I've opened is left uncorrected.
 
 ## Other rules
 - A message is unread while it has its delivered name in new/, or a Maildir name (`:2,`) without the flags S (seen), R (replied) and P (passed on). Any other rename that keeps the delivered name at the front counts as opening it, including a move to cur/ with no `:2,`.
@@ -28,6 +29,7 @@ None.
 - A new subject, sender or order of sections makes a new version, but no correction. Line endings and trailing spaces make neither.
 - When two senders publish at once, each gets its own version, and the later one is the newest.
 - An unread message that was filed in a subfolder or flagged as trash is swapped too, and the new one goes to the inbox.
+- If a message turns up opened behind later opened ones, and they leave something in it uncorrected, its reader needs the whole notice, until they open or delete that. Messages count in the order that they were sent, a whole notice corrects everything before it, and a correction that's unread or deleted corrects nothing.
 - A name that doesn't begin with the delivered one is wholly new. The file is then other mail, and the message counts as deleted.
 - A message that vanishes while a sender is moving it may never have arrived, so the whole notice is sent again.
 - If the staff list gives someone another folder, the letters that came along count as before. If their last one isn't there, and no run saw it opened, they get the whole notice again. The old folder is left as it is, unless it's now someone else's.

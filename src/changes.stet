@@ -67,6 +67,23 @@ pub fn between(known: View, newest: View) -> Changes {
   changes
 }
 
+// What a person believes once they've read some changes, whatever those took them to know.
+pub fn applied_to(known: View, changes: Changes) -> View {
+  claim every heading: Text {
+    result.get(heading) == after_reading(known.get(heading), changes.get(heading))
+  }
+
+  var beliefs = copy known
+  for heading, change in changes {
+    match change {
+      :added(now) | :reworded(_, now) => beliefs[heading] = now
+      :dropped => _ = beliefs.swap_remove(heading)
+    }
+  }
+
+  beliefs
+}
+
 test "only the sections that differ are listed" {
   known: View = Map.of_pairs([("Gone", "g"), ("Same", "s"), ("Pay", "10")])
   newest: View = Map.of_pairs([("New", "n"), ("Pay", "12"), ("Same", "s")])

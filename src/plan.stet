@@ -1,4 +1,5 @@
 // Decides the next thing to do in one person's Maildir. It touches no file.
+import ./changes
 import ./copies { Copy }
 import ./history { History, Letter, has_copy }
 import ./notice { Name, Notice, View }
@@ -83,6 +84,63 @@ pub fn is_in_doubt(letter: Letter, past: History) -> Bool {
     or past.letters.any(base => base.name == letter.corrects and base.absence is some(:left_last))
 }
 
+// Whether reading these letters in order leaves someone believing other than the last one supposes.
+fn is_out_of_step(letters: [Letter], versions: Versions) -> Bool {
+  claim result
+    == (letters.last() is some(last) and any heading: Text {
+      last_told(letters, versions, heading) != text_for(last, versions, heading)
+    })
+
+  var beliefs: View? = none  // none while they're in step, which they nearly always are
+  for at, letter in letters {
+    invariant if at == 0 {
+      beliefs is none
+    } else {
+      every heading: Text {
+        last_told(letters[..at], versions, heading) == match beliefs {
+          none => text_for(letters[at - 1], versions, heading)
+          some(believed) => believed.get(heading)
+        }
+      }
+    }
+
+    invariant if beliefs is some(believed) {
+      at > 0 and any heading: Text {
+        believed.get(heading) != text_for(letters[at - 1], versions, heading)
+      }
+    }
+
+    base = letters[..at].last_where(other => other.name == letter.corrects) else {
+      beliefs = none
+      continue
+    }
+
+    if beliefs is none and base == letters[at - 1] { continue }
+    supposed = view_after(letter, versions)
+    believed = changes.applied_to(
+      beliefs else view_after(letters[at - 1], versions),
+      changes.between(view_after(base, versions), supposed),
+    )
+    beliefs = if believed == supposed { none } else { believed }
+  }
+
+  beliefs is not none
+}
+
+// Whether a letter turned up opened behind later opened ones, which leave something in it
+// uncorrected. A whole notice settles that, even if it's deleted.
+pub fn is_misled(past: History, versions: Versions) -> Bool {
+  claim if not result and last_read(past) is some(last) and last.fate is :opened {
+    every heading: Text {
+      last_told(past.letters.filter(letter => letter.fate is :opened), versions, heading)
+        == text_for(last, versions, heading)
+    }
+  }
+
+  last_read(past)?.corrects is not none
+    and is_out_of_step(past.letters.filter(letter => letter.fate is :opened), versions)
+}
+
 // Whether the notice was resent to someone, and they've read or deleted no letter since.
 pub fn was_resent(past: History) -> Bool {
   claim result == any index, letter in past.letters {
@@ -128,12 +186,15 @@ pub fn need(past: History, versions: Versions, groups: [Name]) -> Need {
 
   // Someone who opened the last letter is sent the whole notice again exactly when that letter, or
   // the one that they'd last opened before it came, was left in another folder, or they're owed
-  // it after a reminder or a resend.
+  // it after a reminder or a resend, or an earlier letter has misled them.
   claim if last_read(past) is some(last) and last.fate is :opened {
     (result is :whole)
-      == (last.absence is not none or is_owed_whole(past) or any base in past.letters {
-        base.name == last.corrects and base.absence is some(:left_last)
-      })
+      == (last.absence is not none
+        or is_owed_whole(past)
+        or is_misled(past, versions)
+        or any base in past.letters {
+          base.name == last.corrects and base.absence is some(:left_last)
+        })
   }
 
   // Someone who's owed a fresh copy gets neither a correction nor silence.
@@ -144,13 +205,14 @@ pub fn need(past: History, versions: Versions, groups: [Name]) -> Need {
     none => newest(versions).view(groups).is_empty() and not was_resent(past)
     some(last) => not is_in_doubt(last, past)
       and not is_owed_whole(past)
+      and not is_misled(past, versions)
       and view_after(last, versions) == newest(versions).view(groups)
   }
 
   if was_resent(past) { return :whole }
   wanted = newest(versions).view(groups)
   last = last_read(past) else return if wanted.is_empty() { :nothing } else { :whole }
-  if is_in_doubt(last, past) or is_owed_whole(past) { return :whole }
+  if is_in_doubt(last, past) or is_owed_whole(past) or is_misled(past, versions) { return :whole }
   if view_after(last, versions) == wanted { return :nothing }
   if last.fate is :opened { :correction(last) } else { :whole }
 }

@@ -64,6 +64,7 @@ fn status_of(past: History, found: [Copy], versions: Versions, person: Person) -
       }
       some(last) => if plan.is_in_doubt(last, past)
           or plan.is_owed_whole(past)
+          or plan.is_misled(past, versions)
           or plan.view_after(last, versions) != wanted {
         Status.undelivered
       } else if last.fate is :opened {
