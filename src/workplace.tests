@@ -119,3 +119,14 @@ pub fn history_of(person: Str) -> Text {
   folder = "hr/people/{person}"
   "{folder}/{main_host().run_function(() => io.list_names(path_of(folder)))[0]}"
 }
+
+// Copies a Maildir with its subfolders and its mail.
+pub fn copy_maildir(from: Str, to: Str) { copy_folder("mail/{from}", "mail/{to}") }
+
+pub fn copy_folder(from: Str, to: Str) {
+  make_folder(to)
+  for entry in main_host().run_function(() => io.list(path_of(from))) {
+    (source, target) = ("{from}/{entry.name}", "{to}/{entry.name}")
+    if entry.stat.kind is :folder { copy_folder(source, target) } else { write_file(target, text_of(source)) }
+  }
+}
