@@ -1,8 +1,8 @@
 // A model of all that one person was sent and did with it, and of what NOTES.md then promises them.
 // It goes by the words of the messages, and calls none of the program's code.
-import server/scenarios { read_file, remove_file }
+import server/scenarios { read_file, remove_file, write_file }
 import ./readers { Beliefs, after_reading }
-import ./workplace { files_in, move, text_of }
+import ./workplace { files_in, make_folder, move, text_of }
 
 const shelves = ["new", "cur", ".Archive/cur"]
 
@@ -83,6 +83,15 @@ pub fn Mailbox.act(edit self, action: Action) {
       (:delete_unread, false) | (:delete_opened, true) => message.delete(path)
       else => {}
     }
+  }
+}
+
+pub fn Mailbox.share_with(self, other: Str) {
+  shelf = "mail/{other}/.Shared/cur"
+  make_folder(shelf)
+  for message in @messages {
+    file = message.path?.cut_last('/').1 else continue
+    write_file("{shelf}/{file.cut(':').0}:2,S", message.text)
   }
 }
 

@@ -28,6 +28,7 @@ type Event =
   | write(Topic, Heading, Draft)  // this and `remove` send the notice
   | remove(Topic, Heading)
   | act(Who, Action)
+  | share(Who)  // the other person opens copies of their messages, which mustn't matter
   | regroup(Who, Groups)
   | deliver
   | remind(Topic, Days)
@@ -190,6 +191,7 @@ fn Workplace.apply(edit self, event: Event) {
       @send(topic)
     }
     :act(who, action) => @mailboxes[Int(who)].act(action)
+    :share(who) => @mailboxes[Int(who)].share_with(Who.all[1 - Int(who)].name)
     :regroup(who, groups) => {
       @groups[Int(who)] = groups
       @list_staff()
@@ -229,7 +231,7 @@ test "the same holds through a long and busy history" (seed: u32) with scenarios
   for _ in 0..60 {
     (topic, heading) = (pick(edit rng, Topic.all), pick(edit rng, Heading.all))
     (who, groups) = (pick(edit rng, Who.all), pick(edit rng, Groups.all))
-    events.push(match rng.below(16) {
+    events.push(match rng.below(18) {
       0..=3 =>
         :write(topic, heading, Draft { wording: pick(edit rng, Wording.all), only_for: groups })
       4 => :remove(topic, heading)
@@ -237,6 +239,7 @@ test "the same holds through a long and busy history" (seed: u32) with scenarios
       7..=12 => :act(who, pick(edit rng, Action.all))
       13 => :regroup(who, groups)
       14 => :deliver
+      15..=16 => :share(who)
       else => :report
     })
   }
