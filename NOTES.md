@@ -16,6 +16,7 @@ None.
 10. My fresh copy has every section that applies to me, and no other.
 11. Resending to someone else never changes my mail.
 12. If I'm `up to date`, nothing that I've opened is left uncorrected.
+13. A copy that's opened in someone else's Maildir never changes what happens to mine.
 
 ## Other rules
 - A message is unread while it has its delivered name in new/, or a Maildir name (`:2,`) without the flags S (seen), R (replied) and P (passed on). Any other rename that keeps the delivered name at the front counts as opening it, including a move to cur/ with no `:2,`.
@@ -35,7 +36,8 @@ None.
 - If the staff list gives someone another folder, the letters that came along count as before. If their last one isn't there, and no run saw it opened, they get the whole notice again. The old folder is left as it is, unless it's now someone else's.
 - After a change of folder, an opened message still counts as opened only if it's in the new one when a run for its notice can first list that. Otherwise the report leaves it out. If it turns up in their folder later, it counts again, whatever its flags. With no change of folder, deleting an opened message loses nothing.
 - If the message that was left behind is the last that they'd read, they get the whole notice again, in place of any unread correction. They still get it if they open that correction before it can be withdrawn.
-- In a folder that's now someone else's, an unread message is withdrawn, and one that any run saw opened is kept, even if it's marked unread again. To tell which, every history of that notice is read whenever an unread message turns up where it isn't expected. If one is damaged, the person who has that folder fails too.
+- In a folder that's now someone else's, an unread message is withdrawn. One that's marked unread again is kept if a run saw it opened in that Maildir, or in its addressee's. To tell which, every history of that notice is read whenever an unread message turns up where it isn't expected. If one is damaged, the person who has that folder fails too.
+- A message that's seen opened in someone else's Maildir counts as opened in that Maildir only, whoever has it later. A Maildir is the same one if it has the same folder on the staff list, or was renamed. Whoever had it then keeps the message if they take it to a new folder, even marked unread.
 - A message is no longer its addressee's mail once the staff list gives its folder to someone else. So resending to that person withdraws it, if it's unread.
 - Someone who's taken off the staff list is no longer visited or reported, and their mail stays as it is.
 - A Maildir that's missing isn't created. That person fails, as does one whose Maildir keeps changing through 100 tries.

@@ -34,8 +34,8 @@ data Message {
   text: Text,
   folder: Text?,  // none once it's gone
   file: Text,  // its path in that folder
-  was_noticed: Bool = false,  // a run saw it opened
-  was_read: Bool = false,  // and saw it in its addressee's folder, then or later
+  noticed_by: List<Text> = [],  // the folders where a run saw it opened, and the people who knew
+  was_read: Bool = false,  // it counted as opened in its addressee's folder
   is_stranded: Bool = false,  // their folder has changed, and no run has seen it in the new one
   was_taken_back: Bool = false,  // it was withdrawn from their folder
   is_owed: Bool = false,  // it was the last that they'd read when it was stranded
@@ -47,8 +47,15 @@ fn Message.path(self) -> Text? { "mail/{try @folder}/{@file}" }
 fn Message.is_marked(self) -> Bool { @file.ends_with("S") }
 fn Message.counts(self) -> Bool { @was_read and not @is_stranded }
 
-fn Message.is_waiting_in(self, folder: Str) -> Bool {
-  @folder == folder and not @is_marked() and not @was_noticed
+fn Message.is_opened_for(self, person: Str, folder: Str) -> Bool {
+  @is_marked() or @was_read or @noticed_by.has(person) or @noticed_by.has(folder)
+}
+
+// Catches up with a run's visit to this person, in this folder.
+fn Message.notice(edit self, person: Str, folder: Str) {
+  if @folder != folder { return }
+  if @is_marked() { @noticed_by.push_unique(folder) }
+  if @is_opened_for(person, folder) { @noticed_by.push_unique(person) }
 }
 
 fn Message.flag(edit self, flags: Str) {
@@ -77,6 +84,10 @@ fn World.list_staff(self) {
   write_file("hr/staff.csv", list)
 }
 
+fn World.is_waiting(self, slot: Int, message: Message) -> Bool {
+  message.folder == @folders[slot] and not message.is_opened_for(people[slot], @folders[slot])
+}
+
 fn World.take_turn(edit self, slot: Int) {
   if @folders[slot] == @visited[slot] { return }
   (@visited[slot], @has_moved[slot], @reminders[slot]) = (@folders[slot], true, 0)
@@ -89,11 +100,12 @@ fn World.notice(edit self, slot: Int) {
   @take_turn(slot)
   has_moved = replace(edit @has_moved[slot], false)
   for edit message in @messages {
-    if message.folder == folder and message.is_marked() { message.was_noticed = true }
+    message.notice(name, folder)
     if message.to != name { continue }
     if message.folder == folder {
-      if message.was_noticed and not message.was_read { @reminders[slot] = 0 }
-      (message.was_read, message.is_stranded, message.is_owed) = (message.was_noticed, false, false)
+      is_opened = message.is_opened_for(name, folder)
+      if is_opened and not message.was_read { @reminders[slot] = 0 }
+      (message.was_read, message.is_stranded, message.is_owed) = (is_opened, false, false)
     } else if has_moved {
       message.is_stranded = true
     }
@@ -111,13 +123,14 @@ fn World.after_run(edit self, may_change_mail: Bool) {
 
 // Fails the test if any mail has changed but that of these people.
 fn World.check_mail(edit self, served: List<Int>) {
-  for edit message in @messages {
+  for at in 0..@messages.size {
+    message = copy @messages[at]
     path = message.path() else continue
     if read_file(path) == message.text { continue }
-    slot = @folders.find_where(folder => message.is_waiting_in(folder))
-      else panic("{path} was opened, and has been removed or rewritten")
+    slot = [0, 1].first_where(one => @is_waiting(one, message))
+      else panic("{path} wasn't waiting, and has been removed or rewritten")
     expect served.has(slot) and read_file(path) is none
-    (message.folder, message.was_taken_back) = (none, message.to == people[slot])
+    @messages[at] = Message { ..message, folder: none, was_taken_back: message.to == people[slot] }
   }
 
   for slot, folder in @folders {
@@ -139,15 +152,13 @@ fn World.check_mail(edit self, served: List<Int>) {
 
 // Whether a message has reached this person, and is no longer waiting for them.
 fn World.has_had(self, slot: Int, message: Message) -> Bool {
-  message.to == people[slot]
-    and not message.was_taken_back
-    and not message.is_waiting_in(@folders[slot])
+  message.to == people[slot] and not message.was_taken_back and not @is_waiting(slot, message)
 }
 
 // The report's cells for a person's opened versions and status. Every other version has the same
 // text.
 fn World.cells(self, slot: Int) -> (Text, Text) {
-  (name, folder) = (people[slot], @folders[slot])
+  name = people[slot]
   had = @messages.filter(message => @has_had(slot, message))
 
   var opened = List<Text>()
@@ -168,7 +179,7 @@ fn World.cells(self, slot: Int) -> (Text, Text) {
   is_current = last is some(known) and known.version % 2 == @version % 2
   is_sure = last is some(known) and known.was_read
 
-  status = match @messages.filter(message => message.is_waiting_in(folder)) {
+  status = match @messages.filter(message => @is_waiting(slot, message)) {
     [] if is_current => if is_sure { "up to date" } else { "deleted, perhaps unread" }
     [next]
       if not is_current
@@ -191,7 +202,7 @@ fn World.after_sender(edit self) {
   for slot, name in people {
     expect @cells(slot).1 != "needs delivery"
     latest = @messages.last_where(message => message.to == name) else continue
-    is_any_waiting = @messages.any(message => message.is_waiting_in(@folders[slot]))
+    is_any_waiting = @messages.any(message => @is_waiting(slot, message))
     if latest.was_taken_back and not is_any_waiting { @reminders[slot] = 0 }
   }
 }
@@ -249,6 +260,7 @@ fn World.apply(edit self, event: Event, step: Int) {
       expect move("mail/{@folders[slot]}", "mail/moved{step}")
       for edit message in @messages {
         if message.folder == @folders[slot] { message.folder = "moved{step}" }
+        if message.noticed_by.has(@folders[slot]) { message.noticed_by.push("moved{step}") }
       }
 
       @folders[slot] = "moved{step}"
@@ -260,10 +272,7 @@ fn World.apply(edit self, event: Event, step: Int) {
         "name,address,folder,groups\ncy,cy@example.com,{@folders[slot]},\n",
       )
       expect errata("report").exit_code == 0
-      for edit message in @messages {
-        if message.folder == @folders[slot] and message.is_marked() { message.was_noticed = true }
-      }
-
+      for edit message in @messages { message.notice("cy", @folders[slot]) }
       @list_staff()
     }
     :act(slot, action) => for edit message in @messages {

@@ -93,7 +93,7 @@ fn furthest_state(found: [Copy], opened_elsewhere: [Text], letter: Str) -> State
 }
 
 // Returns the history with each letter's fate brought up to date from a listing of the Maildir.
-// `opened_elsewhere` has those of its unread copies that were seen opened on someone else's visit.
+// `opened_elsewhere` has the letters that count as opened here from someone else's visit.
 pub fn History.observe(self, found: [Copy], opened_elsewhere: [Text] = []) -> History {
   claim result.letters.size == @letters.size
   claim every index, letter in @letters { result.letters[index].is_same_as(letter) }

@@ -6,14 +6,24 @@ import tasks
 import ./copies { Copy, Place }
 
 // Its owner may have planted links in it, and an io.Folder follows none.
-pub type Maildir { top: io.Folder }
+pub type Maildir { top: io.Folder, path: Text }
 
 // Longer than a tick of the clock that stamps files on Linux.
 const stamp_tick = 50ms
 
 const max_listings = 100
 
-pub fn Maildir.open(mail: io.Folder, path: Str) -> Maildir { Maildir { top: mail.subfolder(path) } }
+pub fn Maildir.open(mail: io.Folder, path: Str) -> Maildir {
+  Maildir { top: mail.subfolder(path), path }
+}
+
+// It's the same Maildir as one that had either of these. Its path outlasts a restore, and its
+// inodes outlast a rename. Two inodes are less likely than one to be used again together.
+pub fn Maildir.aliases(self) -> List<Text> {
+  top = @top.stat() else fail @top.error("", :missing)
+  cur = @top.stat("cur") else fail @top.error("cur", :missing)
+  [@path, "/{top.device}/{top.inode}/{cur.inode}"]
+}
 
 // A folder that letters can be in.
 data Shelf { subfolder: Text, place: Place, stat: io.Stat }

@@ -3,11 +3,13 @@
 //     staff.csv                      written by hand
 //     notices/NOTICE.json            every version of a notice
 //     people/PERSON/NOTICE.TAG.json  a person's history of it; the folder is also their lock
-//     strays/LETTER/                 an empty folder, for a letter that was found opened in someone
-//                                    else's Maildir
+//     opened/MAILDIR/LETTER/         an empty folder, for a letter that was found opened in someone
+//                                    else's Maildir, under the hash of each of that one's aliases
+//     strays/LETTER/                 the same from earlier releases, which didn't say where
 import codec
 import io
 import json { Json }
+import sha256
 import system
 import ./history { History, Letter }
 import ./notice { Name, Notice }
@@ -144,7 +146,7 @@ pub type Snapshot {
   pub readonly tag: Name,
   pub readonly versions: Versions,
   pub readonly people: List<Person>,
-  pub readonly strays: Set<Text>,
+  pub readonly unplaced_strays: Set<Text>,  // seen opened, though nobody knows where
   stamp: Stamp,
 }
 
@@ -161,7 +163,7 @@ pub fn Office.snapshot(self, name: Str) -> Snapshot {
     io.read returned _ and after io.read(file) returned _ { io.sync_parent(file) returned _ }
   }
 
-  claim never uses files except [files.read, io.sync_parent]
+  claim never uses files except [files.read, io.sync_parent, Office.place_old_strays]
 
   // No notice is delivered under another's name, where it would withdraw its own newer letters.
   claim if succeeds {
@@ -175,8 +177,29 @@ pub fn Office.snapshot(self, name: Str) -> Snapshot {
   // Its sender may have been killed before it synced. A power cut mustn't undo a version once it
   // has been mailed, or its number would be used again.
   io.sync_parent(path)
-  strays = names_in("{@folder}/strays")
-  Snapshot { name, tag, versions, people: @staff(), strays: Set.of(strays), stamp }
+  people = @staff()
+  Snapshot { name, tag, versions, people, unplaced_strays: @place_old_strays(name, tag), stamp }
+}
+
+// Puts each note from an earlier release in the Maildir whose history has that stray. This has to
+// come before any turn, which may change a history's folder. Returns those that no history has.
+fn Office.place_old_strays(self, name: Str, tag: Str) -> Set<Text> {
+  claim never uses files except [files.read, Office.note_stray, io.remove_tree]
+
+  noted = Set.of(names_in("{@folder}/strays").filter(letter => letter.contains(tag)))
+  if noted.is_empty() { return noted }
+  var placed = Set<Text>()
+  for person in names_in("{@folder}/people") {
+    past = @readable_history(name, tag, person) else continue
+    folder = past.folder else continue
+    for letter in past.strays.filter(stray => noted.has(stray)) {
+      @note_stray(folder, letter)
+      _ = placed.add(letter)
+    }
+  }
+
+  for letter in placed { io.remove_tree("{@folder}/strays/{letter}") }
+  noted.difference(placed)
 }
 
 // One person's history of one notice. Every other run stays out of their mail until it's dropped.
@@ -249,11 +272,18 @@ pub fn Office.all_letters(self, snapshot: Snapshot) -> List<Letter> {
   letters
 }
 
-// The letter's own person may not be visited until after it's been marked unread again.
-pub fn Office.note_stray(self, letter: Str) {
+fn Office.strays_folder(self, alias: Str) -> Path {
+  "{@folder}/opened/{codec.hex(sha256.sha256(alias))}"
+}
+
+// The other people's letters that have been found opened in the Maildir with this alias.
+pub fn Office.strays_in(self, alias: Str) -> List<Text> { names_in(@strays_folder(alias)) }
+
+// Whoever has the Maildir next may not be visited until after it's been marked unread again.
+pub fn Office.note_stray(self, alias: Str, letter: Str) {
   claim never uses files except [io.make_folders]
 
-  io.make_folders("{@folder}/strays/{letter}")
+  io.make_folders("{@strays_folder(alias)}/{letter}")
 }
 
 pub fn Record.save(edit self, take updated: History) {

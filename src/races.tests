@@ -9,7 +9,7 @@ import ./workplace {
 }
 
 // More than any command makes, which each test that uses it checks.
-const file_operations = 300
+const file_operations = 350
 
 // Longer than a send takes. A second sender may wait for the paused one, so the pause has to end.
 const longest_pause = 500ms

@@ -106,7 +106,7 @@ fn visit(
   }
 
   found = maildir.find(snapshot.tag, record.history.expected())
-  elsewhere = strays.compare_notes(desk, snapshot, record.history, found)
+  elsewhere = strays.compare_notes(desk, snapshot, record.history, found, maildir)
   record.save(record.history.observe(found, elsewhere))
   Row {
     opened: opened_versions(record.history),

@@ -237,7 +237,7 @@ fn visit(
     }
 
     found = maildir.find(snapshot.tag, record.history.expected())
-    elsewhere = strays.compare_notes(desk, snapshot, record.history, found)
+    elsewhere = strays.compare_notes(desk, snapshot, record.history, found, maildir)
     record.save(record.history.observe(found, elsewhere))
     for one in found {
       if one.state() is :held { maildir.discard(one) }

@@ -2,8 +2,8 @@
 import server/scenarios { read_file, write_file }
 import ./main
 import ./workplace {
-  copy_maildir, counts, leave, open_unread, relocate, row_of, send, start_example, text_of,
-  unread_of,
+  copy_maildir, counts, errata, hire, history_of, leave, make_folder, move, open_unread, relocate,
+  row_of, send, start_example, text_of, unread_of,
 }
 
 fn after_first_send(scene: fn()) {
@@ -32,5 +32,43 @@ test "nor does the original, if a newcomer opens it after her mail is copied" wi
     expect counts("deliver") == "1 delivered, 2 unchanged"
     expect row_of("ann") == "- 1 yet to read"
     expect send(leave(25)) == "leave, version 2: 3 swapped\n" and unread_of("ann2").size == 1
+  })
+}
+
+test "a copy that Bo marks unread again is kept, and still doesn't count for Ann" with scenarios {
+  after_first_send(() => {
+    copy_maildir("ann", "bo/.Ann")
+    opened = open_unread("bo/.Ann")[0]
+    expect errata("report").exit_code == 0 and move(opened, opened.trim_suffix("S"))
+    expect send(leave(25)) == "leave, version 2: 2 swapped\n"
+    expect unread_of("ann").size == 1 and read_file(opened.trim_suffix("S")) is not none
+  })
+}
+
+test "a Maildir is the same one after it's renamed, or restored in its place" with scenarios {
+  after_first_send(() => {
+    opened = open_unread("ann")[0]
+    write_file("hr/staff.csv", "name,address,folder,groups\ncy,cy@example.com,ann,\n")
+    expect errata("report").exit_code == 0 and move(opened, opened.trim_suffix("S"))
+    hire([("ann", "depot")])
+    expect move("mail/ann", "mail/ann2")
+    if each(true, false) { relocate("ann", "ann2") } else { copy_maildir("ann2", "ann") }
+    expect row_of("ann") == "1 - up to date"
+  })
+}
+
+test "a note from the last release counts in the Maildir of the history that has it"
+    with scenarios {
+  after_first_send(() => {
+    letter = unread_of("ann")[0].trim_prefix("mail/ann/new/")
+    make_folder("hr/strays/{letter}")
+    (strays, folder, row) = each(
+      ("\"{letter}\"", "bo", "- 1 yet to read"),
+      ("\"{letter}\"", "ann", "1 - up to date"),
+      ("", "bo", "1 - up to date"),  // No history says where, so it may have been hers.
+    )
+    saved = text_of(history_of("bo")).cut_text(`"folder"`).0
+    write_file(history_of("bo"), "{saved}\"folder\":\"{folder}\",\"strays\":[{strays}]}")
+    for _ in 0..2 { expect row_of("ann") == row }
   })
 }

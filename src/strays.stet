@@ -2,6 +2,7 @@
 // which only someone else's visit has seen.
 import ./copies { Copy }
 import ./history { History, Letter }
+import ./maildir { Maildir }
 import ./office { Office, Snapshot }
 
 // Each round has its own, so that it doesn't read every history again for each person.
@@ -21,18 +22,28 @@ pub fn OpenedLetters.keep(edit self, letters: [Letter]) {
   @by_id = Map.of(letters, letter => ("{copies.id_of(letter.name)}", letter))
 }
 
-// Notes the opened letters here that are someone else's, and returns those that look unread but
-// were seen opened on another visit.
-pub fn compare_notes(desk: Office, snapshot: Snapshot, past: History, found: [Copy]) -> List<Text> {
-  for one in found {
-    is_own = past.letters.any(letter => letter.name == one.letter)
-    if one.state() is :opened and not is_own and not snapshot.strays.has(one.letter) {
-      desk.note_stray(one.letter)
+// Notes the opened letters here that are someone else's. Returns those that other visits saw
+// opened, either in this Maildir or in their own person's.
+pub fn compare_notes(
+  desk: Office,
+  snapshot: Snapshot,
+  past: History,
+  found: [Copy],
+  maildir: Maildir,
+) -> List<Text> {
+  foreign = found.filter(one => not past.letters.any(letter => letter.name == one.letter))
+  var opened = copy snapshot.unplaced_strays
+  for alias in maildir.aliases() {
+    noted = Set.of(desk.strays_in(alias))
+    for one in foreign {
+      if one.state() is :opened and not noted.has(one.letter) { desk.note_stray(alias, one.letter) }
     }
+
+    opened.add_all(noted)
   }
 
   unread = found.filter(one => one.state() is :unread).map(one => one.letter)
-  unread.filter(letter => snapshot.strays.has(letter))
+  opened.keys()
     + opened_by_owner(desk, snapshot, unread.filter(letter => not past.accounts_for(letter)))
 }
 

@@ -127,6 +127,10 @@ pub fn copy_folder(from: Str, to: Str) {
   make_folder(to)
   for entry in main_host().run_function(() => io.list(path_of(from))) {
     (source, target) = ("{from}/{entry.name}", "{to}/{entry.name}")
-    if entry.stat.kind is :folder { copy_folder(source, target) } else { write_file(target, text_of(source)) }
+    if entry.stat.kind is :folder {
+      copy_folder(source, target)
+    } else {
+      write_file(target, text_of(source))
+    }
   }
 }
