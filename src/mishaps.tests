@@ -1,0 +1,163 @@
+// The staff list is wrong for a while, or mail is moved or restored. Nobody deletes a message
+// unless a test says so.
+import io
+import server/scenarios { main_host, remove_file, write_file }
+import ./main
+import ./workplace {
+  copy_folder, copy_maildir, counts, errata, leave, make_maildir, move, open_unread, relocate,
+  row_of, send, start_example, text_of, unread_of, waiting_for,
+}
+
+const list_file = "hr/staff.csv"
+const header = "name,address,folder,groups\n"
+const swapped = header + "ann,ann@example.com,bo,depot\nbo,bo@example.com,ann,\n"
+
+fn after_first_send(scene: fn()) {
+  scenarios.run(main.main, autostart: false, () => {
+    start_example()
+    scene()
+  })
+}
+
+fn with_list(wrong: Str, meanwhile: fn()) {
+  right = text_of(list_file)
+  write_file(list_file, wrong)
+  meanwhile()
+  write_file(list_file, right)
+}
+
+fn mistyped() -> Text { text_of(list_file).replace("ann,ann@", "anne,anne@") }
+
+fn remove_folder(path: Str) {
+  inside = Path.inside(".", path) else panic("a test's paths are relative")
+  main_host().run_function(() => io.remove_tree(inside))
+}
+
+fn replace_folder(path: Str, by: Str) {
+  remove_folder(path)
+  copy_folder(by, path)
+}
+
+fn back_up(folder: Str) { replace_folder("backups/{folder}", by: folder) }
+fn restore(folder: Str) { replace_folder(folder, by: "backups/{folder}") }
+
+// Whether or not a report comes first, `deliver` leaves Ann her own whole notice, and no other.
+fn expect_whole(outcomes: Str, days: Int, folder: Str = "ann") {
+  if each(true, false) { expect row_of("ann").ends_with("needs delivery") }
+  expect counts("deliver") == outcomes
+  expect waiting_for(folder).contains("## Allowance\n\nYou have {days} days a year.\n\n## Cover\n")
+  expect text_of(unread_of(folder)[0]).contains("\nTo: ann@")
+  expect row_of("ann").ends_with("yet to read") and counts("deliver") == "2 unchanged"
+}
+
+test "she gets the notice back after her name was mistyped" with scenarios {
+  after_first_send(() => {
+    if each(true, false) { _ = open_unread("ann") }
+    _ = send(leave(25))
+    with_list(mistyped(), () => { expect counts("deliver") == "1 swapped, 1 unchanged" })
+    if each(true, false) {
+      expect_whole("1 swapped, 1 unchanged", 25)
+    } else {
+      _ = open_unread("ann")
+      expect_whole("1 delivered, 1 unchanged", 25)
+    }
+  })
+}
+
+test "both get it back after a deliver with their folders swapped is stopped" with scenarios {
+  set_time_limit(120s)
+  after_first_send(() => {
+    with_list(swapped, () => { _ = simulate(() => errata("deliver")) })
+    if each(true, false) { expect not errata("report").stdout.contains("deleted") }
+    expect errata("deliver").exit_code == 0
+    expect waiting_for("ann").contains("Cover") and not waiting_for("bo").contains("Cover")
+  })
+}
+
+test "she gets it back after a resend to Bo in her folder, while her row was missing"
+    with scenarios {
+  after_first_send(() => {
+    with_list(header + "bo,bo@example.com,ann,\n", () => { _ = counts("resend leave bo") })
+    expect_whole("2 swapped", 20)
+  })
+}
+
+test "she gets the newest version after the mail is restored" with scenarios {
+  after_first_send(() => {
+    back_up("mail")
+    _ = send(leave(25))
+    restore("mail")
+    expect_whole("2 swapped", 25)
+  })
+}
+
+test "she keeps an unread message after the office is restored" with scenarios {
+  after_first_send(() => {
+    back_up("hr")
+    expect counts("remind --days 0") == "2 reminded"
+    restore("hr")
+    expect_whole("2 swapped", 20)
+  })
+}
+
+test "she keeps one when her mail follows her to a folder that was delivered to" with scenarios {
+  after_first_send(() => {
+    make_maildir("ann2")
+    relocate("ann", "ann2")
+    expect counts("deliver") == "1 delivered, 1 unchanged"
+    remove_folder("mail/ann2")
+    expect move("mail/ann", "mail/ann2")
+    expect_whole("1 swapped, 1 unchanged", 20, folder: "ann2")
+  })
+}
+
+test "a message that was taken for deleted is replaced once an older one turns up" with scenarios {
+  after_first_send(() => {
+    back_up("mail/ann")
+    _ = send(leave(25))
+    remove_file(unread_of("ann")[0])
+    remove_file(unread_of("bo")[0])
+    expect row_of("ann") == "- - deleted, perhaps unread"
+    restore("mail/ann")
+    expect_whole("1 swapped, 1 unchanged", 25)
+    expect row_of("bo") == "- - deleted, perhaps unread"
+  })
+}
+
+test "a message that's moved to Bo's Maildir, and withdrawn there, is sent again" with scenarios {
+  after_first_send(() => {
+    path = unread_of("ann")[0]
+    expect move(path, path.replace("/ann/", "/bo/"))
+    expect counts("deliver") == "1 delivered, 1 withdrawn" and row_of("ann") == "- 1 yet to read"
+  })
+}
+
+test "one that she deletes still counts as deleted after a copy of it was withdrawn"
+    with scenarios {
+  after_first_send(() => {
+    copy_maildir("ann", "bo/.Ann")
+    expect counts("deliver") == "1 withdrawn, 1 unchanged"
+    remove_file(unread_of("ann")[0])
+    expect counts("deliver") == "2 unchanged" and row_of("ann") == "- - deleted, perhaps unread"
+  })
+}
+
+test "so does one that a run saw opened while her name was mistyped" with scenarios {
+  after_first_send(() => {
+    opened = open_unread("ann")[0]
+    with_list(mistyped(), () => { _ = counts("deliver") })
+    remove_file(opened)
+    expect counts("deliver") == "1 withdrawn, 1 unchanged"
+    expect row_of("ann") == "- - deleted, perhaps unread"
+  })
+}
+
+test "so does an earlier one, if her latest is withdrawn along with a stray" with scenarios {
+  after_first_send(() => {
+    remove_file(unread_of("ann")[0])
+    _ = send(leave(25))
+    copy_maildir("bo", "ann/.Bo")
+    expect send(leave(20)) == "leave, version 3: 1 swapped, 1 withdrawn\n"
+    expect row_of("ann") == "- - deleted, perhaps unread"
+  })
+}
