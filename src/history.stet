@@ -140,6 +140,16 @@ pub fn History.observe(self, found: [Copy], opened_elsewhere: [Text] = []) -> Hi
     }
   }
 
+  // Nobody who has an unread message is said to have deleted their latest, or they'd lose the one
+  // and get no other.
+  claim if any one in found { one.state() is :unread and not result.knows_opened(one.letter) } {
+    every index, letter in result.letters {
+      letter.fate is not :deleted
+        or opened_elsewhere.has(letter.name)
+        or any later in result.letters[index + 1..] { later.fate is not (:withdrawn | :unsent) }
+    }
+  }
+
   // A letter counts as unread exactly when it has an unread copy, and was never seen opened.
   claim every index, letter in @letters {
     (result.letters[index].fate is :unread)

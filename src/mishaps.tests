@@ -1,10 +1,11 @@
 // The staff list is wrong for a while, or mail is moved or restored. Nobody deletes a message
 // unless a test says so.
 import io
+import random
 import server/scenarios { main_host, remove_file, write_file }
 import ./main
 import ./workplace {
-  copy_folder, copy_maildir, counts, errata, leave, make_maildir, move, open_unread, relocate,
+  copy_folder, copy_maildir, counts, errata, hire, leave, make_maildir, move, open_unread, relocate,
   row_of, send, start_example, text_of, unread_of, waiting_for,
 }
 
@@ -160,4 +161,94 @@ test "so does an earlier one, if her latest is withdrawn along with a stray" wit
     expect send(leave(20)) == "leave, version 3: 1 swapped, 1 withdrawn\n"
     expect row_of("ann") == "- - deleted, perhaps unread"
   })
+}
+
+// A wrong staff list. The notice is for the group `staff`, so a row without it is sent nothing.
+table Slip  | rows: Str {
+  typo      | "anne,anne@example.com,ann,staff\nbo,bo@example.com,bo,staff\n"
+  stranger  | "cy,cy@example.com,ann,\n"
+  swap      | "ann,ann@example.com,bo,staff\nbo,bo@example.com,ann,staff\n"
+  only_bo   | "bo,bo@example.com,ann,staff\n"
+  ungrouped | "bo,bo@example.com,ann,\n"
+}
+
+table Errand | words: Str {
+  deliver    | "deliver"
+  remind     | "remind --days 0"
+  resend     | "resend leave bo"
+  report     | "report"
+}
+
+type Event =
+  | run(Errand)
+  | run_with(Slip, Errand)
+  | carry  // Ann's unread messages are moved to Bo's inbox
+  | revise
+  | back_up
+  | restore_mail
+  | restore_office
+
+// Nobody has opened or deleted anything, so each should have their own message for this version.
+fn expect_both_waiting(days: Int) {
+  for name in ["ann", "bo"] {
+    expect waiting_for(name).ends_with("## Days\n\n{days}\n")
+    expect text_of(unread_of(name)[0]).contains("\nTo: {name}@")
+  }
+}
+
+fn play(events: [Event]) {
+  scenarios.run(main.main, autostart: false, () => {
+    hire([("ann", "staff"), ("bo", "staff")])
+    var days = 0, backed_up_days = 0
+    for step, event in [Event.revise, :back_up] + events + [Event.run(:deliver)] {
+      match event {
+        :run(errand) => expect errata(errand.words).exit_code == 0
+        :run_with(slip, errand) => with_list(header + slip.rows, () => { _ = errata(errand.words) })
+        :carry => for path in unread_of("ann") { expect move(path, path.replace("/ann/", "/bo/")) }
+        :revise => {
+          days = step
+          _ = send("## Days [staff]\n{days}\n")
+        }
+        :back_up => {
+          _ = counts("deliver")
+          for folder in ["hr", "mail"] { back_up(folder) }
+          backed_up_days = days
+        }
+        :restore_mail => restore("mail")
+        :restore_office => {
+          _ = counts("deliver")
+          restore("hr")
+          days = backed_up_days
+          _ = counts("deliver")
+        }
+      }
+
+      if event is :run(:deliver | :remind) | :revise | :back_up | :restore_office {
+        expect_both_waiting(days)
+      }
+    }
+
+    expect errata("report").stdout.count("yet to read") == 2
+  })
+}
+
+test "after any mishaps, one delivery leaves each person their unread message" (events: List<Event>)
+    with scenarios {
+  set_time_limit(120s)
+  play(events)
+}
+
+test "the same holds through a long run of mishaps" (seed: u32) with scenarios {
+  set_time_limit(120s)
+  var rng = random.new(seed), events = List<Event>()
+  for _ in 0..40 {
+    errand = Errand.all[rng.below(Errand.all.size)]
+    events.push(match rng.below(12) {
+      0..=2 => :run(errand)
+      3..=6 => :run_with(Slip.all[rng.below(Slip.all.size)], errand)
+      other => [Event.carry, :revise, :back_up, :restore_mail, :restore_office][other - 7]
+    })
+  }
+
+  play(events)
 }
