@@ -17,12 +17,15 @@ None.
 11. Resending to someone else never changes my mail.
 12. If I'm `up to date`, nothing that I've opened is left uncorrected.
 13. A copy that's opened in someone else's Maildir never changes what happens to mine.
+14. errata never takes my unread message and leaves me without one that I need.
 
 ## Other rules
 - A message is unread while it has its delivered name in new/, or a Maildir name (`:2,`) without the flags S (seen), R (replied) and P (passed on). Any other rename that keeps the delivered name at the front counts as opening it, including a move to cur/ with no `:2,`.
 - A message that's marked unread again stays opened, if any run, even a report, saw it opened. If none did, nothing tells it from an unread one, and it's swapped.
 - If a section that someone has read stops applying to them, because it was removed or narrowed or they changed groups, they're told its heading and that it no longer applies, and none of its new text.
 - A message that disappears before any run saw it opened isn't sent again until they're reminded, it's resent or their sections change, and then they get the whole notice. If that change is undone while it's unread, it's withdrawn, unless they're owed the whole notice.
+- A missing message doesn't count as deleted if errata withdrew it, on anyone's behalf. Nor does their latest, if no run saw it opened and their Maildir has another unread message of that notice, whoever that was for, or another of theirs has just been withdrawn for someone else. They then need the whole notice, even if no section applies to them. Their latest is the last that wasn't withdrawn on their own turn.
+- If a message is withdrawn for someone else, and its addressee's next turn finds that they still have it, only a copy was withdrawn. `send`, `deliver` and `remind` give everyone that turn before they end, and `resend` doesn't.
 - Only the inbox and Maildir++ subfolders are searched. An unread message that's filed anywhere else, such as Archive/cur, or left in a tmp/, counts as deleted. It stays there, and its reader gets the next version as well.
 - A name is one person for good, and their history stays with it. So a newcomer needs a new name, and not a leaver's.
 - An unread message is swapped at each new version, even if that person's sections are the same.

@@ -36,8 +36,9 @@ data Message {
   file: Text,  // its path in that folder
   noticed_by: List<Text> = [],  // the folders where a run saw it opened, and the people who knew
   was_read: Bool = false,  // it counted as opened in its addressee's folder
-  is_stranded: Bool = false,  // their folder has changed, and no run has seen it in the new one
+  is_stranded: Bool = false,  // no run has seen it since their folder changed, or it was doubted
   was_taken_back: Bool = false,  // it was withdrawn from their folder
+  was_just_taken: Bool = false,  // it was withdrawn from another's folder since their last visit
   is_owed: Bool = false,  // it was the last that they'd read when it was stranded
   revives: Int? = none,  // it's a reminder of the message at this index, which had been deleted
   is_resent: Bool = false,
@@ -111,18 +112,62 @@ fn World.notice(edit self, slot: Int) {
     }
   }
 
+  if @hear_of_withdrawals(slot) or @messages.any(message => @is_waiting(slot, message)) {
+    @doubt_latest(slot, among: @messages.size)
+  }
+
   last = @messages.find_last_where(message => message.to == name and message.was_read) else return
   if counted[last] and @messages[last].is_stranded { @messages[last].is_owed = true }
+}
+
+// A message that was withdrawn for someone else wasn't deleted. Returns whether there was one.
+fn World.hear_of_withdrawals(edit self, slot: Int) -> Bool {
+  var has_heard = false
+  for edit message in @messages {
+    if message.to != people[slot] or not message.was_just_taken { continue }
+    (message.was_just_taken, message.is_stranded, has_heard) = (false, true, true)
+  }
+
+  has_heard
+}
+
+// Their latest wasn't deleted either, if it's missing and no run saw it opened.
+fn World.doubt_latest(edit self, slot: Int, among: Int) {
+  (name, folder) = (people[slot], copy @folders[slot])
+  at = @messages[..among].find_last_where(
+    message => message.to == name and not message.was_taken_back
+  ) else return
+  edit latest = @messages[at]
+  if latest.folder != folder and not latest.was_read and not latest.noticed_by.has(folder) {
+    latest.is_stranded = true
+  }
 }
 
 // Catches up with a run, and fails the test if that touched what it mustn't.
 fn World.after_run(edit self, may_change_mail: Bool) {
   for slot in 0..people.size { @notice(slot) }
-  @check_mail(if may_change_mail { [0, 1] } else { [] })
+  served: List<Int> = if may_change_mail { [0, 1] } else { [] }
+  @check_removals(served)
+  (known, statuses) = (@messages.size, [0, 1].map(slot => @cells(slot).1))
+  @check_arrivals(served)
+
+  // A sender goes back to anyone who had no need of it, until their message was withdrawn
+  // elsewhere.
+  for slot in served {
+    is_reminded = @messages[known..].any(message => {
+      message.to == people[slot] and readers.is_reminder(message.text)
+    })
+
+    if @hear_of_withdrawals(slot) and statuses[slot].starts_with("deleted") and not is_reminded {
+      latest = @messages[..known].last_where(message => message.to == people[slot])
+      if latest?.was_taken_back == true { @reminders[slot] = 0 }
+      @doubt_latest(slot, among: known)
+    }
+  }
 }
 
-// Fails the test if any mail has changed but that of these people.
-fn World.check_mail(edit self, served: List<Int>) {
+// These fail the test if any mail has changed but that of these people.
+fn World.check_removals(edit self, served: [Int]) {
   for at in 0..@messages.size {
     message = copy @messages[at]
     path = message.path() else continue
@@ -130,9 +175,17 @@ fn World.check_mail(edit self, served: List<Int>) {
     slot = [0, 1].first_where(one => @is_waiting(one, message))
       else panic("{path} wasn't waiting, and has been removed or rewritten")
     expect served.has(slot) and read_file(path) is none
-    @messages[at] = Message { ..message, folder: none, was_taken_back: message.to == people[slot] }
+    is_own = message.to == people[slot]
+    @messages[at] = Message {
+      ..message,
+      folder: none,
+      was_taken_back: is_own,
+      was_just_taken: not is_own,
+    }
   }
+}
 
+fn World.check_arrivals(edit self, served: [Int]) {
   for slot, folder in @folders {
     for path in files_in("{folder}/new") {
       if @messages.any(message => message.path() == path) { continue }
@@ -234,7 +287,8 @@ fn World.resend(edit self, slot: Int) {
   @notice(slot)
   known = @messages.size
   expect errata("resend leave {people[slot]}").exit_code == 0
-  @check_mail([slot])
+  @check_removals([slot])
+  @check_arrivals([slot])
   expect @messages.size == known + 1
   @messages[known].is_resent = true
   expect @cells(slot).1.starts_with("yet to read")

@@ -13,7 +13,7 @@ pub type Fate =
   | opened
   | withdrawn  // taken back unread; early releases saved this for `unsent` too
   | deleted    // it was delivered, and was gone before we saw it opened
-  | lost       // it vanished while it or its Maildir was moving, so it may never have arrived
+  | lost       // it's gone, and that may not be its reader's doing, so they may never have had it
 
 // Why an opened letter doesn't count since its person's folder changed. It keeps its fate, so that
 // it's never withdrawn if it turns up.
@@ -92,9 +92,14 @@ fn furthest_state(found: [Copy], opened_elsewhere: [Text], letter: Str) -> State
   if has_copy(found, letter, :held) { :held } else { none }
 }
 
+// What other people's visits found, by the letters' names.
+pub data Hearsay {
+  opened: List<Text> = [],     // these count as opened in this Maildir
+  withdrawn: List<Text> = [],  // these are this person's, and were withdrawn for someone else
+}
+
 // Returns the history with each letter's fate brought up to date from a listing of the Maildir.
-// `opened_elsewhere` has the letters that count as opened here from someone else's visit.
-pub fn History.observe(self, found: [Copy], opened_elsewhere: [Text] = []) -> History {
+pub fn History.observe(self, found: [Copy], elsewhere: Hearsay = Hearsay {}) -> History {
   claim result.letters.size == @letters.size
   claim every index, letter in @letters { result.letters[index].is_same_as(letter) }
 
@@ -104,13 +109,13 @@ pub fn History.observe(self, found: [Copy], opened_elsewhere: [Text] = []) -> Hi
     (result.letters[index].fate is :opened)
       == (letter.fate is :opened
         or has_copy(found, letter.name, :opened)
-        or (has_copy(found, letter.name, :unread) and opened_elsewhere.has(letter.name)))
+        or (has_copy(found, letter.name, :unread) and elsewhere.opened.has(letter.name)))
   }
 
   // Whoever a letter was for, it's never forgotten that it was opened.
   claim every name in @strays { result.strays.has(name) }
   claim every one in found {
-    if one.state() is :opened or (one.state() is :unread and opened_elsewhere.has(one.letter)) {
+    if one.state() is :opened or (one.state() is :unread and elsewhere.opened.has(one.letter)) {
       result.knows_opened(one.letter)
     }
   }
@@ -133,20 +138,40 @@ pub fn History.observe(self, found: [Copy], opened_elsewhere: [Text] = []) -> Hi
   }
 
   // A letter is newly given up as deleted or lost only if it was expected, and has no file at all.
+  // One that was already taken for deleted needn't be expected.
   claim every index, letter in @letters {
     if result.letters[index].fate is :deleted | :lost
         and result.letters[index].fate != letter.fate {
-      @expected().has(letter.name) and every one in found { one.letter != letter.name }
+      (@expected().has(letter.name) or letter.fate is :deleted)
+        and every one in found { one.letter != letter.name }
     }
   }
 
   // Nobody who has an unread message is said to have deleted their latest, or they'd lose the one
   // and get no other.
-  claim if any one in found { one.state() is :unread and not result.knows_opened(one.letter) } {
+  claim if any one in found {
+    one.state() is :unread and not result.knows_opened(one.letter)
+  } {
     every index, letter in result.letters {
       letter.fate is not :deleted
-        or opened_elsewhere.has(letter.name)
+        or elsewhere.opened.has(letter.name)
         or any later in result.letters[index + 1..] { later.fate is not (:withdrawn | :unsent) }
+    }
+  }
+
+  // Nor is anyone said to have deleted a letter that a sender withdrew.
+  claim every index, letter in @letters {
+    if letter.fate is :moving | :withdrawn or elsewhere.withdrawn.has(letter.name) {
+      result.letters[index].fate is not :deleted
+    }
+  }
+
+  // With nothing unread, and nothing withdrawn for someone else, a missing letter was deleted.
+  claim if elsewhere.withdrawn.is_empty() and every one in found { one.state() is not :unread } {
+    every index, letter in @letters {
+      if letter.fate is :unread | :deleted and every one in found { one.letter != letter.name } {
+        result.letters[index].fate is :deleted
+      }
     }
   }
 
@@ -174,32 +199,51 @@ pub fn History.observe(self, found: [Copy], opened_elsewhere: [Text] = []) -> Hi
     }
 
   last_opened = @letters.last_where(letter => {
-    letter.fate is :opened or furthest_state(found, opened_elsewhere, letter.name) is some(:opened)
+    letter.fate is :opened or furthest_state(found, elsewhere.opened, letter.name) is some(:opened)
   })
 
   new_strays = found.map(one => one.letter).filter(name => {
     not @letters.any(letter => letter.name == name)
       and not @strays.has(name)
-      and furthest_state(found, opened_elsewhere, name) is some(:opened)
+      and furthest_state(found, elsewhere.opened, name) is some(:opened)
   })
 
   has_opened_one = @letters.any(letter => {
     letter.fate is not :opened
-      and furthest_state(found, opened_elsewhere, letter.name) is some(:opened)
+      and furthest_state(found, elsewhere.opened, letter.name) is some(:opened)
   })
 
-  History {
+  listed = History {
     ..self,
     strays: @strays + new_strays,
     counted_from: if has_opened_one { @letters.size } else { @counted_from },
     letters: @letters.map(letter => {
-      seen = furthest_state(found, opened_elsewhere, letter.name)
+      seen = furthest_state(found, elsewhere.opened, letter.name)
       is_there = seen is some(:opened | :unread)
       Letter {
         ..letter,
         fate: next_fate(letter.fate, seen),
         absence: next_absence(letter.absence, is_there, letter.name == last_opened?.name),
       }
+    }),
+  }
+
+  listed.doubt_deletions(found, elsewhere)
+}
+
+// A letter can also go missing because the staff list was wrong, or because the mail or the office
+// was put back. The sign of that is another unread letter, which is about to be withdrawn, or one
+// of theirs that someone else's visit has withdrawn already.
+fn History.doubt_deletions(self, found: [Copy], elsewhere: Hearsay) -> History {
+  has_sign = not elsewhere.withdrawn.is_empty()
+    or found.any(one => one.state() is :unread and not @knows_opened(one.letter))
+  latest = @letters.last_where(letter => letter.fate is not (:withdrawn | :unsent))
+  History {
+    ..self,
+    letters: @letters.map(letter => {
+      is_doubted = elsewhere.withdrawn.has(letter.name)
+        or (has_sign and letter.name == latest?.name and not elsewhere.opened.has(letter.name))
+      if letter.fate is :deleted and is_doubted { Letter { ..letter, fate: :lost } } else { letter }
     }),
   }
 }

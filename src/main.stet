@@ -19,7 +19,9 @@ claim never uses files except [
   Maildir.withdraw,
   Maildir.discard,
   Maildir.sync,
+  Office.forget_withdrawals,
   Office.note_stray,
+  Office.note_withdrawal,
   Office.publish,
   Office.snapshot,
   Office.take_turn,

@@ -6,6 +6,8 @@
 //     opened/MAILDIR/LETTER/         an empty folder, for a letter that was found opened in someone
 //                                    else's Maildir, under the hash of each of that one's aliases
 //     strays/LETTER/                 the same from earlier releases, which didn't say where
+//     withdrawn/TAG/LETTER/          an empty folder, for a letter that was withdrawn on someone
+//                                    else's turn, until its own person's next one
 import codec
 import io
 import json { Json }
@@ -147,6 +149,7 @@ pub type Snapshot {
   pub readonly versions: Versions,
   pub readonly people: List<Person>,
   pub readonly unplaced_strays: Set<Text>,  // seen opened, though nobody knows where
+  pub readonly withdrawals: Set<Text>,
   stamp: Stamp,
 }
 
@@ -157,10 +160,25 @@ fn Office.stamp(self, name: Str) -> Stamp {
   Stamp { notice_size: io.stat(@notice_file(name))?.size, staff: io.stat(@staff_file()) }
 }
 
-pub fn Office.snapshot(self, name: Str) -> Snapshot {
+fn Office.read_notice(self, name: Str) -> Published {
   // The versions are synced after they're read, so no power cut can take one of them back.
   claim if succeeds {
     io.read returned _ and after io.read(file) returned _ { io.sync_parent(file) returned _ }
+  }
+
+  path = @notice_file(name)
+  published = decode_notice(name, path, io.read(path))
+
+  // Its sender may have been killed before it synced. A power cut mustn't undo a version once it
+  // has been mailed, or its number would be used again.
+  io.sync_parent(path)
+  published
+}
+
+pub fn Office.snapshot(self, name: Str) -> Snapshot {
+  claim if succeeds {
+    last Office.read_notice(_, name) returned published
+      and identical(result.versions, published.versions)
   }
 
   claim never uses files except [files.read, io.sync_parent, Office.place_old_strays]
@@ -171,14 +189,10 @@ pub fn Office.snapshot(self, name: Str) -> Snapshot {
   }
 
   stamp = @stamp(name)  // This comes first, so that a change during the reads shows later.
-  path = @notice_file(name)
-  Published { tag, versions } = decode_notice(name, path, io.read(path))
-
-  // Its sender may have been killed before it synced. A power cut mustn't undo a version once it
-  // has been mailed, or its number would be used again.
-  io.sync_parent(path)
+  Published { tag, versions } = @read_notice(name)
   people = @staff()
-  Snapshot { name, tag, versions, people, unplaced_strays: @place_old_strays(name, tag), stamp }
+  unplaced_strays = @place_old_strays(name, tag)
+  Snapshot { name, tag, versions, people, unplaced_strays, withdrawals: @withdrawals(tag), stamp }
 }
 
 // Puts each note from an earlier release in the Maildir whose history has that stray. This has to
@@ -284,6 +298,27 @@ pub fn Office.note_stray(self, alias: Str, letter: Str) {
   claim never uses files except [io.make_folders]
 
   io.make_folders("{@strays_folder(alias)}/{letter}")
+}
+
+// The letters that were withdrawn on someone else's turn, and whose own person has yet to hear.
+pub fn Office.withdrawals(self, tag: Str) -> Set<Text> {
+  Set.of(names_in("{@folder}/withdrawn/{tag}"))
+}
+
+pub fn Office.note_withdrawal(self, tag: Str, letter: Str) {
+  claim never uses files except [io.make_folders]
+
+  io.make_folders("{@folder}/withdrawn/{tag}/{letter}")
+}
+
+// For after their own person's listing has been saved. If one was still there, then only a copy of
+// it was withdrawn, and they may yet delete it themselves.
+pub fn Office.forget_withdrawals(self, tag: Str, letters: [Text]) {
+  claim never uses files except [io.remove]
+
+  for letter in letters {
+    io.remove("{@folder}/withdrawn/{tag}/{letter}", durable: false)
+  }
 }
 
 pub fn Record.save(edit self, take updated: History) {

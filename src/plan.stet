@@ -294,7 +294,12 @@ pub fn next_step(past: History, found: [Copy], versions: Versions, groups: [Name
     waiting.any(one => one.letter == letter.name) and is_current(letter, needed, versions, groups)
   })
 
-  if waiting.first_where(one => one.letter != kept?.name) is some(stale) { return :withdraw(stale) }
+  // Their newer letters go last. Any other that was then left would put a deleted one in doubt.
+  other = waiting.first_where(one => not newer.any(letter => letter.name == one.letter))
+  if (other else waiting.first_where(one => one.letter != kept?.name)) is some(stale) {
+    return :withdraw(stale)
+  }
+
   if kept is not none { return :rest }
   match needed {
     :nothing => :rest

@@ -108,6 +108,7 @@ fn visit(
   found = maildir.find(snapshot.tag, record.history.expected())
   elsewhere = strays.compare_notes(desk, snapshot, record.history, found, maildir)
   record.save(record.history.observe(found, elsewhere))
+  desk.forget_withdrawals(snapshot.tag, elsewhere.withdrawn)
   Row {
     opened: opened_versions(record.history),
     unread: record.history.letters.filter(letter => letter.fate is :unread),
@@ -137,7 +138,9 @@ pub fn make(desk: Office, mail: io.Folder, name: Str) -> Report {
   claim never uses files except [
     files.read,
     Maildir.sync,
+    Office.forget_withdrawals,
     Office.note_stray,
+    Office.note_withdrawal,
     Office.snapshot,
     Office.take_turn,
     Record.save,

@@ -59,6 +59,7 @@ pub fn deliver(desk: Office, mail: io.Folder, name: Str, remind_after: Days? = n
 
   // Those whose mail an earlier round changed, or may have before it failed, aren't reminded.
   var served = Set<Text>()
+  var has_gone_back = false
   loop {
     snapshot = desk.snapshot(name)
     visits = with strays.Memo = strays.OpenedLetters {} {
@@ -85,9 +86,15 @@ pub fn deliver(desk: Office, mail: io.Folder, name: Str, remind_after: Days? = n
       }
     }
 
-    if not visits.has(:out_of_date) {
+    if visits.has(:out_of_date) { continue }
+
+    // Someone whose letter was withdrawn on another's turn may need one in its place. One more
+    // round sees to that, and a reader who keeps planting letters can't force a third.
+    if has_gone_back or snapshot.withdrawals.has_all(desk.withdrawals(snapshot.tag)) {
       return Summary { version: snapshot.versions.size, outcomes, failures, overdue }
     }
+
+    has_gone_back = true
   }
 }
 
@@ -115,7 +122,7 @@ pub fn resend(
   claim if succeeds and result is :out_of_date { visit never called }
 
   // Whoever had this Maildir may have a letter in it, which is about to be withdrawn. A turn notes
-  // that they've moved, or they'd seem to have deleted it if the staff list were put back.
+  // that they've moved, as it would on any other run.
   for other in desk.displaced_by(snapshot, person) {
     _turn = desk.take_turn(snapshot, other) else return :out_of_date
   }
@@ -239,6 +246,7 @@ fn visit(
     found = maildir.find(snapshot.tag, record.history.expected())
     elsewhere = strays.compare_notes(desk, snapshot, record.history, found, maildir)
     record.save(record.history.observe(found, elsewhere))
+    desk.forget_withdrawals(snapshot.tag, elsewhere.withdrawn)
     for one in found {
       if one.state() is :held { maildir.discard(one) }
     }

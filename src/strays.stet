@@ -1,7 +1,7 @@
-// A Maildir that changes hands can hold a letter that was opened and then marked unread again,
-// which only someone else's visit has seen.
+// A Maildir can hold other people's letters. What one visit does with them, or sees of them, is
+// passed on here to the visits that need to know.
 import ./copies { Copy }
-import ./history { History, Letter }
+import ./history { Hearsay, History, Letter }
 import ./maildir { Maildir }
 import ./office { Office, Snapshot }
 
@@ -22,16 +22,29 @@ pub fn OpenedLetters.keep(edit self, letters: [Letter]) {
   @by_id = Map.of(letters, letter => ("{copies.id_of(letter.name)}", letter))
 }
 
-// Notes the opened letters here that are someone else's. Returns those that other visits saw
-// opened, either in this Maildir or in their own person's.
+// Notes the other people's letters here that are opened, or have been withdrawn. Returns what other
+// visits found.
 pub fn compare_notes(
   desk: Office,
   snapshot: Snapshot,
   past: History,
   found: [Copy],
   maildir: Maildir,
-) -> List<Text> {
+) -> Hearsay {
+  // Someone else's withdrawn letter is on record before its file, the only other trace, can go.
+  claim if succeeds {
+    every one in found {
+      if one.state() is :held and every letter in past.letters { letter.name != one.letter } {
+        Office.note_withdrawal(_, snapshot.tag, one.letter) returned _
+      }
+    }
+  }
+
   foreign = found.filter(one => not past.letters.any(letter => letter.name == one.letter))
+  for one in foreign {
+    if one.state() is :held { desk.note_withdrawal(snapshot.tag, one.letter) }
+  }
+
   var opened = copy snapshot.unplaced_strays
   for alias in maildir.aliases() {
     noted = Set.of(desk.strays_in(alias))
@@ -43,8 +56,13 @@ pub fn compare_notes(
   }
 
   unread = found.filter(one => one.state() is :unread).map(one => one.letter)
-  opened.keys()
-    + opened_by_owner(desk, snapshot, unread.filter(letter => not past.accounts_for(letter)))
+  unexpected = unread.filter(letter => not past.accounts_for(letter))
+  Hearsay {
+    opened: opened.keys() + opened_by_owner(desk, snapshot, unexpected),
+    withdrawn: past.letters
+      .map(letter => letter.name)
+      .filter(name => snapshot.withdrawals.has(name)),
+  }
 }
 
 // Usually there's no letter to ask about, and no history is read.
