@@ -38,7 +38,7 @@ data Message {
   was_read: Bool = false,  // it counted as opened in its addressee's folder
   is_stranded: Bool = false,  // no run has seen it since their folder changed, or it was doubted
   was_taken_back: Bool = false,  // it was withdrawn from their folder
-  was_just_taken: Bool = false,  // it was withdrawn from another's folder since their last visit
+  was_just_taken: Bool = false,  // it was withdrawn from another's folder since their last delivery
   is_owed: Bool = false,  // it was the last that they'd read when it was stranded
   revives: Int? = none,  // it's a reminder of the message at this index, which had been deleted
   is_resent: Bool = false,
@@ -95,7 +95,7 @@ fn World.take_turn(edit self, slot: Int) {
 }
 
 // Catches up with what a run saw of one person's folder.
-fn World.notice(edit self, slot: Int) {
+fn World.notice(edit self, slot: Int, is_sender: Bool = true) {
   (name, folder) = (people[slot], copy @folders[slot])
   counted = @messages.map(message => message.counts())
   @take_turn(slot)
@@ -112,7 +112,7 @@ fn World.notice(edit self, slot: Int) {
     }
   }
 
-  if @hear_of_withdrawals(slot) or @messages.any(message => @is_waiting(slot, message)) {
+  if @hear_of_withdrawals(slot, is_sender) or @messages.any(message => @is_waiting(slot, message)) {
     @doubt_latest(slot, among: @messages.size)
   }
 
@@ -121,11 +121,11 @@ fn World.notice(edit self, slot: Int) {
 }
 
 // A message that was withdrawn for someone else wasn't deleted. Returns whether there was one.
-fn World.hear_of_withdrawals(edit self, slot: Int) -> Bool {
+fn World.hear_of_withdrawals(edit self, slot: Int, is_sender: Bool = true) -> Bool {
   var has_heard = false
   for edit message in @messages {
     if message.to != people[slot] or not message.was_just_taken { continue }
-    (message.was_just_taken, message.is_stranded, has_heard) = (false, true, true)
+    (message.was_just_taken, message.is_stranded, has_heard) = (not is_sender, true, true)
   }
 
   has_heard
@@ -145,7 +145,7 @@ fn World.doubt_latest(edit self, slot: Int, among: Int) {
 
 // Catches up with a run, and fails the test if that touched what it mustn't.
 fn World.after_run(edit self, may_change_mail: Bool) {
-  for slot in 0..people.size { @notice(slot) }
+  for slot in 0..people.size { @notice(slot, may_change_mail) }
   served: List<Int> = if may_change_mail { [0, 1] } else { [] }
   @check_removals(served)
   (known, statuses) = (@messages.size, [0, 1].map(slot => @cells(slot).1))

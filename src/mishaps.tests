@@ -2,7 +2,8 @@
 // unless a test says so.
 import io
 import random
-import server/scenarios { main_host, remove_file, write_file }
+import tasks
+import server/scenarios { main_host, power_loss, remove_file, write_file }
 import ./main
 import ./workplace {
   copy_folder, copy_maildir, counts, errata, hire, leave, make_maildir, move, open_unread, relocate,
@@ -137,7 +138,12 @@ test "one that she deletes still counts as deleted after a copy of it was withdr
     with scenarios {
   after_first_send(() => {
     copy_maildir("ann", "bo/.Ann")
-    expect counts("deliver") == "1 withdrawn, 1 unchanged"
+    if each(true, false) {
+      expect counts("deliver") == "1 withdrawn, 1 unchanged"
+    } else {
+      expect counts("resend leave bo") == "resent to bo" and row_of("ann") == "- 1 yet to read"
+    }
+
     remove_file(unread_of("ann")[0])
     expect counts("deliver") == "2 unchanged" and row_of("ann") == "- - deleted, perhaps unread"
   })
@@ -160,6 +166,38 @@ test "so does an earlier one, if her latest is withdrawn along with a stray" wit
     copy_maildir("bo", "ann/.Bo")
     expect send(leave(20)) == "leave, version 3: 1 swapped, 1 withdrawn\n"
     expect row_of("ann") == "- - deleted, perhaps unread"
+  })
+}
+
+test "whatever stops a run that withdraws hers and sends nothing, she gets it back" with scenarios {
+  set_time_limit(120s)
+  scenarios.run(main.main, autostart: false, () => {
+    hire([("ann", "depot")])
+    _ = send("## Days [depot]\n0\n")
+    with_list(header + "cy,cy@example.com,ann,\n", () => { _ = simulate(() => errata("deliver")) })
+    power_loss()
+    expect errata("deliver").exit_code == 0 and waiting_for("ann") == "## Days\n\n0\n"
+  })
+}
+
+test "runs that overlap after a mishap leave each person one message" with scenarios {
+  set_time_limit(120s)
+  after_first_send(() => {
+    if each(true, false) {
+      with_list(mistyped(), () => { _ = counts("deliver") })
+    } else {
+      path = unread_of("ann")[0]
+      expect move(path, path.replace("/ann/", "/bo/"))
+    }
+
+    (first, second, report) = simulate(
+      only: [],
+      () => tasks.all(() => errata("deliver"), () => errata("deliver"), () => errata("report")),
+    )
+
+    expect [first, second, report].all(ran => ran.exit_code == 0)
+    expect waiting_for("ann").contains("Cover") and not waiting_for("bo").contains("Cover")
+    expect counts("deliver") == "2 unchanged"
   })
 }
 

@@ -7,7 +7,7 @@
 //                                    else's Maildir, under the hash of each of that one's aliases
 //     strays/LETTER/                 the same from earlier releases, which didn't say where
 //     withdrawn/TAG/LETTER/          an empty folder, for a letter that was withdrawn on someone
-//                                    else's turn, until its own person's next one
+//                                    else's turn, until its own person is seen to
 import codec
 import io
 import json { Json }

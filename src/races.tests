@@ -329,3 +329,16 @@ test "a slow resend doesn't bring back someone's old groups" with scenarios {
     expect_fresh_copy(ann, believing(20), 2)
   })
 }
+
+test "a report at any moment doesn't stop a letter that's withdrawn elsewhere being replaced"
+    with scenarios {
+  set_time_limit(120s)
+  scenarios.run(main.main, autostart: false, () => {
+    hire([("ann", ""), ("bo", "")])
+    _ = send(days(10))
+    anns = unread_of("ann")[0]
+    expect move(anns, anns.replace("/ann/", "/bo/"))
+    expect interrupt("deliver", () => errata("report")).exit_code == 0
+    for name in ["ann", "bo"] { Reader { name }.expect_led_to(believing(10), 1) }
+  })
+}

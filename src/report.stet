@@ -108,7 +108,10 @@ fn visit(
   found = maildir.find(snapshot.tag, record.history.expected())
   elsewhere = strays.compare_notes(desk, snapshot, record.history, found, maildir)
   record.save(record.history.observe(found, elsewhere))
-  desk.forget_withdrawals(snapshot.tag, elsewhere.withdrawn)
+
+  // The note of a letter that's gone stays, since it tells a sender that's running to go back.
+  still_here = elsewhere.withdrawn.filter(letter => found.any(one => one.letter == letter))
+  desk.forget_withdrawals(snapshot.tag, still_here)
   Row {
     opened: opened_versions(record.history),
     unread: record.history.letters.filter(letter => letter.fate is :unread),

@@ -85,3 +85,26 @@ hire(["newcomer"] + names)
 for place in ["tmp", "new", "cur"]:
     Path("mail/newcomer", place).mkdir(parents=True)
 assert run("resend", "leave", "newcomer") == "leave, version 2: resent to newcomer\n"
+
+# The notice's file is restored from before a version that only the last person was sent.
+saved = Path("hr/notices/leave.json")
+backup = saved.read_bytes()
+hire(names[-1:])
+write_draft(30)
+run("send", "draft")
+saved.write_bytes(backup)
+hire(["newcomer"])
+refused = subprocess.run(ERRATA + ["send", "draft"], capture_output=True, text=True)
+assert (refused.returncode, refused.stdout) == (2, ""), refused.stdout
+assert f"leave: {names[-1]} was sent version 3" in refused.stderr, refused.stderr
+
+# A real Maildir is still the same one after it's renamed.
+Path(f"hr/people/{names[-1]}").rename("moved_away")
+(letter,) = Path("mail/newcomer/new").iterdir()
+letter = letter.rename(f"mail/newcomer/cur/{letter.name}:2,S")
+Path("hr/staff.csv").write_text("name,address,folder,groups\ncy,cy@example.com,newcomer,\n")
+run("report")
+letter.rename(str(letter).rstrip("S"))
+Path("mail/newcomer").rename("mail/renamed")
+Path("hr/staff.csv").write_text("name,address,folder,groups\nnewcomer,n@example.com,renamed,\n")
+assert "up to date" in run("report")
