@@ -267,20 +267,21 @@ fn Office.saved_folder(self, snapshot: Snapshot, person: Str) -> Text? {
 }
 
 // The others whose histories don't yet say that this person has been given their Maildir. One that
-// can't be read is left out, since `all_letters` then fails before their letter is withdrawn.
+// can't be read is left out, since `standing_letters` then fails before their letter is withdrawn.
 pub fn Office.displaced_by(self, snapshot: Snapshot, person: Person) -> List<Person> {
   if @saved_folder(snapshot, person.name) == person.folder { return [] }
   snapshot.people.filter(other => @saved_folder(snapshot, other.name) == person.folder)
 }
 
-// Every letter of a notice, as its own person's history has it, even if they've left. It takes no
-// lock, since a history is saved whole, and never forgets an opened letter.
-pub fn Office.all_letters(self, snapshot: Snapshot) -> List<Letter> {
+// Every letter of a notice that its own person's history has, and not as withdrawn, even if they've
+// left. It takes no lock, since a history is saved whole, and never forgets an opened letter.
+pub fn Office.standing_letters(self, snapshot: Snapshot) -> List<Letter> {
   var letters = List<Letter>()
   for person in io.list_names("{@folder}/people") {
     path = @history_file(snapshot.name, snapshot.tag, person)
     saved = io.read(path) catch io.Error { reason: :missing | :not_folder, .. } { continue }
-    letters.append(decode<History>(path, saved).letters)
+    past = decode<History>(path, saved)
+    letters.append(past.letters.filter(letter => letter.fate is not :withdrawn))
   }
 
   letters

@@ -69,6 +69,6 @@ pub fn compare_notes(
 fn opened_by_owner(desk: Office, snapshot: Snapshot, letters: [Text]) -> List<Text> {
   if letters.is_empty() { return [] }
   if Memo.among(letters) is some(opened) { return opened }
-  Memo.keep(desk.all_letters(snapshot))
+  Memo.keep(desk.standing_letters(snapshot))
   Memo.among(letters) else panic("they've just been read")
 }
