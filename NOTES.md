@@ -1,7 +1,8 @@
 # Notes
 
 ## Open questions about the spec
-None.
+- Does rule 12 cover a message that I opened in my Maildir, but that was sent to someone else, as when my name was mistyped? I took it not to, since nothing says who read it. If its change is then undone before I open a message of my own, I'm `up to date` and never told.
+- Does rule 13 cover my unread copy of someone else's message, once they've opened their own? I took it not to. It's kept as opened, since it may be the very file that they opened and marked unread, and rule 1 comes first.
 
 ## Rules that must always hold
 1. A message that I've opened is never removed or rewritten, and nor is any of my other mail. That holds however often my folder changes.
@@ -29,7 +30,7 @@ None.
 - Only the inbox and Maildir++ subfolders are searched. An unread message that's filed anywhere else, such as Archive/cur, or left in a tmp/, counts as deleted. It stays there, and its reader gets the next version as well.
 - A name is one person for good, and their history stays with it. So a newcomer needs a new name, and not a leaver's.
 - An unread message is swapped at each new version, even if that person's sections are the same.
-- An unread message is withdrawn with no replacement if the change is undone, or if nothing in the notice applies to that person any more. The exception is someone who's owed the whole notice.
+- An unread message is withdrawn with no replacement if the change is undone, or if nothing in the notice applies to that person any more. The exception is someone who's owed the whole notice, or needs it by a rule here.
 - A new subject, sender or order of sections makes a new version, but no correction. Line endings and trailing spaces make neither.
 - When two senders publish at once, each gets its own version, and the later one is the newest.
 - An unread message that was filed in a subfolder or flagged as trash is swapped too, and the new one goes to the inbox.
@@ -40,7 +41,7 @@ None.
 - After a change of folder, an opened message still counts as opened only if it's in the new one when a run for its notice can first list that. Otherwise the report leaves it out. If it turns up in their folder later, it counts again, whatever its flags. With no change of folder, deleting an opened message loses nothing.
 - If the message that was left behind is the last that they'd read, they get the whole notice again, in place of any unread correction. They still get it if they open that correction before it can be withdrawn.
 - In a folder that's now someone else's, an unread message is withdrawn. One that's marked unread again is kept if a run saw it opened in that Maildir, or in its addressee's. To tell which, every history of that notice is read whenever an unread message turns up where it isn't expected. If one is damaged, the person who has that folder fails too.
-- A message that's seen opened in someone else's Maildir counts as opened in that Maildir only, whoever has it later. A Maildir is the same one if it has the same folder on the staff list, or was renamed. Whoever had it then keeps the message if they take it to a new folder, even marked unread.
+- A message that's seen opened in someone else's Maildir counts as opened in that Maildir only, whoever has it later. A Maildir is the same one if it has the same folder on the staff list, or was renamed. It also stays opened for the person who had that Maildir then, whatever folder they get next. What an earlier release saw counts in the Maildir of the history that has it, or everywhere if none does.
 - A message is no longer its addressee's mail once the staff list gives its folder to someone else. So resending to that person withdraws it, if it's unread.
 - Someone who's taken off the staff list is no longer visited or reported, and their mail stays as it is.
 - A Maildir that's missing isn't created. That person fails, as does one whose Maildir keeps changing through 100 tries.

@@ -125,3 +125,6 @@ I tried each of these too.
 - 40 notices for 500 people: `report` took 3 s, and 20,000 reminders took 33 s.
 
 Neither review has run errata as a user other than root.
+
+## Since then
+Bugs 1 to 6 were fixed on 2027-01-09, within the limits that README.md gives. Bug 7 is still open.
