@@ -322,6 +322,8 @@ pub fn History.expected(self) -> List<Text> {
     .map(letter => letter.name)
 }
 
+pub fn History.has_letter(self, name: Str) -> Bool { @letters.any(letter => letter.name == name) }
+
 pub fn History.knows_opened(self, name: Str) -> Bool {
   @strays.has(name) or @letters.any(letter => letter.name == name and letter.fate is :opened)
 }

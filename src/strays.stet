@@ -31,20 +31,18 @@ pub fn compare_notes(
   found: [Copy],
   maildir: Maildir,
 ) -> Hearsay {
-  // Someone else's withdrawn letter is on record before its file, the only other trace, can go.
+  claim if succeeds { note_withdrawals(_, _, past, found) returned _ }
+
+  // This person hears of each letter of theirs that was withdrawn for someone else, and no other.
   claim if succeeds {
-    every one in found {
-      if one.state() is :held and every letter in past.letters { letter.name != one.letter } {
-        Office.note_withdrawal(_, snapshot.tag, one.letter) returned _
-      }
+    every name: Text {
+      result.withdrawn.has(name)
+        == (snapshot.withdrawals.has(name) and any letter in past.letters { letter.name == name })
     }
   }
 
-  foreign = found.filter(one => not past.letters.any(letter => letter.name == one.letter))
-  for one in foreign {
-    if one.state() is :held { desk.note_withdrawal(snapshot.tag, one.letter) }
-  }
-
+  note_withdrawals(desk, snapshot, past, found)
+  foreign = found.filter(one => not past.has_letter(one.letter))
   var opened = copy snapshot.unplaced_strays
   for alias in maildir.aliases() {
     noted = Set.of(desk.strays_in(alias))
@@ -62,6 +60,23 @@ pub fn compare_notes(
     withdrawn: past.letters
       .map(letter => letter.name)
       .filter(name => snapshot.withdrawals.has(name)),
+  }
+}
+
+fn note_withdrawals(desk: Office, snapshot: Snapshot, past: History, found: [Copy]) {
+  // Someone else's withdrawn letter is on record before its file, the only other trace, can go.
+  claim if succeeds {
+    every one in found {
+      if one.state() is :held and every letter in past.letters { letter.name != one.letter } {
+        Office.note_withdrawal(_, snapshot.tag, one.letter) returned _
+      }
+    }
+  }
+
+  for one in found {
+    if one.state() is :held and not past.has_letter(one.letter) {
+      desk.note_withdrawal(snapshot.tag, one.letter)
+    }
   }
 }
 
