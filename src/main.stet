@@ -5,6 +5,7 @@ import ./maildir { Maildir }
 import ./notice { Name, Notice }
 import ./office { BadFile, Office }
 import ./plan
+import ./records
 import ./reminders { Days }
 import ./report
 import ./sender { Outcome }
@@ -24,8 +25,8 @@ claim never uses files except [
   Office.note_withdrawal,
   Office.publish,
   Office.snapshot,
-  Office.take_turn,
-  office.Record.save,
+  records.take_turn,
+  records.Record.save,
 ]
 
 // Mail is changed only where the sender's claims say when.

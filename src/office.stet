@@ -13,9 +13,10 @@ import io
 import json { Json }
 import sha256
 import system
-import ./history { History, Letter }
+import ./history { Letter }
 import ./notice { Name, Notice }
 import ./plan { Versions }
+import ./records
 import ./staff { Person }
 
 pub data Office { folder: Path }
@@ -46,22 +47,12 @@ fn Published.add(edit self, draft: Notice) {
 fn Office.staff_file(self) -> Path { "{@folder}/staff.csv" }
 fn Office.notice_file(self, name: Str) -> Path { "{@folder}/notices/{name}.json" }
 
-fn Office.history_file(self, name: Str, tag: Str, person: Str) -> Path {
-  "{@folder}/people/{person}/{name}.{tag}.json"
-}
-
-// Returns none if they have no history of the notice, or it can't be read.
-fn Office.readable_history(self, name: Str, tag: Str, person: Str) -> History? {
-  path = @history_file(name, tag, person)
-  decode<History>(path, io.read(path)) catch _ { return none }
-}
-
 // The names in one of the office's folders, which are made when they're first needed.
-fn names_in(folder: Path) -> List<Text> {
+pub fn names_in(folder: Path) -> List<Text> {
   io.list_names(folder) catch io.Error { reason: :missing, .. } { [] }
 }
 
-fn decode<T: Json + Owned>(path: Path, saved: [u8]) -> T {
+pub fn decode<T: Json + Owned>(path: Path, saved: [u8]) -> T {
   json.decode_saved<T>(saved) catch e { fail BadFile { path: "{path}", why: "{e}" } }
 }
 
@@ -132,14 +123,14 @@ Outrun is Shown {
 // If a notice's file was restored from a backup, its next number may have been used. Whoever had
 // that version would then seem to have the new one.
 fn Office.check_nobody_is_ahead(self, name: Str, tag: Str, saved_count: Int) {
-  for person in names_in("{@folder}/people") {
-    past = @readable_history(name, tag, person) else continue
+  // One person's damaged history mustn't keep a new version from everyone else.
+  records.each_history(self, name, tag, if_unreadable: :skip, (person, past) => {
     for letter in reverse past.letters {
       if letter.version > saved_count and letter.fate is not :unsent {
         fail Outrun { notice: name, saved_count, person, version: letter.version }
       }
     }
-  }
+  })
 }
 
 // A notice and the staff list, as they were at one time.
@@ -150,13 +141,13 @@ pub type Snapshot {
   pub readonly people: List<Person>,
   pub readonly unplaced_strays: Set<Text>,  // seen opened, though nobody knows where
   pub readonly withdrawals: Set<Text>,
-  stamp: Stamp,
+  pub readonly stamp: Stamp,
 }
 
 // A notice's file only grows, so its size says whether there's a new version.
-data Stamp { notice_size: Int?, staff: io.Stat? }
+pub type Stamp { notice_size: Int?, staff: io.Stat? }
 
-fn Office.stamp(self, name: Str) -> Stamp {
+pub fn Office.stamp(self, name: Str) -> Stamp {
   Stamp { notice_size: io.stat(@notice_file(name))?.size, staff: io.stat(@staff_file()) }
 }
 
@@ -203,86 +194,28 @@ fn Office.place_old_strays(self, name: Str, tag: Str) -> Set<Text> {
   noted = Set.of(names_in("{@folder}/strays").filter(letter => letter.contains(tag)))
   if noted.is_empty() { return noted }
   var placed = Set<Text>()
-  for person in names_in("{@folder}/people") {
-    past = @readable_history(name, tag, person) else continue
-    folder = past.folder else continue
+
+  // If the history that has a note is damaged, the note stays unplaced, and so counts everywhere.
+  records.each_history(self, name, tag, if_unreadable: :skip, (_, past) => {
+    folder = past.folder else return
     for letter in past.strays.filter(stray => noted.has(stray)) {
       @note_stray(folder, letter)
       _ = placed.add(letter)
     }
-  }
+  })
 
   for letter in placed { io.remove_tree("{@folder}/strays/{letter}") }
   noted.difference(placed)
 }
 
-// One person's history of one notice. Every other run stays out of their mail until it's dropped.
-pub type Record { pub readonly history: History, path: Path, _lock: io.Lock }
-
-// Waits for a turn with this person. Returns none if the snapshot is out of date by then, since a
-// slow sender could otherwise put an older version, or older groups, in place of a newer sender's.
-pub fn Office.take_turn(self, snapshot: Snapshot, person: Person) -> Record? {
-  // The history is synced after it's read, so no power cut can take it back either.
-  claim if succeeds and result is not none {
-    after io.read(file) returned _ { io.sync_parent(file) returned _ }
-  }
-
-  // It's read under the person's lock, and only if the snapshot is still current by then.
-  claim before Office.stamp(_, name) { name == snapshot.name and io.lock returned _ }
-  claim before io.read(_) { last Office.stamp returned snapshot.stamp }
-  claim never uses files except [files.read, io.make_folders, io.lock, io.sync_parent, Record.save]
-
-  // It's about the Maildir that the person has now.
-  claim if succeeds and result is some(turn) { turn.history.folder == person.folder }
-
-  folder: Path = "{@folder}/people/{person.name}"
-  io.make_folders(folder)
-  lock = io.lock("{folder}/")
-  if @stamp(snapshot.name) != snapshot.stamp { return none }
-
-  path = @history_file(snapshot.name, snapshot.tag, person.name)
-  past = decode<History>(path, io.read(path)) catch io.Error { reason: :missing, .. } {
-    History { folder: person.folder }
-  }
-
-  if past.letters.any(letter => letter.version > snapshot.versions.size) {
-    fail BadFile { path: "{path}", why: "it has a version that the notice doesn't" }
-  }
-
-  if past.counted_from > past.letters.size {
-    fail BadFile { path: "{path}", why: "it counts reminders from a letter that it doesn't have" }
-  }
-
-  // The run that saved it may have been killed before it synced. If we discarded a withdrawn file
-  // and a power cut then undid that save, the letter would look lost.
-  io.sync_parent(path)
-  var record = Record { history: past, path, _lock: lock }
-  record.save(record.history.for_folder(person.folder))
-  record
-}
-
-// The Maildir that someone's history was last about, if they have one that can be read.
-fn Office.saved_folder(self, snapshot: Snapshot, person: Str) -> Text? {
-  @readable_history(snapshot.name, snapshot.tag, person)?.folder
-}
-
-// The others whose histories don't yet say that this person has been given their Maildir. One that
-// can't be read is left out, since `standing_letters` then fails before their letter is withdrawn.
-pub fn Office.displaced_by(self, snapshot: Snapshot, person: Person) -> List<Person> {
-  if @saved_folder(snapshot, person.name) == person.folder { return [] }
-  snapshot.people.filter(other => @saved_folder(snapshot, other.name) == person.folder)
-}
-
-// Every letter of a notice that its own person's history has, and not as withdrawn, even if they've
-// left. It takes no lock, since a history is saved whole, and never forgets an opened letter.
+// Every letter of a notice that its own person's history has, and not as withdrawn.
 pub fn Office.standing_letters(self, snapshot: Snapshot) -> List<Letter> {
   var letters = List<Letter>()
-  for person in io.list_names("{@folder}/people") {
-    path = @history_file(snapshot.name, snapshot.tag, person)
-    saved = io.read(path) catch io.Error { reason: :missing | :not_folder, .. } { continue }
-    past = decode<History>(path, saved)
+
+  // A damaged history may be the only record that a letter was opened.
+  records.each_history(self, snapshot.name, snapshot.tag, if_unreadable: :stop, (_, past) => {
     letters.append(past.letters.filter(letter => letter.fate is not :withdrawn))
-  }
+  })
 
   letters
 }
@@ -320,16 +253,4 @@ pub fn Office.forget_withdrawals(self, tag: Str, letters: [Text]) {
   for letter in letters {
     io.remove("{@folder}/withdrawn/{tag}/{letter}", durable: false)
   }
-}
-
-pub fn Record.save(edit self, take updated: History) {
-  // A record's history changes only once the new one is on the disk.
-  claim @history == if succeeds { old updated } else { old @history }
-  claim if @history != old @history { io.save(_, _, true) returned _ }
-  claim before io.save(_, contents) { contents == json.encode(old updated).bytes }
-  claim never uses files except [io.save]
-
-  if updated == @history { return }
-  io.save(@path, json.encode(updated))
-  @history = updated
 }

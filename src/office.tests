@@ -1,4 +1,6 @@
 import system { FakeDisk }
+import ./history { History }
+import ./records { Record }
 
 with Fs, Disk, FileInfo, FileControl = FakeDisk.new()
 
@@ -17,7 +19,7 @@ fn office_with_notice() -> Office {
 }
 
 fn Office.anns_turn(self, snapshot: Snapshot) -> Record? {
-  @take_turn(snapshot, snapshot.people[0])
+  records.take_turn(self, snapshot, snapshot.people[0])
 }
 
 test "only a draft that differs from the newest version adds one" {

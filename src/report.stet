@@ -4,8 +4,9 @@ import unicode
 import ./copies { Copy }
 import ./history { History, Letter, Version }
 import ./maildir { Maildir }
-import ./office { Office, Record, Snapshot }
+import ./office { Office, Snapshot }
 import ./plan { Versions }
+import ./records { Record }
 import ./rounds
 import ./staff { Person }
 import ./strays
@@ -145,7 +146,7 @@ pub fn make(desk: Office, mail: io.Folder, name: Str) -> Report {
     Office.note_stray,
     Office.note_withdrawal,
     Office.snapshot,
-    Office.take_turn,
+    records.take_turn,
     Record.save,
   ]
 

@@ -2,7 +2,8 @@
 import io
 import tasks
 import ./maildir { Maildir }
-import ./office { Office, Record, Snapshot }
+import ./office { Office, Snapshot }
+import ./records { Record }
 import ./staff { Person }
 
 // A visit mostly waits for the disk to sync, so several go on at once.
@@ -33,7 +34,7 @@ pub fn visit_one<T: Owned, E: Shown>(
   visit: fn(Person, Maildir, edit Record) -> T fails E,
 ) -> Visit<T> {
   {
-    var record = desk.take_turn(snapshot, person) else return :out_of_date
+    var record = records.take_turn(desk, snapshot, person) else return :out_of_date
     maildir = Maildir.open(mail, person.folder)
 
     // A run that was killed during a move may not have synced it, and we're about to rely on it.

@@ -4,8 +4,9 @@ import ./copies { Copy }
 import ./history { Fate, History, Letter, Reminder }
 import ./maildir { Maildir }
 import ./message
-import ./office { Office, Record, Snapshot, random_name }
+import ./office { Office, Snapshot, random_name }
 import ./plan
+import ./records { Record }
 import ./reminders { Days }
 import ./rounds
 import ./staff { Person }
@@ -38,7 +39,7 @@ pub fn deliver(desk: Office, mail: io.Folder, name: Str, remind_after: Days? = n
     (any Maildir.open(_, folder) returned opened {
       folder == person.folder and identical(opened, maildir)
     })
-      and any Office.take_turn(_, _, whose) returned some(turn) {
+      and any records.take_turn(_, _, whose) returned some(turn) {
         whose == person and identical(turn, record)
       }
   }
@@ -112,7 +113,7 @@ pub fn resend(
       and visited == person
       and identical(visited_from, snapshot)
       and (any Maildir.open returned opened { identical(opened, maildir) })
-      and any Office.take_turn(_, _, whose) returned some(turn) {
+      and any records.take_turn(_, _, whose) returned some(turn) {
         whose == person and identical(turn, record)
       }
   }
@@ -123,8 +124,8 @@ pub fn resend(
 
   // Whoever had this Maildir may have a letter in it, which is about to be withdrawn. A turn notes
   // that they've moved, as it would on any other run.
-  for other in desk.displaced_by(snapshot, person) {
-    _turn = desk.take_turn(snapshot, other) else return :out_of_date
+  for other in records.displaced_by(desk, snapshot, person) {
+    _turn = records.take_turn(desk, snapshot, other) else return :out_of_date
   }
 
   with strays.Memo = strays.OpenedLetters {} {
