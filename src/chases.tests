@@ -3,6 +3,7 @@ import file_details
 import io
 import system { At, FakeDisk, FileTime }
 import tasks
+import ./archive
 import ./maildir { Maildir }
 import ./notice
 import ./office { Office }
@@ -112,8 +113,10 @@ fn toggle_flag() {
 fn desk() -> Office { Office { folder: "hr" } }
 
 fn publish(days: Int) {
-  desk()
-    .publish(notice.parse("Notice: leave\nSubject: Leave\nFrom: hr@example.com\n## Days\n{days}"))
+  archive.publish(
+    desk(),
+    notice.parse("Notice: leave\nSubject: Leave\nFrom: hr@example.com\n## Days\n{days}"),
+  )
 }
 
 fn deliver() -> Summary {

@@ -1,6 +1,7 @@
 import cli
 import io
 import system
+import ./archive
 import ./maildir { Maildir }
 import ./notice { Name, Notice }
 import ./office { BadFile, Office }
@@ -23,7 +24,7 @@ claim never uses files except [
   Office.forget_withdrawals,
   Office.note_stray,
   Office.note_withdrawal,
-  Office.publish,
+  archive.publish,
   Office.snapshot,
   records.take_turn,
   records.Record.save,
@@ -39,10 +40,10 @@ claim never uses sender.visit except [sender.deliver, sender.resend]
 claim never uses sender.resend except [resend]
 
 // No version is published that would cancel a whole notice.
-claim before Office.publish(_, draft) { not draft.sections.is_empty() }
+claim before archive.publish(_, draft) { not draft.sections.is_empty() }
 
 // Nor is one whose name leaves too little room in the names of the office's files.
-claim before Office.publish(_, draft) { draft.name.size <= 200 }
+claim before archive.publish(_, draft) { draft.name.size <= 200 }
 
 // Sends policy notices to Maildir folders, swaps the unread copies and corrects the opened ones.
 data Options {
@@ -140,7 +141,7 @@ fn resend(desk: Office, mail: Path, name: Str, who: Str) -> Ending {
     every sender.resend returned visited { visited is :out_of_date }
   }
 
-  if not desk.notice_names().has(name) { return refuse("{name}: there's no such notice") }
+  if not archive.notice_names(desk).has(name) { return refuse("{name}: there's no such notice") }
   loop {
     snapshot = desk.snapshot(name)
     person = snapshot.people.first_where(listed => listed.name == who)
@@ -178,7 +179,7 @@ fn print_report(desk: Office, mail: io.Folder, name: Str) -> Ending {
 fn for_each_notice(desk: Office, chosen: Name?, work: fn(Str) -> Ending) -> Ending {
   if chosen is some(name) { return work(name) }
   var worst = Ending.complete
-  for name in desk.notice_names() {
+  for name in archive.notice_names(desk) {
     ending = work(name)
     if ending.exit_code > worst.exit_code { worst = ending }
   }
@@ -197,19 +198,19 @@ fn run(options: Options) -> Ending {
 
   // No notice is skipped, whatever became of the earlier ones.
   claim if options.command is :deliver(none) | :remind(none, _) {
-    after Office.notice_names returned names {
+    after archive.notice_names returned names {
       every name in names { deliver(name: name) called }
     }
   }
 
   // A notice that's refused publishes nothing, and changes nobody's mail.
-  claim before Office.publish(_, published) { last read_draft returned published }
+  claim before archive.publish(_, published) { last read_draft returned published }
   claim before sender.deliver(_) {
-    options.command is :deliver(_) | :remind(_, _) or Office.publish returned _
+    options.command is :deliver(_) | :remind(_, _) or archive.publish returned _
   }
 
   // A resend publishes nothing, and is only for the notice and the person that the command names.
-  claim before Office.publish(_) { options.command is :send(_) }
+  claim before archive.publish(_) { options.command is :send(_) }
   claim before sender.deliver(_) { options.command is not :resend(_, _) }
   claim before resend(_, _, name, who) {
     options.command is :resend(notice_name, person) and name == notice_name and who == person
@@ -233,7 +234,7 @@ fn run(options: Options) -> Ending {
     :send(file) => {
       draft = read_draft(file.path(), people)
       warn_of_empty_groups(draft, people)
-      desk.publish(draft)
+      archive.publish(desk, draft)
       deliver(desk, mail, draft.name)
     }
     :deliver(chosen) => for_each_notice(desk, chosen, name => deliver(desk, mail, name))

@@ -1,5 +1,6 @@
 import system { FakeDisk }
 import ./history { History }
+import ./notice { Notice }
 import ./records { Record }
 
 with Fs, Disk, FileInfo, FileControl = FakeDisk.new()
@@ -13,8 +14,8 @@ fn draft(sections: Str) -> Notice {
 fn office_with_notice() -> Office {
   Fs.files["hr/staff.csv"] = staff_list.bytes
   office = Office { folder: "hr" }
-  expect office.notice_names().is_empty()
-  office.publish(draft("## A\na\n## B\nb"))
+  expect archive.notice_names(office).is_empty()
+  archive.publish(office, draft("## A\na\n## B\nb"))
   office
 }
 
@@ -25,20 +26,20 @@ fn Office.anns_turn(self, snapshot: Snapshot) -> Record? {
 test "only a draft that differs from the newest version adds one" {
   office = office_with_notice()
   first = office.snapshot("leave")
-  office.publish(draft("## A\na\n## B\nb"))
+  archive.publish(office, draft("## A\na\n## B\nb"))
   expect office.anns_turn(first) is not none
-  office.publish(draft("## B\nb\n## A\na"))
-  office.publish(draft("## A\na\n## B\nb"))
+  archive.publish(office, draft("## B\nb\n## A\na"))
+  archive.publish(office, draft("## A\na\n## B\nb"))
   third = office.snapshot("leave")
   expect third.versions.size == 3 and third.tag == first.tag
-  expect office.notice_names() == ["leave"]
+  expect archive.notice_names(office) == ["leave"]
 }
 
 test "a snapshot gets no turn after a new version or a new staff list" {
   office = office_with_notice()
   snapshot = office.snapshot("leave")
   if each(true, false) {
-    office.publish(draft("## A\nc"))
+    archive.publish(office, draft("## A\nc"))
   } else {
     io.save("hr/staff.csv", staff_list.replace("ann,\n", "ann,depot\n"))
   }
@@ -74,18 +75,18 @@ test "a history is refused if it counts reminders from beyond its letters" {
 test "notices that can't be listed aren't taken for none" {
   office = office_with_notice()
   Fs.list.answer_next(:failed(:denied))
-  expect office.notice_names() fails io.Error { reason: :denied, .. }
+  expect archive.notice_names(office) fails io.Error { reason: :denied, .. }
 }
 
 test "a damaged notice isn't overwritten" {
   office = office_with_notice()
   io.save("hr/notices/leave.json", "damaged")
-  expect office.publish(draft("## A\nc")) fails BadFile { .. }
+  expect archive.publish(office, draft("## A\nc")) fails BadFile { .. }
   expect io.read_text("hr/notices/leave.json") == "damaged"
 }
 
 test "no version is added to a copy of another notice's file" {
   office = office_with_notice()
   io.copy_file("hr/notices/leave.json", "hr/notices/pay.json")
-  expect office.publish(Notice { ..draft("## A\nc"), name: "pay" }) fails BadFile { .. }
+  expect archive.publish(office, Notice { ..draft("## A\nc"), name: "pay" }) fails BadFile { .. }
 }
