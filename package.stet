@@ -4,6 +4,6 @@ stet 55 sha384:26ddffcae810c9e652173bd82c143449b901fbec22662ef3d37be99e9c436ea6b
 limits src/main.stet
   may read args
   may edit $--office, $--mail
-  only src/main, src/maildir, src/office, src/archive, src/records may use files
+  only src/main, src/maildir, src/office, src/archive, src/records, src/hearsay may use files
   only src/sender may use src/maildir.Maildir.withdraw, src/maildir.Maildir.discard
   only src/sender may use src/maildir.Maildir.hold, src/maildir.Maildir.release

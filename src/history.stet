@@ -51,11 +51,14 @@ spec fn Letter.is_same_as(self, other: Letter) -> Bool {
 pub data History {
   letters: List<Letter> = [],  // oldest first
   folder: Text? = none,  // the Maildir that their fates are from; early releases didn't say
-  strays: List<Text> = [],  // other people's letters that were found opened in their Maildir
+  opened_strays: List<Text> = [],  // other people's letters that were seen opened in their Maildir
   counted_from: Size = 0,  // how many letters there were when the count of reminders last started
 }
 
-pub History is Json { is_saved = true }
+pub History is Json {
+  is_saved = true
+  opened_strays as "strays"
+}
 
 // A letter's new fate, from its last one and the state of its file, which is none if it has no
 // file.
@@ -92,7 +95,7 @@ fn furthest_state(found: [Copy], opened_elsewhere: [Text], letter: Str) -> State
   if has_copy(found, letter, :held) { :held } else { none }
 }
 
-// What other people's visits found, by the letters' names.
+// What other people's turns found, by the letters' names. hearsay.stet says how that's recorded.
 pub data Hearsay {
   opened: List<Text> = [],     // these count as opened in this Maildir
   withdrawn: List<Text> = [],  // these are this person's, and were withdrawn for someone else
@@ -113,7 +116,7 @@ pub fn History.observe(self, found: [Copy], elsewhere: Hearsay = Hearsay {}) -> 
   }
 
   // Whoever a letter was for, it's never forgotten that it was opened.
-  claim every name in @strays { result.strays.has(name) }
+  claim every name in @opened_strays { result.opened_strays.has(name) }
   claim every one in found {
     if one.state() is :opened or (one.state() is :unread and elsewhere.opened.has(one.letter)) {
       result.knows_opened(one.letter)
@@ -204,7 +207,7 @@ pub fn History.observe(self, found: [Copy], elsewhere: Hearsay = Hearsay {}) -> 
 
   new_strays = found.map(one => one.letter).filter(name => {
     not @letters.any(letter => letter.name == name)
-      and not @strays.has(name)
+      and not @opened_strays.has(name)
       and furthest_state(found, elsewhere.opened, name) is some(:opened)
   })
 
@@ -215,7 +218,7 @@ pub fn History.observe(self, found: [Copy], elsewhere: Hearsay = Hearsay {}) -> 
 
   listed = History {
     ..self,
-    strays: @strays + new_strays,
+    opened_strays: @opened_strays + new_strays,
     counted_from: if has_opened_one { @letters.size } else { @counted_from },
     letters: @letters.map(letter => {
       seen = furthest_state(found, elsewhere.opened, letter.name)
@@ -252,7 +255,7 @@ fn History.doubt_deletions(self, found: [Copy], elsewhere: Hearsay) -> History {
 // different one, their letters may have come along, or may have gone to someone else.
 pub fn History.for_folder(self, folder: Str) -> History {
   claim result.folder is some(now) and now == folder
-  claim result.strays == @strays
+  claim result.opened_strays == @opened_strays
   claim result.letters.size == @letters.size
 
   // Only what became of a letter can change, and never to or from opened.
@@ -325,7 +328,7 @@ pub fn History.expected(self) -> List<Text> {
 pub fn History.has_letter(self, name: Str) -> Bool { @letters.any(letter => letter.name == name) }
 
 pub fn History.knows_opened(self, name: Str) -> Bool {
-  @strays.has(name) or @letters.any(letter => letter.name == name and letter.fate is :opened)
+  @opened_strays.has(name) or @letters.any(letter => letter.name == name and letter.fate is :opened)
 }
 
 // Whether it's no surprise to find this letter in the person's Maildir.

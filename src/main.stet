@@ -2,6 +2,7 @@ import cli
 import io
 import system
 import ./archive
+import ./hearsay
 import ./maildir { Maildir }
 import ./notice { Name, Notice }
 import ./office { BadFile, Office }
@@ -9,6 +10,7 @@ import ./plan
 import ./records
 import ./reminders { Days }
 import ./report
+import ./rounds { Round }
 import ./sender { Outcome }
 import ./staff
 
@@ -21,9 +23,10 @@ claim never uses files except [
   Maildir.withdraw,
   Maildir.discard,
   Maildir.sync,
-  Office.forget_withdrawals,
-  Office.note_stray,
-  Office.note_withdrawal,
+  hearsay.Notes.forget_withdrawn,
+  hearsay.Notes.upgrade_and_read,
+  hearsay.note_opened,
+  hearsay.note_withdrawn,
   archive.publish,
   Office.snapshot,
   records.take_turn,
@@ -125,9 +128,9 @@ fn deliver(desk: Office, mail: io.Folder, name: Str, remind_after: Days? = none)
 fn resend(desk: Office, mail: Path, name: Str, who: Str) -> Ending {
   // It goes only to the person who was named, as the latest staff list has them, and only if some
   // section of the newest version applies to them.
-  claim before sender.resend(_, _, sent_from, person) {
+  claim before sender.resend(round, _, person) {
     last Office.snapshot(_, name) returned snapshot
-      and identical(snapshot, sent_from)
+      and identical(snapshot, round.snapshot)
       and snapshot.people.has(person)
       and person.name == who
       and not plan.newest(snapshot.versions).view(person.groups).is_empty()
@@ -143,16 +146,15 @@ fn resend(desk: Office, mail: Path, name: Str, who: Str) -> Ending {
 
   if not archive.notice_names(desk).has(name) { return refuse("{name}: there's no such notice") }
   loop {
-    snapshot = desk.snapshot(name)
+    round = Round.begin(desk, name)
+    snapshot = round.snapshot
     person = snapshot.people.first_where(listed => listed.name == who)
       else return refuse("{name}: {who}: isn't on the staff list")
     if plan.newest(snapshot.versions).view(person.groups).is_empty() {
       return refuse("{name}: {who}: no section applies to them")
     }
 
-    visited = sender.resend(desk, io.Folder.open_to_edit(mail), snapshot, person) catch e {
-      :failed("{e}")
-    }
+    visited = sender.resend(round, io.Folder.open_to_edit(mail), person) catch e { :failed("{e}") }
 
     match visited {
       :done(_) => {

@@ -1,23 +1,17 @@
-// The folder that senders share:
+// The folder that every run shares, and a snapshot of one notice in it. This module only reads.
 //
 //     staff.csv                      written by hand
-//     notices/NOTICE.json            every version of a notice
-//     people/PERSON/NOTICE.TAG.json  a person's history of it; the folder is also their lock
-//     opened/MAILDIR/LETTER/         an empty folder, for a letter that was found opened in someone
-//                                    else's Maildir, under the hash of each of that one's aliases
-//     strays/LETTER/                 the same from earlier releases, which didn't say where
-//     withdrawn/TAG/LETTER/          an empty folder, for a letter that was withdrawn on someone
-//                                    else's turn, until its own person is seen to
+//     notices/NOTICE.json            every version of a notice (archive.stet)
+//     people/PERSON/NOTICE.TAG.json  a person's history of it, in the folder that's their lock
+//                                    (records.stet)
+//     opened/, withdrawn/, strays/   notes about letters in other people's Maildirs (hearsay.stet)
 import codec
 import io
 import json { Json }
-import sha256
 import system
 import ./archive { Published }
-import ./history { Letter }
 import ./notice { Name }
 import ./plan { Versions }
-import ./records
 import ./staff { Person }
 
 pub data Office { folder: Path }
@@ -54,8 +48,6 @@ pub type Snapshot {
   pub readonly tag: Name,
   pub readonly versions: Versions,
   pub readonly people: List<Person>,
-  pub readonly unplaced_strays: Set<Text>,  // seen opened, though nobody knows where
-  pub readonly withdrawals: Set<Text>,
   pub readonly stamp: Stamp,
 }
 
@@ -72,7 +64,7 @@ pub fn Office.snapshot(self, name: Str) -> Snapshot {
       and identical(result.versions, published.versions)
   }
 
-  claim never uses files except [files.read, io.sync_parent, Office.place_old_strays]
+  claim never uses files except [files.read, io.sync_parent]
 
   // No notice is delivered under another's name, where it would withdraw its own newer letters.
   claim if succeeds {
@@ -82,75 +74,5 @@ pub fn Office.snapshot(self, name: Str) -> Snapshot {
   stamp = @stamp(name)  // This comes first, so that a change during the reads shows later.
   Published { tag, versions } = archive.read_notice(self, name)
   people = @staff()
-  unplaced_strays = @place_old_strays(name, tag)
-  Snapshot { name, tag, versions, people, unplaced_strays, withdrawals: @withdrawals(tag), stamp }
-}
-
-// Puts each note from an earlier release in the Maildir whose history has that stray. This has to
-// come before any turn, which may change a history's folder. Returns those that no history has.
-fn Office.place_old_strays(self, name: Str, tag: Str) -> Set<Text> {
-  claim never uses files except [files.read, Office.note_stray, io.remove_tree]
-
-  noted = Set.of(names_in("{@folder}/strays").filter(letter => letter.contains(tag)))
-  if noted.is_empty() { return noted }
-  var placed = Set<Text>()
-
-  // If the history that has a note is damaged, the note stays unplaced, and so counts everywhere.
-  records.each_history(self, name, tag, if_unreadable: :skip, (_, past) => {
-    folder = past.folder else return
-    for letter in past.strays.filter(stray => noted.has(stray)) {
-      @note_stray(folder, letter)
-      _ = placed.add(letter)
-    }
-  })
-
-  for letter in placed { io.remove_tree("{@folder}/strays/{letter}") }
-  noted.difference(placed)
-}
-
-// Every letter of a notice that its own person's history has, and not as withdrawn.
-pub fn Office.standing_letters(self, snapshot: Snapshot) -> List<Letter> {
-  var letters = List<Letter>()
-
-  // A damaged history may be the only record that a letter was opened.
-  records.each_history(self, snapshot.name, snapshot.tag, if_unreadable: :stop, (_, past) => {
-    letters.append(past.letters.filter(letter => letter.fate is not :withdrawn))
-  })
-
-  letters
-}
-
-fn Office.strays_folder(self, alias: Str) -> Path {
-  "{@folder}/opened/{codec.hex(sha256.sha256(alias))}"
-}
-
-// The other people's letters that have been found opened in the Maildir with this alias.
-pub fn Office.strays_in(self, alias: Str) -> List<Text> { names_in(@strays_folder(alias)) }
-
-// Whoever has the Maildir next may not be visited until after it's been marked unread again.
-pub fn Office.note_stray(self, alias: Str, letter: Str) {
-  claim never uses files except [io.make_folders]
-
-  io.make_folders("{@strays_folder(alias)}/{letter}")
-}
-
-// The letters that were withdrawn on someone else's turn, and whose own person has yet to hear.
-pub fn Office.withdrawals(self, tag: Str) -> Set<Text> {
-  Set.of(names_in("{@folder}/withdrawn/{tag}"))
-}
-
-pub fn Office.note_withdrawal(self, tag: Str, letter: Str) {
-  claim never uses files except [io.make_folders]
-
-  io.make_folders("{@folder}/withdrawn/{tag}/{letter}")
-}
-
-// For after their own person's listing has been saved. If one was still there, then only a copy of
-// it was withdrawn, and they may yet delete it themselves.
-pub fn Office.forget_withdrawals(self, tag: Str, letters: [Text]) {
-  claim never uses files except [io.remove]
-
-  for letter in letters {
-    io.remove("{@folder}/withdrawn/{tag}/{letter}", durable: false)
-  }
+  Snapshot { name, tag, versions, people, stamp }
 }

@@ -1,5 +1,5 @@
 import system { FakeDisk }
-import ./history { History }
+import ./history { History, Letter }
 import ./notice { Notice }
 import ./records { Record }
 

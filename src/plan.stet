@@ -69,7 +69,7 @@ pub fn is_waiting(one: Copy, found: [Copy], past: History) -> Bool {
     == (one.state() is :unread
       and (every other in found { other.letter != one.letter or other.state() is not :opened })
       and (every letter in past.letters { letter.name != one.letter or letter.fate is not :opened })
-      and not past.strays.has(one.letter))
+      and not past.opened_strays.has(one.letter))
 
   one.state() is :unread
     and not has_copy(found, one.letter, :opened)
@@ -242,7 +242,7 @@ pub fn next_step(past: History, found: [Copy], versions: Versions, groups: [Name
       and (every letter in past.letters {
         letter.name != taken.letter or letter.fate is not :opened
       })
-      and not past.strays.has(taken.letter)
+      and not past.opened_strays.has(taken.letter)
   }
 
   // A letter is sent only when none is waiting, and it's the one that the person needs.

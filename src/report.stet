@@ -2,14 +2,14 @@
 import io
 import unicode
 import ./copies { Copy }
+import ./hearsay { Notes }
 import ./history { History, Letter, Version }
 import ./maildir { Maildir }
 import ./office { Office, Snapshot }
 import ./plan { Versions }
 import ./records { Record }
-import ./rounds
+import ./rounds { Round }
 import ./staff { Person }
-import ./strays
 
 table Status  | words: Str {
   up_to_date  | "up to date"
@@ -85,38 +85,32 @@ fn status_of(past: History, found: [Copy], versions: Versions, person: Person) -
 }
 
 // What's seen is saved, so that a letter still counts as opened after its reader deletes it.
-fn visit(
-  desk: Office,
-  maildir: Maildir,
-  edit record: Record,
-  snapshot: Snapshot,
-  person: Person,
-) -> Row {
+fn visit(round: Round, maildir: Maildir, edit record: Record, person: Person) -> Row {
   // The row comes from a listing that waited for every letter that was expected, and is saved.
   claim before Maildir.find(_, tag, awaited) {
-    tag == snapshot.tag and awaited == (old record).history.expected()
+    tag == round.snapshot.tag and awaited == (old record).history.expected()
   }
 
   claim if succeeds {
     last Maildir.find returned found
-      and last strays.compare_notes returned elsewhere
+      and last Notes.exchange returned elsewhere
       and record.history == (old record).history.observe(found, elsewhere)
       and result.opened == opened_versions(record.history)
-      and result.status == status_of(record.history, found, snapshot.versions, person)
+      and result.status == status_of(record.history, found, round.snapshot.versions, person)
       and result.reminders == record.history.reminder_count()
   }
 
-  found = maildir.find(snapshot.tag, record.history.expected())
-  elsewhere = strays.compare_notes(desk, snapshot, record.history, found, maildir)
+  found = maildir.find(round.snapshot.tag, record.history.expected())
+  elsewhere = round.notes.exchange(record.history, found, maildir)
   record.save(record.history.observe(found, elsewhere))
 
   // The note of a letter that's gone stays, since it tells a sender that's running to go back.
   still_here = elsewhere.withdrawn.filter(letter => found.any(one => one.letter == letter))
-  desk.forget_withdrawals(snapshot.tag, still_here)
+  round.notes.forget_withdrawn(still_here)
   Row {
     opened: opened_versions(record.history),
     unread: record.history.letters.filter(letter => letter.fate is :unread),
-    status: status_of(record.history, found, snapshot.versions, person),
+    status: status_of(record.history, found, round.snapshot.versions, person),
     reminders: record.history.reminder_count(),
   }
 }
@@ -142,23 +136,24 @@ pub fn make(desk: Office, mail: io.Folder, name: Str) -> Report {
   claim never uses files except [
     files.read,
     Maildir.sync,
-    Office.forget_withdrawals,
-    Office.note_stray,
-    Office.note_withdrawal,
+    Notes.forget_withdrawn,
+    Notes.upgrade_and_read,
+    hearsay.note_opened,
+    hearsay.note_withdrawn,
     Office.snapshot,
     records.take_turn,
     Record.save,
   ]
 
   loop {
-    snapshot = desk.snapshot(name)
-    visits = with strays.Memo = strays.OpenedLetters {} {
-      rounds.visit_everyone(desk, mail, snapshot, (person, maildir, edit record) => {
-        visit(desk, maildir, edit record, snapshot, person)
+    round = Round.begin(desk, name)
+    visits = with hearsay.LetterCache = hearsay.SentLetters {} {
+      rounds.visit_everyone(round, mail, (person, maildir, edit record) => {
+        visit(round, maildir, edit record, person)
       })
     }
 
-    if not visits.any(result => result is :out_of_date) { return tabulate(snapshot, visits) }
+    if not visits.any(result => result is :out_of_date) { return tabulate(round.snapshot, visits) }
   }
 }
 

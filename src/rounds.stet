@@ -1,6 +1,7 @@
 // Takes a turn with one person, or with everyone on the staff list.
 import io
 import tasks
+import ./hearsay { Notes }
 import ./maildir { Maildir }
 import ./office { Office, Snapshot }
 import ./records { Record }
@@ -9,32 +10,49 @@ import ./staff { Person }
 // A visit mostly waits for the disk to sync, so several go on at once.
 const visits_at_once = 16
 
+// What the turns of one round have in common.
+pub type Round {
+  pub readonly desk: Office,
+  pub readonly snapshot: Snapshot,
+  pub readonly notes: Notes,
+}
+
+pub fn Round.begin(desk: Office, name: Str) -> Round {
+  claim if succeeds {
+    last Office.snapshot(_, name) returned taken
+      and identical(result.snapshot, taken)
+      and result.notes.tag == taken.tag
+  }
+
+  snapshot = desk.snapshot(name)
+  notes = Notes.upgrade_and_read(desk, snapshot)
+  Round { desk, snapshot, notes }
+}
+
 pub type Visit<T> =
   | done(T)
   | failed(why: Text)
-  | out_of_date  // the notice or the staff list has changed, so start again with a new snapshot
+  | out_of_date  // the notice or the staff list has changed, so begin another round
 
 // Returns a result for each of the snapshot's people. One person's failure doesn't stop the others.
 pub fn visit_everyone<T: Owned, E: Shown>(
-  desk: Office,
+  round: Round,
   mail: io.Folder,
-  snapshot: Snapshot,
   visit: concurrent fn(Person, Maildir, edit Record) -> T fails E,
 ) -> List<Visit<T>> {
-  tasks.map(snapshot.people, max_tasks: visits_at_once, person => {
-    visit_one(desk, mail, snapshot, person, visit)
+  tasks.map(round.snapshot.people, max_tasks: visits_at_once, person => {
+    visit_one(round, mail, person, visit)
   })
 }
 
 pub fn visit_one<T: Owned, E: Shown>(
-  desk: Office,
+  round: Round,
   mail: io.Folder,
-  snapshot: Snapshot,
   person: Person,
   visit: fn(Person, Maildir, edit Record) -> T fails E,
 ) -> Visit<T> {
   {
-    var record = records.take_turn(desk, snapshot, person) else return :out_of_date
+    var record = records.take_turn(round.desk, round.snapshot, person) else return :out_of_date
     maildir = Maildir.open(mail, person.folder)
 
     // A run that was killed during a move may not have synced it, and we're about to rely on it.

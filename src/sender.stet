@@ -1,6 +1,7 @@
 // Brings each person's Maildir up to the newest version of a notice.
 import io
 import ./copies { Copy }
+import ./hearsay { Notes }
 import ./history { Fate, History, Letter, Reminder }
 import ./maildir { Maildir }
 import ./message
@@ -8,9 +9,8 @@ import ./office { Office, Snapshot, random_name }
 import ./plan
 import ./records { Record }
 import ./reminders { Days }
-import ./rounds
+import ./rounds { Round }
 import ./staff { Person }
-import ./strays
 
 // A reader who never stops renaming a letter mustn't hold a sender up for good.
 const max_steps = 100
@@ -35,7 +35,7 @@ pub data Summary {
 // those who are up to date. With `remind_after`, it also reminds those who are due.
 pub fn deliver(desk: Office, mail: io.Folder, name: Str, remind_after: Days? = none) -> Summary {
   // Each person is visited in their own Maildir, with their own history.
-  claim before visit(_, maildir, record, _, person) {
+  claim before visit(_, maildir, record, person) {
     (any Maildir.open(_, folder) returned opened {
       folder == person.folder and identical(opened, maildir)
     })
@@ -45,7 +45,7 @@ pub fn deliver(desk: Office, mail: io.Folder, name: Str, remind_after: Days? = n
   }
 
   // Nobody is reminded sooner than was asked for, or sent a fresh copy.
-  claim before visit(_, _, _, _, _, days, is_resend) {
+  claim before visit(_, _, _, _, days, is_resend) {
     (days is none or days == remind_after) and not is_resend
   }
 
@@ -62,11 +62,12 @@ pub fn deliver(desk: Office, mail: io.Folder, name: Str, remind_after: Days? = n
   var served = Set<Text>()
   var has_gone_back = false
   loop {
-    snapshot = desk.snapshot(name)
-    visits = with strays.Memo = strays.OpenedLetters {} {
-      rounds.visit_everyone(desk, mail, snapshot, (person, maildir, edit record) => {
+    round = Round.begin(desk, name)
+    snapshot = round.snapshot
+    visits = with hearsay.LetterCache = hearsay.SentLetters {} {
+      rounds.visit_everyone(round, mail, (person, maildir, edit record) => {
         days = if served.has(person.name) { none } else { remind_after }
-        visit(desk, maildir, edit record, snapshot, person, days)
+        visit(round, maildir, edit record, person, days)
       })
     }
 
@@ -91,7 +92,7 @@ pub fn deliver(desk: Office, mail: io.Folder, name: Str, remind_after: Days? = n
 
     // Someone whose letter was withdrawn on another's turn may need one in its place. One more
     // round sees to that, and a reader who keeps planting letters can't force a third.
-    if has_gone_back or snapshot.withdrawals.has_all(desk.withdrawals(snapshot.tag)) {
+    if has_gone_back or not round.notes.has_new_withdrawals() {
       return Summary { version: snapshot.versions.size, outcomes, failures, overdue }
     }
 
@@ -100,18 +101,13 @@ pub fn deliver(desk: Office, mail: io.Folder, name: Str, remind_after: Days? = n
 }
 
 // Sends one person a fresh copy of the whole notice, unless the snapshot is out of date.
-pub fn resend(
-  desk: Office,
-  mail: io.Folder,
-  snapshot: Snapshot,
-  person: Person,
-) -> rounds.Visit<Outcome> {
+pub fn resend(round: Round, mail: io.Folder, person: Person) -> rounds.Visit<Outcome> {
   // The only Maildir that's opened is this person's, and it's visited with their own history.
   claim before Maildir.open(_, folder) { folder == person.folder }
-  claim before visit(_, maildir, record, visited_from, visited, _, is_resend) {
+  claim before visit(visited_from, maildir, record, visited, _, is_resend) {
     is_resend
       and visited == person
-      and identical(visited_from, snapshot)
+      and identical(visited_from, round)
       and (any Maildir.open returned opened { identical(opened, maildir) })
       and any records.take_turn(_, _, whose) returned some(turn) {
         whose == person and identical(turn, record)
@@ -124,13 +120,13 @@ pub fn resend(
 
   // Whoever had this Maildir may have a letter in it, which is about to be withdrawn. A turn notes
   // that they've moved, as it would on any other run.
-  for other in records.displaced_by(desk, snapshot, person) {
-    _turn = records.take_turn(desk, snapshot, other) else return :out_of_date
+  for other in records.displaced_by(round.desk, round.snapshot, person) {
+    _turn = records.take_turn(round.desk, round.snapshot, other) else return :out_of_date
   }
 
-  with strays.Memo = strays.OpenedLetters {} {
-    rounds.visit_one(desk, mail, snapshot, person, (_, maildir, edit record) => {
-      visit(desk, maildir, edit record, snapshot, person, none, is_resend: true)
+  with hearsay.LetterCache = hearsay.SentLetters {} {
+    rounds.visit_one(round, mail, person, (_, maildir, edit record) => {
+      visit(round, maildir, edit record, person, none, is_resend: true)
     })
   }
 }
@@ -139,10 +135,9 @@ pub fn resend(
 // saved as sending or moving before its file moves, and a held file is kept until its letter's fate
 // has been saved.
 fn visit(
-  desk: Office,
+  round: Round,
   maildir: Maildir,
   edit record: Record,
-  snapshot: Snapshot,
   person: Person,
   remind_after: Days?,
   is_resend: Bool = false,
@@ -164,7 +159,7 @@ fn visit(
   }
 
   claim before send(sent_in, _, sent_from, sent_to, _) {
-    identical(sent_in, maildir) and identical(sent_from, snapshot) and sent_to == person
+    identical(sent_in, maildir) and identical(sent_from, round.snapshot) and sent_to == person
   }
 
   claim before Maildir.withdraw(taken_from, _) { identical(taken_from, maildir) }
@@ -214,7 +209,7 @@ fn visit(
 
   // Each plan comes from the latest listing, which waited for every letter that was expected.
   claim before Maildir.find(_, tag, awaited) {
-    tag == snapshot.tag and last History.expected returned awaited
+    tag == round.snapshot.tag and last History.expected returned awaited
   }
 
   claim before History.observe(past, _) {
@@ -223,7 +218,7 @@ fn visit(
 
   // Nothing is planned before that listing has been compared with what other visits saw.
   claim before History.observe(past, found, elsewhere) {
-    last strays.compare_notes(_, _, past, found) returned elsewhere
+    last Notes.exchange(_, past, found) returned elsewhere
   }
 
   claim before plan.next_resend_step(past, found) {
@@ -233,7 +228,7 @@ fn visit(
   claim before plan.next_step(past, found, versions, groups) {
     last Maildir.find returned found
       and last History.observe(_, found) returned past
-      and identical(versions, snapshot.versions)
+      and identical(versions, round.snapshot.versions)
       and groups == person.groups
   }
 
@@ -244,10 +239,10 @@ fn visit(
       remind_after is not none and reminders.next_step returned :replace(_)
     }
 
-    found = maildir.find(snapshot.tag, record.history.expected())
-    elsewhere = strays.compare_notes(desk, snapshot, record.history, found, maildir)
+    found = maildir.find(round.snapshot.tag, record.history.expected())
+    elsewhere = round.notes.exchange(record.history, found, maildir)
     record.save(record.history.observe(found, elsewhere))
-    desk.forget_withdrawals(snapshot.tag, elsewhere.withdrawn)
+    round.notes.forget_withdrawn(elsewhere.withdrawn)
     for one in found {
       if one.state() is :held { maildir.discard(one) }
     }
@@ -255,7 +250,7 @@ fn visit(
     step = if is_resend {
       plan.next_resend_step(record.history, found)
     } else {
-      plan.next_step(record.history, found, snapshot.versions, person.groups)
+      plan.next_step(record.history, found, round.snapshot.versions, person.groups)
     }
 
     match step {
@@ -264,7 +259,7 @@ fn visit(
         if withdraw(maildir, edit record, stale) { has_withdrawn = true }
       }
       :send(base) => {
-        send(maildir, edit record, snapshot, person, base, reminder, is_resend)
+        send(maildir, edit record, round.snapshot, person, base, reminder, is_resend)
         return if reminder is not none {
           :reminded
         } else if base is not none {
@@ -283,7 +278,14 @@ fn visit(
             if withdraw(maildir, edit record, waiting) { has_withdrawn = true }
           }
           :resend(deleted) => {
-            send(maildir, edit record, snapshot, person, none, some(:of_deleted(deleted.name)))
+            send(
+              maildir,
+              edit record,
+              round.snapshot,
+              person,
+              none,
+              some(:of_deleted(deleted.name)),
+            )
             return :reminded
           }
           :restart_count =>
