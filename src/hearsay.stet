@@ -116,8 +116,10 @@ fn place_old_notes(desk: Office, snapshot: Snapshot) -> Set<Text> {
   noted.difference(placed)
 }
 
-// Each round has its own, so that it doesn't read every history again for each person.
-pub shared port LetterCache = SentLetters { opened_among, fill }
+// A round's turns share this, so that every history isn't read again for each person.
+pub shared port LetterCache = SentLetters { opened_among, fill, clear }
+
+default LetterCache = SentLetters {}
 
 // The letters in everyone's histories, less the withdrawn ones, which have no file to ask about.
 pub data SentLetters { by_id: Map<Text, Letter>? = none }  // none until they've been read
@@ -133,6 +135,8 @@ pub fn SentLetters.opened_among(self, names: [Text]) -> List<Text>? {
 pub fn SentLetters.fill(edit self, letters: [Letter]) {
   @by_id = Map.of(letters, letter => ("{copies.id_of(letter.name)}", letter))
 }
+
+pub fn SentLetters.clear(edit self) { @by_id = none }
 
 // Usually there's no letter to ask about, and no history is read.
 fn Notes.opened_by_addressees(self, names: [Text]) -> List<Text> {

@@ -211,3 +211,17 @@ test "an opened message is kept if her folder was lent while she couldn't be vis
     expect read_file(opened.trim_suffix("S")) is not none
   })
 }
+
+test "one run keeps her opened message of each notice, in a folder that's now Bo's" with scenarios {
+  after_opening(leave => {
+    write_file("other", "Notice: pay\nSubject: Pay\nFrom: hr@example.com\n## Day\nFriday\n")
+    expect errata("send other").exit_code == 0
+    opened = [leave, open_unread("ann")[0]]
+    expect errata("report").exit_code == 0
+    for path in opened { expect move(path, path.trim_suffix("S")) }
+    write_file("hr/staff.csv", "name,address,folder,groups\nbo,bo@example.com,ann,\n")
+    expect errata("deliver").stdout
+      == "leave, version 1: 1 delivered\npay, version 1: 1 delivered\n"
+    for path in opened { expect read_file(path.trim_suffix("S")) is not none }
+  })
+}

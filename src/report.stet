@@ -100,13 +100,7 @@ fn visit(round: Round, maildir: Maildir, edit record: Record, person: Person) ->
       and result.reminders == record.history.reminder_count()
   }
 
-  found = maildir.find(round.snapshot.tag, record.history.expected())
-  elsewhere = round.notes.exchange(record.history, found, maildir)
-  record.save(record.history.observe(found, elsewhere))
-
-  // The note of a letter that's gone stays, since it tells a sender that's running to go back.
-  still_here = elsewhere.withdrawn.filter(letter => found.any(one => one.letter == letter))
-  round.notes.forget_withdrawn(still_here)
+  found = round.catch_up(maildir, edit record, :report)
   Row {
     opened: opened_versions(record.history),
     unread: record.history.letters.filter(letter => letter.fate is :unread),
@@ -147,11 +141,9 @@ pub fn make(desk: Office, mail: io.Folder, name: Str) -> Report {
 
   loop {
     round = Round.begin(desk, name)
-    visits = with hearsay.LetterCache = hearsay.SentLetters {} {
-      rounds.visit_everyone(round, mail, (person, maildir, edit record) => {
-        visit(round, maildir, edit record, person)
-      })
-    }
+    visits = rounds.visit_everyone(round, mail, (person, maildir, edit record) => {
+      visit(round, maildir, edit record, person)
+    })
 
     if not visits.any(result => result is :out_of_date) { return tabulate(round.snapshot, visits) }
   }

@@ -1,7 +1,8 @@
-// Takes a turn with one person, or with everyone on the staff list.
+// Takes a turn with one person, or with everyone on the staff list, for a sender or a report.
 import io
 import tasks
-import ./hearsay { Notes }
+import ./copies { Copy }
+import ./hearsay { LetterCache, Notes }
 import ./maildir { Maildir }
 import ./office { Office, Snapshot }
 import ./records { Record }
@@ -17,6 +18,7 @@ pub type Round {
   pub readonly notes: Notes,
 }
 
+// A run has one round at a time.
 pub fn Round.begin(desk: Office, name: Str) -> Round {
   claim if succeeds {
     last Office.snapshot(_, name) returned taken
@@ -24,6 +26,10 @@ pub fn Round.begin(desk: Office, name: Str) -> Round {
       and result.notes.tag == taken.tag
   }
 
+  // No round goes by histories that were read in an earlier one.
+  claim if succeeds { LetterCache.clear called }
+
+  LetterCache.clear()
   snapshot = desk.snapshot(name)
   notes = Notes.upgrade_and_read(desk, snapshot)
   Round { desk, snapshot, notes }
@@ -61,4 +67,38 @@ pub fn visit_one<T: Owned, E: Shown>(
   } catch e {
     :failed("{e}")
   }
+}
+
+pub type Visitor = sender | report
+
+// Lists a person's Maildir, and saves what that shows in their history. Returns the listing.
+pub fn Round.catch_up(self, maildir: Maildir, edit record: Record, visitor: Visitor) -> List<Copy> {
+  // The listing waits for every letter that's expected.
+  claim before Maildir.find(_, tag, awaited) {
+    tag == @snapshot.tag and awaited == (old record).history.expected()
+  }
+
+  // It's taken together with what other turns found, and then saved.
+  claim if succeeds {
+    last Maildir.find returned found
+      and found == result
+      and last Notes.exchange(_, past, listed) returned elsewhere
+      and past == (old record).history
+      and listed == found
+      and record.history == past.observe(found, elsewhere)
+      and last Record.save(_, saved) returned _
+      and saved == record.history
+  }
+
+  found = maildir.find(@snapshot.tag, record.history.expected())
+  elsewhere = @notes.exchange(record.history, found, maildir)
+  record.save(record.history.observe(found, elsewhere))
+
+  // A report leaves the note of a letter that's gone, since it tells a running sender to go back.
+  settled = elsewhere.withdrawn.filter(letter => {
+    visitor is :sender or found.any(one => one.letter == letter)
+  })
+
+  @notes.forget_withdrawn(settled)
+  found
 }

@@ -64,12 +64,10 @@ pub fn deliver(desk: Office, mail: io.Folder, name: Str, remind_after: Days? = n
   loop {
     round = Round.begin(desk, name)
     snapshot = round.snapshot
-    visits = with hearsay.LetterCache = hearsay.SentLetters {} {
-      rounds.visit_everyone(round, mail, (person, maildir, edit record) => {
-        days = if served.has(person.name) { none } else { remind_after }
-        visit(round, maildir, edit record, person, days)
-      })
-    }
+    visits = rounds.visit_everyone(round, mail, (person, maildir, edit record) => {
+      days = if served.has(person.name) { none } else { remind_after }
+      visit(round, maildir, edit record, person, days)
+    })
 
     var failures = Map<Text, Text>(), overdue = List<Text>()
     for index, person in snapshot.people {
@@ -124,11 +122,9 @@ pub fn resend(round: Round, mail: io.Folder, person: Person) -> rounds.Visit<Out
     _turn = records.take_turn(round.desk, round.snapshot, other) else return :out_of_date
   }
 
-  with hearsay.LetterCache = hearsay.SentLetters {} {
-    rounds.visit_one(round, mail, person, (_, maildir, edit record) => {
-      visit(round, maildir, edit record, person, none, is_resend: true)
-    })
-  }
+  rounds.visit_one(round, mail, person, (_, maildir, edit record) => {
+    visit(round, maildir, edit record, person, none, is_resend: true)
+  })
 }
 
 // The order of the steps lets a later run finish from wherever this one is killed. A letter is
@@ -239,10 +235,7 @@ fn visit(
       remind_after is not none and reminders.next_step returned :replace(_)
     }
 
-    found = maildir.find(round.snapshot.tag, record.history.expected())
-    elsewhere = round.notes.exchange(record.history, found, maildir)
-    record.save(record.history.observe(found, elsewhere))
-    round.notes.forget_withdrawn(elsewhere.withdrawn)
+    found = round.catch_up(maildir, edit record, :sender)
     for one in found {
       if one.state() is :held { maildir.discard(one) }
     }
