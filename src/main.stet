@@ -3,6 +3,7 @@ import io
 import system
 import ./archive
 import ./hearsay
+import ./history
 import ./maildir { Maildir }
 import ./notice { Name, Notice }
 import ./office { BadFile, Office }
@@ -34,13 +35,20 @@ claim never uses files except [
 ]
 
 // Mail is changed only where the sender's claims say when.
-claim never uses Maildir.withdraw except [sender.visit]
-claim never uses Maildir.discard except [sender.visit]
+claim never uses Maildir.withdraw except [sender.withdraw]
+claim never uses Maildir.discard except [sender.list_and_tidy]
 claim never uses Maildir.hold except [sender.send]
 claim never uses Maildir.release except [sender.send]
-claim never uses sender.send except [sender.visit]
-claim never uses sender.visit except [sender.deliver, sender.resend]
+claim never uses sender.withdraw except [sender.bring_up_to_date, sender.give_fresh_copy]
+claim never uses sender.list_and_tidy except [sender.bring_up_to_date, sender.give_fresh_copy]
+claim never uses sender.send except [sender.bring_up_to_date, sender.give_fresh_copy]
+claim never uses sender.bring_up_to_date except [sender.deliver]
+claim never uses sender.give_fresh_copy except [sender.resend]
 claim never uses sender.resend except [resend]
+
+// A Maildir is listed, and a history observes that, only where the round's claims say how.
+claim never uses Maildir.find except [Round.catch_up]
+claim never uses history.History.observe except [Round.catch_up]
 
 // No version is published that would cancel a whole notice.
 claim before archive.publish(_, draft) { not draft.sections.is_empty() }

@@ -308,15 +308,16 @@ pub fn next_step(past: History, found: [Copy], versions: Versions, groups: [Name
   }
 }
 
+pub type ResendStep = withdraw(Copy) | send
+
 // The next step toward a fresh copy, which takes the place of whatever is waiting.
-pub fn next_resend_step(past: History, found: [Copy]) -> Step {
-  // It withdraws only what's waiting, and once nothing is, it always sends the whole notice.
+pub fn next_resend_step(past: History, found: [Copy]) -> ResendStep {
+  // It withdraws only what's waiting, and sends once nothing is.
   claim match result {
     :withdraw(taken) => found.has(taken) and is_waiting(taken, found, past)
-    :send(corrects) => corrects is none and every one in found { not is_waiting(one, found, past) }
-    :rest => false
+    :send => every one in found { not is_waiting(one, found, past) }
   }
 
-  stale = found.first_where(one => is_waiting(one, found, past)) else return :send(none)
+  stale = found.first_where(one => is_waiting(one, found, past)) else return :send
   :withdraw(stale)
 }

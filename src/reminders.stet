@@ -16,10 +16,10 @@ fn is_recent(letter: Letter, days: Days, now: Moment) -> Bool {
 }
 
 pub type Step =
-  | replace(Copy)            // withdraw this, and send what the plan then asks for as a reminder
-  | resend(deleted: Letter)  // send the whole notice as a reminder
-  | ask_in_person            // they're due a reminder, but have had their last
-  | restart_count            // their unread letter was withdrawn as no longer needed
+  | replace(Copy)  // withdraw this, and send what the plan then asks for as a reminder
+  | send_whole(deleted: Letter)  // send the whole notice as a reminder
+  | ask_in_person  // they're due a reminder, but have had their last
+  | restart_count  // their unread letter was withdrawn as no longer needed
   | leave
 
 // `past` has to have observed `found`, and the plan has to be at rest. With no `remind_after`,
@@ -29,14 +29,14 @@ pub fn next_step(past: History, found: [Copy], remind_after: Days?, now: Moment)
   claim if result is :replace(taken) { found.has(taken) and plan.is_waiting(taken, found, past) }
 
   // The whole notice goes again only to someone who deleted their last letter, and has no other.
-  claim if result is :resend(last) {
+  claim if result is :send_whole(last) {
     plan.last_read(past) == last
       and last.fate is :deleted
       and every one in found { not plan.is_waiting(one, found, past) }
   }
 
   // Nobody is chased unasked, or within those days of any letter that reached them.
-  claim if result is :replace(_) | :resend(_) | :ask_in_person {
+  claim if result is :replace(_) | :send_whole(_) | :ask_in_person {
     remind_after is some(days) and every letter in past.letters {
       days == 0
         or letter.fate is :sending | :unsent
@@ -46,7 +46,7 @@ pub fn next_step(past: History, found: [Copy], remind_after: Days?, now: Moment)
   }
 
   // Nobody is chased who opened their last letter and has none waiting.
-  claim if result is :replace(_) | :resend(_) | :ask_in_person {
+  claim if result is :replace(_) | :send_whole(_) | :ask_in_person {
     (any one in found { plan.is_waiting(one, found, past) })
       or plan.last_read(past)?.fate == :deleted
   }
@@ -65,7 +65,7 @@ pub fn next_step(past: History, found: [Copy], remind_after: Days?, now: Moment)
   }
 
   // Nobody gets a fourth reminder, and nobody is given up on before their third.
-  claim if result is :replace(_) | :resend(_) { past.reminder_count() < 3 }
+  claim if result is :replace(_) | :send_whole(_) { past.reminder_count() < 3 }
   claim if result is :ask_in_person { past.reminder_count() >= 3 }
 
   // The count goes on while a letter is waiting, or if the last to arrive was deleted.
@@ -90,7 +90,7 @@ pub fn next_step(past: History, found: [Copy], remind_after: Days?, now: Moment)
   due: Step = if waiting is some(unread) {
     :replace(unread)
   } else if plan.last_read(past) is some(last) and last.fate is :deleted {
-    :resend(last)
+    :send_whole(last)
   } else {
     return :leave
   }

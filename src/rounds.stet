@@ -3,6 +3,7 @@ import io
 import tasks
 import ./copies { Copy }
 import ./hearsay { LetterCache, Notes }
+import ./history { History }
 import ./maildir { Maildir }
 import ./office { Office, Snapshot }
 import ./records { Record }
@@ -78,16 +79,20 @@ pub fn Round.catch_up(self, maildir: Maildir, edit record: Record, visitor: Visi
     tag == @snapshot.tag and awaited == (old record).history.expected()
   }
 
-  // It's taken together with what other turns found, and then saved.
+  // Nothing is observed before that listing has been compared with what other turns found.
+  claim before History.observe(past, found, elsewhere) {
+    past == (old record).history
+      and last Maildir.find returned found
+      and last Notes.exchange(_, past, found) returned elsewhere
+  }
+
+  // What it shows is saved.
   claim if succeeds {
-    last Maildir.find returned found
-      and found == result
-      and last Notes.exchange(_, past, listed) returned elsewhere
-      and past == (old record).history
-      and listed == found
-      and record.history == past.observe(found, elsewhere)
+    last Maildir.find returned result
+      and last History.observe(_, result) returned past
       and last Record.save(_, saved) returned _
-      and saved == record.history
+      and saved == past
+      and record.history == past
   }
 
   found = maildir.find(@snapshot.tag, record.history.expected())

@@ -1,7 +1,10 @@
 // Brings each person's Maildir up to the newest version of a notice.
+//
+// The order of a turn's steps lets a later run finish from wherever this one is killed. A letter is
+// saved as sending or moving before its file moves, and a held file is kept until its letter's fate
+// has been saved.
 import io
 import ./copies { Copy }
-import ./hearsay { Notes }
 import ./history { Fate, History, Letter, Reminder }
 import ./maildir { Maildir }
 import ./message
@@ -35,7 +38,7 @@ pub data Summary {
 // those who are up to date. With `remind_after`, it also reminds those who are due.
 pub fn deliver(desk: Office, mail: io.Folder, name: Str, remind_after: Days? = none) -> Summary {
   // Each person is visited in their own Maildir, with their own history.
-  claim before visit(_, maildir, record, person) {
+  claim before bring_up_to_date(_, maildir, record, person) {
     (any Maildir.open(_, folder) returned opened {
       folder == person.folder and identical(opened, maildir)
     })
@@ -44,10 +47,8 @@ pub fn deliver(desk: Office, mail: io.Folder, name: Str, remind_after: Days? = n
       }
   }
 
-  // Nobody is reminded sooner than was asked for, or sent a fresh copy.
-  claim before visit(_, _, _, _, days, is_resend) {
-    (days is none or days == remind_after) and not is_resend
-  }
+  // Nobody is reminded sooner than was asked for.
+  claim before bring_up_to_date(_, _, _, _, days) { days is none or days == remind_after }
 
   // It ends only after a round that reached everyone in time, and hides no failure from that round.
   claim if succeeds {
@@ -66,7 +67,7 @@ pub fn deliver(desk: Office, mail: io.Folder, name: Str, remind_after: Days? = n
     snapshot = round.snapshot
     visits = rounds.visit_everyone(round, mail, (person, maildir, edit record) => {
       days = if served.has(person.name) { none } else { remind_after }
-      visit(round, maildir, edit record, person, days)
+      bring_up_to_date(round, maildir, edit record, person, days)
     })
 
     var failures = Map<Text, Text>(), overdue = List<Text>()
@@ -98,13 +99,12 @@ pub fn deliver(desk: Office, mail: io.Folder, name: Str, remind_after: Days? = n
   }
 }
 
-// Sends one person a fresh copy of the whole notice, unless the snapshot is out of date.
-pub fn resend(round: Round, mail: io.Folder, person: Person) -> rounds.Visit<Outcome> {
+// Sends one person a fresh copy of the whole notice, unless the round is out of date.
+pub fn resend(round: Round, mail: io.Folder, person: Person) -> rounds.Visit<()> {
   // The only Maildir that's opened is this person's, and it's visited with their own history.
   claim before Maildir.open(_, folder) { folder == person.folder }
-  claim before visit(visited_from, maildir, record, visited, _, is_resend) {
-    is_resend
-      and visited == person
+  claim before give_fresh_copy(visited_from, maildir, record, visited) {
+    visited == person
       and identical(visited_from, round)
       and (any Maildir.open returned opened { identical(opened, maildir) })
       and any records.take_turn(_, _, whose) returned some(turn) {
@@ -112,9 +112,9 @@ pub fn resend(round: Round, mail: io.Folder, person: Person) -> rounds.Visit<Out
       }
   }
 
-  claim visit.calls.size <= 1
-  claim if succeeds { (result is :done(_)) == (visit returned _) }
-  claim if succeeds and result is :out_of_date { visit never called }
+  claim give_fresh_copy.calls.size <= 1
+  claim if succeeds { (result is :done(_)) == (give_fresh_copy returned _) }
+  claim if succeeds and result is :out_of_date { give_fresh_copy never called }
 
   // Whoever had this Maildir may have a letter in it, which is about to be withdrawn. A turn notes
   // that they've moved, as it would on any other run.
@@ -123,59 +123,55 @@ pub fn resend(round: Round, mail: io.Folder, person: Person) -> rounds.Visit<Out
   }
 
   rounds.visit_one(round, mail, person, (_, maildir, edit record) => {
-    visit(round, maildir, edit record, person, none, is_resend: true)
+    give_fresh_copy(round, maildir, edit record, person)
   })
 }
 
-// The order of the steps lets a later run finish from wherever this one is killed. A letter is
-// saved as sending or moving before its file moves, and a held file is kept until its letter's fate
-// has been saved.
-fn visit(
+// Whether these are the latest listing, and the history that has just observed it.
+spec fn are_latest(past: History, found: List<Copy>) -> Bool {
+  last Maildir.find returned found and last History.observe(_, found) returned past
+}
+
+// One person's turn in a delivery. They're reminded only if they need nothing else.
+fn bring_up_to_date(
   round: Round,
   maildir: Maildir,
   edit record: Record,
   person: Person,
   remind_after: Days?,
-  is_resend: Bool = false,
 ) -> Outcome {
   // Nothing is withdrawn or sent unless the latest plan said so, or a reminder is due.
-  claim before Maildir.withdraw(_, taken) {
-    last plan.next_step returned :withdraw(taken)
-      or (is_resend and last plan.next_resend_step returned :withdraw(taken))
-      or (last plan.next_step(past, found) returned :rest
-        and last reminders.next_step(past, found) returned :replace(taken))
+  claim before Maildir.withdraw(taken_from, taken) {
+    identical(taken_from, maildir)
+      and (last plan.next_step returned :withdraw(taken)
+        or (last plan.next_step(past, found) returned :rest
+          and last reminders.next_step(past, found) returned :replace(taken)))
   }
 
   claim before send(_, _, _, _, base) {
     last plan.next_step returned :send(base)
-      or (is_resend and last plan.next_resend_step returned :send(base))
       or (base is none
         and last plan.next_step(past, found) returned :rest
-        and last reminders.next_step(past, found) returned :resend(_))
+        and last reminders.next_step(past, found) returned :send_whole(_))
   }
 
-  claim before send(sent_in, _, sent_from, sent_to, _) {
-    identical(sent_in, maildir) and identical(sent_from, round.snapshot) and sent_to == person
+  // It changes only this Maildir, and sends at most one letter, which is never a fresh copy.
+  claim before send(sent_in, _, sent_from, sent_to, _, _, is_resent) {
+    identical(sent_in, maildir)
+      and identical(sent_from, round.snapshot)
+      and sent_to == person
+      and not is_resent
   }
 
-  claim before Maildir.withdraw(taken_from, _) { identical(taken_from, maildir) }
   claim before Maildir.discard(held_in, _) { identical(held_in, maildir) }
   claim send.calls.size <= 1
-
-  // A resend, and nothing else, sends a fresh copy, which is whole and isn't a reminder.
-  claim before send(_, _, _, _, base, kind, is_resent) {
-    is_resent == is_resend and if is_resend { base is none and kind is none }
-  }
-
-  claim if succeeds and is_resend { send returned _ }
-  claim if is_resend { reminders.next_step never called }
 
   // A letter is a reminder only if one was found to be due, by the days that were asked for.
   claim before send(_, _, _, _, _, kind) {
     if kind is not none {
       remind_after is not none
         and (reminders.next_step returned :replace(_)
-          or last reminders.next_step returned :resend(_))
+          or last reminders.next_step returned :send_whole(_))
     }
   }
 
@@ -183,47 +179,15 @@ fn visit(
     (days is none or days == remind_after) and last Clock.now returned now
   }
 
-  // The history says that a letter is moving before it's withdrawn, and has its fate before it's
-  // discarded.
-  claim before Maildir.withdraw(_, taken) {
-    last Record.save(_, saved) returned _
-      and every letter in saved.letters { letter.name != taken.letter or letter.fate is :moving }
-  }
-
-  claim before Maildir.discard(_, held) {
-    last Maildir.find returned found
-      and found.has(held)
-      and last History.observe(_, found) returned past
-      and last Record.save(_, saved) returned _
-      and saved == past
-  }
-
   // It succeeds only once the plan has nothing left to do, or its letter has gone out.
   claim if succeeds { last plan.next_step returned :rest or send returned _ }
   claim if succeeds and result is :unchanged | :overdue | :withdrawn { send never called }
   claim if succeeds and result is :unchanged { Maildir.withdraw never returned true }
 
-  // Each plan comes from the latest listing, which waited for every letter that was expected.
-  claim before Maildir.find(_, tag, awaited) {
-    tag == round.snapshot.tag and last History.expected returned awaited
-  }
-
-  claim before History.observe(past, _) {
-    last History.expected(asked) returned _ and asked == past
-  }
-
-  // Nothing is planned before that listing has been compared with what other visits saw.
-  claim before History.observe(past, found, elsewhere) {
-    last Notes.exchange(_, past, found) returned elsewhere
-  }
-
-  claim before plan.next_resend_step(past, found) {
-    last Maildir.find returned found and last History.observe(_, found) returned past
-  }
-
+  // Each plan comes from the latest listing of this round's notice.
+  claim before Round.catch_up(listed_in, _) { identical(listed_in, round) }
   claim before plan.next_step(past, found, versions, groups) {
-    last Maildir.find returned found
-      and last History.observe(_, found) returned past
+    are_latest(past, found)
       and identical(versions, round.snapshot.versions)
       and groups == person.groups
   }
@@ -235,33 +199,15 @@ fn visit(
       remind_after is not none and reminders.next_step returned :replace(_)
     }
 
-    found = round.catch_up(maildir, edit record, :sender)
-    for one in found {
-      if one.state() is :held { maildir.discard(one) }
-    }
-
-    step = if is_resend {
-      plan.next_resend_step(record.history, found)
-    } else {
-      plan.next_step(record.history, found, round.snapshot.versions, person.groups)
-    }
-
-    match step {
+    found = list_and_tidy(round, maildir, edit record)
+    match plan.next_step(record.history, found, round.snapshot.versions, person.groups) {
       :withdraw(stale) => {
         needed_delivery = true
         if withdraw(maildir, edit record, stale) { has_withdrawn = true }
       }
       :send(base) => {
-        send(maildir, edit record, round.snapshot, person, base, reminder, is_resend)
-        return if reminder is not none {
-          :reminded
-        } else if base is not none {
-          :corrected
-        } else if has_withdrawn {
-          :swapped
-        } else {
-          :delivered
-        }
+        send(maildir, edit record, round.snapshot, person, base, reminder)
+        return outcome_of_sending(reminder is not none, base is not none, has_withdrawn)
       }
       :rest => {
         days = if needed_delivery { none } else { remind_after }
@@ -270,15 +216,9 @@ fn visit(
             reminder = :of_unread
             if withdraw(maildir, edit record, waiting) { has_withdrawn = true }
           }
-          :resend(deleted) => {
-            send(
-              maildir,
-              edit record,
-              round.snapshot,
-              person,
-              none,
-              some(:of_deleted(deleted.name)),
-            )
+          :send_whole(deleted) => {
+            reminder = :of_deleted(deleted.name)
+            send(maildir, edit record, round.snapshot, person, none, reminder)
             return :reminded
           }
           :restart_count =>
@@ -293,9 +233,82 @@ fn visit(
   fail maildir.busy()
 }
 
+table outcome_of_sending(is_reminder: Bool, is_correction: Bool, has_withdrawn: Bool) -> Outcome {
+  true  | _     | _     => :reminded
+  false | true  | _     => :corrected
+  false | false | true  => :swapped
+  false | false | false => :delivered
+}
+
+// One person's turn in a resend.
+fn give_fresh_copy(round: Round, maildir: Maildir, edit record: Record, person: Person) {
+  // Nothing is withdrawn or sent unless the latest plan said so, and only in this Maildir.
+  claim before Maildir.withdraw(taken_from, taken) {
+    identical(taken_from, maildir) and last plan.next_resend_step returned :withdraw(taken)
+  }
+
+  claim before send(sent_in, _, sent_from, sent_to, _) {
+    last plan.next_resend_step returned :send
+      and identical(sent_in, maildir)
+      and identical(sent_from, round.snapshot)
+      and sent_to == person
+  }
+
+  claim before Maildir.discard(held_in, _) { identical(held_in, maildir) }
+
+  // It succeeds only once it has sent one fresh copy, which is whole and isn't a reminder.
+  claim before send(_, _, _, _, base, kind, is_resent) {
+    is_resent and base is none and kind is none
+  }
+
+  claim send.calls.size <= 1
+  claim if succeeds { send returned _ }
+  claim reminders.next_step never called
+
+  // Each plan comes from the latest listing of this round's notice.
+  claim before Round.catch_up(listed_in, _) { identical(listed_in, round) }
+  claim before plan.next_resend_step(past, found) { are_latest(past, found) }
+
+  for _ in 0..max_steps {
+    found = list_and_tidy(round, maildir, edit record)
+    match plan.next_resend_step(record.history, found) {
+      :withdraw(stale) => _ = withdraw(maildir, edit record, stale)
+      :send =>
+        return send(maildir, edit record, round.snapshot, person, none, none, is_resent: true)
+    }
+  }
+
+  fail maildir.busy()
+}
+
+// Lists the Maildir, and deletes the letters that are held in tmp/.
+fn list_and_tidy(round: Round, maildir: Maildir, edit record: Record) -> List<Copy> {
+  // The history has a letter's fate before its file is discarded.
+  claim before Maildir.discard(_, held) {
+    last Maildir.find returned found
+      and found.has(held)
+      and last History.observe(_, found) returned past
+      and last Record.save(_, saved) returned _
+      and saved == past
+  }
+
+  found = round.catch_up(maildir, edit record, :sender)
+  for one in found {
+    if one.state() is :held { maildir.discard(one) }
+  }
+
+  found
+}
+
 // Whether we win or lose, the next listing says what became of it.
 fn withdraw(maildir: Maildir, edit record: Record, unread: Copy) -> Bool {
   proved require unread.state() is :unread
+
+  // The history says that a letter is moving before it's withdrawn.
+  claim before Maildir.withdraw(_, taken) {
+    last Record.save(_, saved) returned _
+      and every letter in saved.letters { letter.name != taken.letter or letter.fate is :moving }
+  }
 
   save_fate(edit record, unread.letter, :moving)
   maildir.withdraw(unread)
