@@ -133,7 +133,18 @@ fn deliver(desk: Office, mail: io.Folder, name: Str, remind_after: Days? = none)
   if summary.failures.is_empty() { :complete } else { :partial }
 }
 
-fn resend(desk: Office, mail: Path, name: Str, who: Str) -> Ending {
+fn send_file(desk: Office, mail_path: Path, file: Path) -> Ending {
+  // These come first, so that nothing is published if either is wrong.
+  people = desk.staff()
+  mail = io.Folder.open_to_edit(mail_path)
+
+  draft = read_draft(file, people)
+  warn_of_empty_groups(draft, people)
+  archive.publish(desk, draft)
+  deliver(desk, mail, draft.name)
+}
+
+fn resend(desk: Office, mail_path: Path, name: Str, who: Str) -> Ending {
   // It goes only to the person who was named, as the latest staff list has them, and only if some
   // section of the newest version applies to them.
   claim before sender.resend(round, _, person) {
@@ -162,7 +173,10 @@ fn resend(desk: Office, mail: Path, name: Str, who: Str) -> Ending {
       return refuse("{name}: {who}: no section applies to them")
     }
 
-    visited = sender.resend(round, io.Folder.open_to_edit(mail), person) catch e { :failed("{e}") }
+    // If the mail can't be opened, that's this one person's failure.
+    visited = sender.resend(round, io.Folder.open_to_edit(mail_path), person) catch e {
+      :failed("{e}")
+    }
 
     match visited {
       :done(_) => {
@@ -186,11 +200,18 @@ fn print_report(desk: Office, mail: io.Folder, name: Str) -> Ending {
 }
 
 // Calls `work` for the chosen notice, or else for every one. Returns the worst ending.
-fn for_each_notice(desk: Office, chosen: Name?, work: fn(Str) -> Ending) -> Ending {
-  if chosen is some(name) { return work(name) }
+fn for_each_notice(
+  desk: Office,
+  mail_path: Path,
+  chosen: Name?,
+  work: fn(io.Folder, Str) -> Ending,
+) -> Ending {
+  _ = desk.staff()  // A list that's wrong is refused once, and even if there's no notice.
+  mail = io.Folder.open_to_edit(mail_path)
+  if chosen is some(name) { return work(mail, name) }
   var worst = Ending.complete
   for name in archive.notice_names(desk) {
-    ending = work(name)
+    ending = work(mail, name)
     if ending.exit_code > worst.exit_code { worst = ending }
   }
 
@@ -234,24 +255,20 @@ fn run(options: Options) -> Ending {
   }
 
   desk = Office { folder: options.office.path() }
-  if options.command is :resend(name, who) { return resend(desk, options.mail.path(), name, who) }
-
-  // These come first, so that nothing is published if either is wrong.
-  people = desk.staff()
-  mail = io.Folder.open_to_edit(options.mail.path())
-
+  mail_path = options.mail.path()
   match options.command {
-    :send(file) => {
-      draft = read_draft(file.path(), people)
-      warn_of_empty_groups(draft, people)
-      archive.publish(desk, draft)
-      deliver(desk, mail, draft.name)
-    }
-    :deliver(chosen) => for_each_notice(desk, chosen, name => deliver(desk, mail, name))
-    :remind(chosen, remind) =>
-      for_each_notice(desk, chosen, name => deliver(desk, mail, name, remind.days))
-    :resend(_, _) => panic("a resend opens the mail itself, since that's one person's failure")
-    :report(chosen) => for_each_notice(desk, chosen, name => print_report(desk, mail, name))
+    :send(file) => send_file(desk, mail_path, file.path())
+    :deliver(chosen) =>
+      for_each_notice(desk, mail_path, chosen, (mail, name) => deliver(desk, mail, name))
+    :remind(chosen, remind) => for_each_notice(
+      desk,
+      mail_path,
+      chosen,
+      (mail, name) => deliver(desk, mail, name, remind.days),
+    )
+    :resend(name, who) => resend(desk, mail_path, name, who)
+    :report(chosen) =>
+      for_each_notice(desk, mail_path, chosen, (mail, name) => print_report(desk, mail, name))
   }
 }
 

@@ -12,7 +12,7 @@ import ./office { Office, Snapshot, random_name }
 import ./plan
 import ./records { Record }
 import ./reminders { Days }
-import ./rounds { Round }
+import ./rounds { Round, Visit }
 import ./staff { Person }
 
 // A reader who never stops renaming a letter mustn't hold a sender up for good.
@@ -57,50 +57,62 @@ pub fn deliver(desk: Office, mail: io.Folder, name: Str, remind_after: Days? = n
       and result.failures.is_empty() == visits.all(visited => visited is :done(_))
   }
 
-  var outcomes = Map<Text, Outcome>()
-
-  // Those whose mail an earlier round changed, or may have before it failed, aren't reminded.
-  var served = Set<Text>()
-  var has_gone_back = false
+  var tally = Tally {}, has_gone_back = false
   loop {
     round = Round.begin(desk, name)
-    snapshot = round.snapshot
     visits = rounds.visit_everyone(round, mail, (person, maildir, edit record) => {
-      days = if served.has(person.name) { none } else { remind_after }
+      days = if tally.served.has(person.name) { none } else { remind_after }
       bring_up_to_date(round, maildir, edit record, person, days)
     })
 
-    var failures = Map<Text, Text>(), overdue = List<Text>()
-    for index, person in snapshot.people {
-      invariant failures.is_empty() == every done in 0..index { visits[done] is not :failed(_) }
-
-      if visits[index] is :done(:overdue) { overdue.push(person.name) }
-      match visits[index] {
-        :done(:unchanged | :overdue) => _ = outcomes.get_or_insert(person.name, :unchanged)
-        :done(outcome) => outcomes[person.name] = outcome
-        :failed(why) => failures[person.name] = why
-        :out_of_date => {}
-      }
-
-      if visits[index] is not (:done(:unchanged | :overdue) | :out_of_date) {
-        _ = served.add(person.name)
-      }
-    }
-
+    tally.add(round.snapshot.people, visits)
     if visits.has(:out_of_date) { continue }
 
     // Someone whose letter was withdrawn on another's turn may need one in its place. One more
     // round sees to that, and a reader who keeps planting letters can't force a third.
     if has_gone_back or not round.notes.has_new_withdrawals() {
-      return Summary { version: snapshot.versions.size, outcomes, failures, overdue }
+      return summarize(tally, round.snapshot, visits)
     }
 
     has_gone_back = true
   }
 }
 
+// What a delivery's rounds have done so far.
+data Tally {
+  outcomes: Map<Text, Outcome> = Map(),  // by person; a later `unchanged` doesn't replace one
+  served: Set<Text> = Set(),  // their mail was changed, or may have been, so they aren't reminded
+}
+
+fn Tally.add(edit self, people: [Person], visits: [Visit<Outcome>]) {
+  for index, person in people {
+    match visits[index] {
+      :done(:unchanged | :overdue) => _ = @outcomes.get_or_insert(person.name, :unchanged)
+      :done(outcome) => {
+        @outcomes[person.name] = outcome
+        _ = @served.add(person.name)
+      }
+      :failed(_) => _ = @served.add(person.name)
+      :out_of_date => {}
+    }
+  }
+}
+
+// Only the last round says who has failed, and who's overdue.
+fn summarize(take tally: Tally, snapshot: Snapshot, last_visits: [Visit<Outcome>]) -> Summary {
+  var failures = Map<Text, Text>(), overdue = List<Text>()
+  for index, person in snapshot.people {
+    invariant failures.is_empty() == every done in 0..index { last_visits[done] is not :failed(_) }
+
+    if last_visits[index] is :failed(why) { failures[person.name] = why }
+    if last_visits[index] is :done(:overdue) { overdue.push(person.name) }
+  }
+
+  Summary { version: snapshot.versions.size, outcomes: take tally.outcomes, failures, overdue }
+}
+
 // Sends one person a fresh copy of the whole notice, unless the round is out of date.
-pub fn resend(round: Round, mail: io.Folder, person: Person) -> rounds.Visit<()> {
+pub fn resend(round: Round, mail: io.Folder, person: Person) -> Visit<()> {
   // The only Maildir that's opened is this person's, and it's visited with their own history.
   claim before Maildir.open(_, folder) { folder == person.folder }
   claim before give_fresh_copy(visited_from, maildir, record, visited) {
