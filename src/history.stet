@@ -61,16 +61,17 @@ pub History is Json {
 }
 
 // A letter's new fate, from its last one and the state of its file, which is none if it has no
-// file.
-table next_fate(fate: Fate, seen: State?) -> Fate {
-  :opened             | _             => :opened
-  _                   | some(:opened) => :opened
-  _                   | some(:unread) => :unread
-  :sending or :unsent | some(:held)   => :unsent
-  _                   | some(:held)   => :withdrawn
-  :sending or :moving | none          => :lost
-  :unread             | none          => :deleted
-  _                   | none          => fate
+// file. It's doubted if there's reason to think that its reader isn't why it would be missing.
+table next_fate(fate: Fate, seen: State?, is_doubted: Bool = false) -> Fate {
+  :opened             | _             | _     => :opened
+  _                   | some(:opened) | _     => :opened
+  _                   | some(:unread) | _     => :unread
+  :sending or :unsent | some(:held)   | _     => :unsent
+  _                   | some(:held)   | _     => :withdrawn
+  :sending or :moving | none          | _     => :lost
+  :unread or :deleted | none          | true  => :lost
+  :unread or :deleted | none          | false => :deleted
+  _                   | none          | _     => fate
 }
 
 // A letter's new absence, once its person's folder has been listed.
@@ -85,13 +86,19 @@ pub fn has_copy(found: [Copy], letter: Str, state: State) -> Bool {
   found.any(one => one.letter == letter and one.state() == state)
 }
 
-// Of a letter's copies, the one that the reader got furthest with counts.
-fn furthest_state(found: [Copy], opened_elsewhere: [Text], letter: Str) -> State? {
-  if has_copy(found, letter, :opened) { return :opened }
-  if has_copy(found, letter, :unread) {
-    return if opened_elsewhere.has(letter) { :opened } else { :unread }
-  }
+// The letters in a listing that count as opened there, even if they've been marked unread again.
+fn opened_in(found: [Copy], elsewhere: Hearsay) -> List<Text> {
+  found
+    .filter(one => {
+      one.state() is :opened or (one.state() is :unread and elsewhere.opened.has(one.letter))
+    })
+    .map(one => one.letter)
+}
 
+// Of a letter's copies, the one that the reader got furthest with counts.
+fn furthest_state(found: [Copy], opened: [Text], letter: Str) -> State? {
+  if opened.has(letter) { return :opened }
+  if has_copy(found, letter, :unread) { return :unread }
   if has_copy(found, letter, :held) { :held } else { none }
 }
 
@@ -201,53 +208,43 @@ pub fn History.observe(self, found: [Copy], elsewhere: Hearsay = Hearsay {}) -> 
       @counted_from
     }
 
-  last_opened = @letters.last_where(letter => {
-    letter.fate is :opened or furthest_state(found, elsewhere.opened, letter.name) is some(:opened)
-  })
-
-  new_strays = found.map(one => one.letter).filter(name => {
-    not @letters.any(letter => letter.name == name)
-      and not @opened_strays.has(name)
-      and furthest_state(found, elsewhere.opened, name) is some(:opened)
-  })
-
-  has_opened_one = @letters.any(letter => {
-    letter.fate is not :opened
-      and furthest_state(found, elsewhere.opened, letter.name) is some(:opened)
-  })
-
-  listed = History {
+  opened = opened_in(found, elsewhere)
+  doubted = @doubted(found, opened, elsewhere)
+  last_opened = @letters.last_where(letter => letter.fate is :opened or opened.has(letter.name))
+  has_opened_one = @letters.any(letter => letter.fate is not :opened and opened.has(letter.name))
+  new_strays = opened.filter(name => not @has_letter(name) and not @opened_strays.has(name))
+  History {
     ..self,
     opened_strays: @opened_strays + new_strays,
     counted_from: if has_opened_one { @letters.size } else { @counted_from },
     letters: @letters.map(letter => {
-      seen = furthest_state(found, elsewhere.opened, letter.name)
+      seen = furthest_state(found, opened, letter.name)
       is_there = seen is some(:opened | :unread)
       Letter {
         ..letter,
-        fate: next_fate(letter.fate, seen),
+        fate: next_fate(letter.fate, seen, doubted.has(letter.name)),
         absence: next_absence(letter.absence, is_there, letter.name == last_opened?.name),
       }
     }),
   }
-
-  listed.doubt_deletions(found, elsewhere)
 }
 
-// A letter can also go missing because the staff list was wrong, or because the mail or the office
-// was put back. The sign of that is another unread letter, which is about to be withdrawn, or one
-// of theirs that someone else's visit has withdrawn already.
-fn History.doubt_deletions(self, found: [Copy], elsewhere: Hearsay) -> History {
-  has_sign = not elsewhere.withdrawn.is_empty()
-    or found.any(one => one.state() is :unread and not @knows_opened(one.letter))
-  latest = @letters.last_where(letter => letter.fate is not (:withdrawn | :unsent))
-  History {
-    ..self,
-    letters: @letters.map(letter => {
-      is_doubted = elsewhere.withdrawn.has(letter.name)
-        or (has_sign and letter.name == latest?.name and not elsewhere.opened.has(letter.name))
-      if letter.fate is :deleted and is_doubted { Letter { ..letter, fate: :lost } } else { letter }
-    }),
+// The letters that aren't taken for deleted if they're missing. One that was withdrawn for someone
+// else is among them. So is the latest, if the staff list may have been wrong, or the mail or the
+// office put back. The sign of that is such a withdrawal, or an unread letter in the listing.
+fn History.doubted(self, found: [Copy], opened: [Text], elsewhere: Hearsay) -> List<Text> {
+  has_sign = not elsewhere.withdrawn.is_empty() or found.any(one => {
+    one.state() is :unread and not opened.has(one.letter) and not @knows_opened(one.letter)
+  })
+
+  latest = @letters.last_where(letter => {
+    next_fate(letter.fate, furthest_state(found, opened, letter.name)) is not (:withdrawn | :unsent)
+  })
+
+  if has_sign and latest is some(last) and not elsewhere.opened.has(last.name) {
+    elsewhere.withdrawn + [last.name]
+  } else {
+    elsewhere.withdrawn
   }
 }
 
