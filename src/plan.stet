@@ -154,23 +154,27 @@ pub fn was_resent(past: History) -> Bool {
   since_last_read(past).any(letter => letter.is_resent and letter.has_arrived())
 }
 
-// Whether someone was sent a fresh copy, or reminded after deleting a letter, and has read or
-// deleted none since. If the deleted one turns up opened, they didn't need the reminder.
-pub fn is_owed_whole(past: History) -> Bool {
+// Whether someone was reminded after deleting a letter, and has read or deleted none since. If the
+// deleted one turns up opened, they didn't need the reminder.
+pub fn was_reminded_after_deleting(past: History) -> Bool {
   claim result == any index, letter in past.letters {
-    (letter.is_resent
-        or (letter.reminder is some(:of_deleted(deleted)) and not past.knows_opened(deleted)))
+    letter.reminder is some(:of_deleted(deleted))
+      and not past.knows_opened(deleted)
       and letter.fate is :moving | :unread | :withdrawn
       and every later in index..past.letters.size {
         past.letters[later].fate is not (:opened | :deleted | :lost)
       }
   }
 
-  was_resent(past) or since_last_read(past).any(letter => {
+  since_last_read(past).any(letter => {
     letter.reminder is some(:of_deleted(deleted))
       and letter.has_arrived()
       and not past.knows_opened(deleted)
   })
+}
+
+pub spec fn is_owed_whole(past: History) -> Bool {
+  was_resent(past) or was_reminded_after_deleting(past)
 }
 
 pub type Need = nothing | whole | correction(to: Letter)
@@ -209,10 +213,15 @@ pub fn need(past: History, versions: Versions, groups: [Name]) -> Need {
       and view_after(last, versions) == newest(versions).view(groups)
   }
 
+  // A fresh copy is owed even to someone who has read nothing, and has no section. A reminder
+  // isn't.
   if was_resent(past) { return :whole }
   wanted = newest(versions).view(groups)
   last = last_read(past) else return if wanted.is_empty() { :nothing } else { :whole }
-  if is_in_doubt(last, past) or is_owed_whole(past) or is_misled(past, versions) { return :whole }
+  if is_in_doubt(last, past) or was_reminded_after_deleting(past) or is_misled(past, versions) {
+    return :whole
+  }
+
   if view_after(last, versions) == wanted { return :nothing }
   if last.fate is :opened { :correction(last) } else { :whole }
 }
@@ -294,11 +303,13 @@ pub fn next_step(past: History, found: [Copy], versions: Versions, groups: [Name
     waiting.any(one => one.letter == letter.name) and is_current(letter, needed, versions, groups)
   })
 
-  // Their newer letters go last. Any other that was then left would put a deleted one in doubt.
-  other = waiting.first_where(one => not newer.any(letter => letter.name == one.letter))
-  if (other else waiting.first_where(one => one.letter != kept?.name)) is some(stale) {
-    return :withdraw(stale)
-  }
+  // Strays and older letters are withdrawn before the newer ones. Say that Ann deleted A, and has
+  // both B and a stray waiting. If B went first, the next listing would show A as her latest, and
+  // missing, beside an unread letter. `History.observe` would then doubt that she deleted A, and
+  // she'd be sent the notice even if she needed nothing.
+  stray_or_older = waiting.first_where(one => not newer.any(letter => letter.name == one.letter))
+  if stray_or_older is some(stale) { return :withdraw(stale) }
+  if waiting.first_where(one => one.letter != kept?.name) is some(stale) { return :withdraw(stale) }
 
   if kept is not none { return :rest }
   match needed {
