@@ -88,6 +88,12 @@ pub fn has_copy(found: [Copy], letter: Str, state: State) -> Bool {
 
 // The letters in a listing that count as opened there, even if they've been marked unread again.
 fn opened_in(found: [Copy], elsewhere: Hearsay) -> List<Text> {
+  claim every name: Text {
+    result.has(name)
+      == (has_copy(found, name, :opened)
+        or (has_copy(found, name, :unread) and elsewhere.opened.has(name)))
+  }
+
   found
     .filter(one => {
       one.state() is :opened or (one.state() is :unread and elsewhere.opened.has(one.letter))
@@ -229,18 +235,39 @@ pub fn History.observe(self, found: [Copy], elsewhere: Hearsay = Hearsay {}) -> 
   }
 }
 
+// Whether a letter left tmp/, and wasn't withdrawn on its own person's turn.
+fn can_be_latest(letter: Letter, found: [Copy], opened: [Text]) -> Bool {
+  next_fate(letter.fate, furthest_state(found, opened, letter.name)) is not (:withdrawn | :unsent)
+}
+
 // The letters that aren't taken for deleted if they're missing. One that was withdrawn for someone
 // else is among them. So is the latest, if the staff list may have been wrong, or the mail or the
 // office put back. The sign of that is such a withdrawal, or an unread letter in the listing.
 fn History.doubted(self, found: [Copy], opened: [Text], elsewhere: Hearsay) -> List<Text> {
+  claim every name in elsewhere.withdrawn { result.has(name) }
+
+  // It takes a withdrawal or an unread letter to cast any doubt.
+  claim if elsewhere.withdrawn.is_empty() and every one in found { one.state() is not :unread } {
+    result.is_empty()
+  }
+
+  // An unread letter is always enough for the latest, unless that was seen opened here.
+  claim if any one in found {
+    one.state() is :unread and not opened.has(one.letter) and not @knows_opened(one.letter)
+  } {
+    every index, letter in @letters {
+      result.has(letter.name)
+        or elsewhere.opened.has(letter.name)
+        or not can_be_latest(letter, found, opened)
+        or any later in index + 1..@letters.size { can_be_latest(@letters[later], found, opened) }
+    }
+  }
+
   has_sign = not elsewhere.withdrawn.is_empty() or found.any(one => {
     one.state() is :unread and not opened.has(one.letter) and not @knows_opened(one.letter)
   })
 
-  latest = @letters.last_where(letter => {
-    next_fate(letter.fate, furthest_state(found, opened, letter.name)) is not (:withdrawn | :unsent)
-  })
-
+  latest = @letters.last_where(letter => can_be_latest(letter, found, opened))
   if has_sign and latest is some(last) and not elsewhere.opened.has(last.name) {
     elsewhere.withdrawn + [last.name]
   } else {
