@@ -1,11 +1,10 @@
 // A sender is killed, another run builds on what it left unsynced, and then the power fails.
-import server/scenarios { day, move_clock, power_loss, remove_file }
+import server/scenarios { day, move_clock, power_loss }
 import ./main
-import ./readers { Beliefs, Reader, is_correction, is_reminder }
-import ./workplace { errata, hire, send, text_of, unread_of, write_draft }
+import ./readers { Beliefs, Reader, believing, is_correction, is_reminder }
+import ./workplace { delete_unread, errata, hire, send, text_of, unread_of, write_draft }
 
 fn days(count: Int) -> Text { "## Days\n{count}\n" }
-fn believing(count: Int) -> Beliefs { Map.of_pairs([("Days", "{count}")]) }
 
 fn with_ann(scene: fn(edit Reader)) {
   scenarios.run(main.main, autostart: false, () => {
@@ -68,7 +67,7 @@ test "whatever stops a remind, just the reminders that arrived are counted" with
   with_ann((edit ann) => {
     _ = send(days(10))
     has_deleted = each(true, false)
-    if has_deleted { remove_file(unread_of("ann")[0]) }
+    if has_deleted { delete_unread("ann") }
     move_clock(day * 8)
     _ = simulate(() => errata("remind"))
     had = unread_of("ann")
@@ -92,7 +91,7 @@ test "whatever stops a remind, just the reminders that arrived are counted" with
 test "a reminder that never arrived leaves nobody owed the whole notice" with scenarios {
   with_ann((edit _ann) => {
     _ = send(days(10))
-    remove_file(unread_of("ann")[0])
+    delete_unread("ann")
     _ = simulate(only: [:crash], () => errata("remind --days 0"))
     had = unread_of("ann")
     expect errata("deliver").stdout == "leave, version 1: 1 unchanged\n" and unread_of("ann") == had

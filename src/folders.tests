@@ -1,10 +1,10 @@
 // People's folders change while their mail is opened, unmarked, deleted and carried about. The
 // model knows where each message is, and calls none of the program's code.
 import random
-import server/scenarios { read_file, remove_file, write_file }
+import server/scenarios { read_file, remove_file }
 import ./main
 import ./readers
-import ./workplace { errata, files_in, make_maildir, move, send, text_of }
+import ./workplace { errata, files_in, list_staff, make_maildir, move, send, text_of }
 
 const people = ["ann", "bo"]
 
@@ -80,9 +80,7 @@ data World {
 }
 
 fn World.list_staff(self) {
-  var list = "name,address,folder,groups\n"
-  for slot, name in people { list.add("{name},{name}@example.com,{@folders[slot]},\n") }
-  write_file("hr/staff.csv", list)
+  list_staff([0, 1].map(slot => (people[slot], @folders[slot][..], "")))
 }
 
 fn World.is_waiting(self, slot: Int, message: Message) -> Bool {
@@ -321,10 +319,7 @@ fn World.apply(edit self, event: Event, step: Int) {
       @list_staff()
     }
     :lend(slot) => {
-      write_file(
-        "hr/staff.csv",
-        "name,address,folder,groups\ncy,cy@example.com,{@folders[slot]},\n",
-      )
+      list_staff([("cy", "{@folders[slot]}", "")])
       expect errata("report").exit_code == 0
       for edit message in @messages { message.notice("cy", @folders[slot]) }
       @list_staff()

@@ -1,10 +1,11 @@
 // A laptop copies a message while it's unread, and syncs it back later, opened.
 import random
-import server/scenarios { remove_file, write_file }
+import server/scenarios { write_file }
 import ./main
 import ./readers { Beliefs, is_correction }
 import ./workplace {
-  counts, hire, leave, open_unread, row_of, send, start_example, text_of, unread_of, waiting_for,
+  counts, delete_unread, hire, leave, open_unread, row_of, send, text_of, unread_of, waiting_for,
+  with_example,
 }
 
 data Offline { path: Text, text: Text }
@@ -17,8 +18,7 @@ fn Offline.sync_back(self) { write_file("{@path.replace("/new/", "/cur/")}:2,S",
 
 // Ann has opened version 1, and her laptop has the correction to 25 days.
 fn with_laptop(scene: fn(Offline)) {
-  scenarios.run(main.main, autostart: false, () => {
-    start_example()
+  with_example(() => {
     _ = open_unread("ann")
     _ = send(leave(25))
     scene(copy_unread("ann")[0])
@@ -39,7 +39,7 @@ test "a message that turns up opened, and was never corrected, brings the whole 
     expect counts("deliver") == "2 unchanged" and row_of("bo") == "2, 3 - up to date"
 
     is_opened = each(true, false)
-    if is_opened { _ = open_unread("ann") } else { remove_file(unread_of("ann")[0]) }
+    if is_opened { _ = open_unread("ann") } else { delete_unread("ann") }
     expect counts("deliver") == "2 unchanged"
     expect row_of("ann")
       == "1, 2, 3 - {if is_opened { "up to date" } else { "deleted, perhaps unread" }}"
@@ -64,7 +64,7 @@ test "a later correction that she hasn't opened doesn't make up for it" with sce
     _ = open_unread("ann")
     _ = send(leave(30, shift: "each"))
     is_deleted = each(true, false)
-    if is_deleted { remove_file(unread_of("ann")[0]) }
+    if is_deleted { delete_unread("ann") }
     anns.sync_back()
     expect counts("deliver") == "1 {if is_deleted { "delivered" } else { "swapped" }}, 1 unchanged"
     expect row_of("ann") == "1, 2, 3 4 yet to read"

@@ -1,10 +1,10 @@
 // Ann's folder changes after a message to her was opened.
-import io
 import tasks
-import server/scenarios { main_host, read_file, remove_file, write_file }
+import server/scenarios { read_file, remove_file, write_file }
 import ./main
 import ./workplace {
-  errata, hire, make_maildir, move, open_unread, relocate, send, text_of, unread_of, waiting_for,
+  counts, errata, hire, history_of, list_staff, make_maildir, move, open_unread, relocate, row_of,
+  send, send_pay_notice, text_of, unread_of, waiting_for, whole_second,
 }
 
 // Version 1 was opened in the folder ann, and a report saw that. The scene gets its path. The
@@ -15,32 +15,21 @@ fn after_opening(scene: fn(Str)) {
     make_maildir("ann2")
     _ = send("## Days\n20\n")
     opened = open_unread("ann")[0]
-    expect anns_row() == "1 - up to date"
+    expect row_of("ann") == "1 - up to date"
     scene(opened)
   })
-}
-
-fn anns_row() -> Text {
-  errata("report").stdout.lines()[2].words().list()[1..].join(" ")
-}
-
-fn deliver() -> Text {
-  errata("deliver").stdout.cut(':').1?.trim() else panic("no summary")
 }
 
 // Moves a message to the same place in the folder ann2.
 fn bring(path: Str) { expect move(path, path.replace("/ann/", "/ann2/")) }
 
-const whole_second =
-  "This is version 2 of this notice. It replaces any earlier one.\n\n## Days\n\n25\n"
-
 test "a message that was opened in the wrong folder doesn't count" with scenarios {
   after_opening(opened => {
     text = text_of(opened)
     relocate("ann", "ann2")
-    if each(true, false) { expect anns_row() == "- - needs delivery" }
-    expect deliver() == "1 delivered"
-    expect waiting_for("ann2") == "## Days\n\n20\n" and anns_row() == "- 1 yet to read"
+    if each(true, false) { expect row_of("ann") == "- - needs delivery" }
+    expect counts("deliver") == "1 delivered"
+    expect waiting_for("ann2") == "## Days\n\n20\n" and row_of("ann") == "- 1 yet to read"
     expect read_file(opened) == text
   })
 }
@@ -50,19 +39,20 @@ test "an opened message that came along counts, and can then be deleted" with sc
     moved = opened.replace("/ann/", "/ann2/").replace(":2,S", each(":2,S", ":2,"))
     expect move(opened, moved)
     relocate("ann", "ann2")
-    expect anns_row() == "1 - up to date"
+    expect row_of("ann") == "1 - up to date"
     remove_file(moved)
-    expect deliver() == "1 unchanged" and anns_row() == "1 - up to date"
+    expect counts("deliver") == "1 unchanged" and row_of("ann") == "1 - up to date"
   })
 }
 
 test "nothing is decided until the new folder can be listed" with scenarios {
   after_opening(_ => {
     relocate("ann", "later")
-    expect deliver() == "1 failed" and anns_row() == "? ? couldn't be checked"
+    expect errata("deliver").stdout == "leave, version 1: 1 failed\n"
+    expect row_of("ann") == "? ? couldn't be checked"
     has_come = each(true, false)
     expect move(if has_come { "mail/ann" } else { "mail/ann2" }, "mail/later")
-    expect deliver() == if has_come { "1 unchanged" } else { "1 delivered" }
+    expect counts("deliver") == if has_come { "1 unchanged" } else { "1 delivered" }
   })
 }
 
@@ -71,7 +61,7 @@ test "the whole notice replaces an unread correction to what was left behind" wi
     _ = send("## Days\n25\n")
     bring(unread_of("ann")[0])
     relocate("ann", "ann2")
-    expect deliver() == "1 swapped"
+    expect counts("deliver") == "1 swapped"
     expect waiting_for("ann2") == whole_second
   })
 }
@@ -81,13 +71,13 @@ test "the whole notice still comes if she opens that correction first" with scen
     _ = send("## Days\n25\n")
     bring(unread_of("ann")[0])
     relocate("ann", "ann2")
-    expect anns_row() == "- 2 (correction) needs delivery"
+    expect row_of("ann") == "- 2 (correction) needs delivery"
     _ = open_unread("ann2")
-    expect anns_row() == "2 - needs delivery"
-    expect deliver() == "1 delivered"
+    expect row_of("ann") == "2 - needs delivery"
+    expect counts("deliver") == "1 delivered"
     expect waiting_for("ann2") == whole_second
     _ = open_unread("ann2")
-    expect deliver() == "1 unchanged" and anns_row() == "2 - up to date"
+    expect counts("deliver") == "1 unchanged" and row_of("ann") == "2 - up to date"
   })
 }
 
@@ -96,17 +86,17 @@ test "a message that wasn't the last that she read is only left out" with scenar
     _ = send("## Days\n25\n")
     bring(open_unread("ann")[0])
     relocate("ann", "ann2")
-    expect deliver() == "1 unchanged" and anns_row() == "2 - up to date"
+    expect counts("deliver") == "1 unchanged" and row_of("ann") == "2 - up to date"
   })
 }
 
 test "a message that turns up later counts again, whatever its flags" with scenarios {
   after_opening(opened => {
     relocate("ann", "ann2")
-    expect deliver() == "1 delivered"
+    expect counts("deliver") == "1 delivered"
     moved = opened.replace("/ann/", "/ann2/").replace(":2,S", each(":2,S", ":2,"))
     expect move(opened, moved)
-    expect deliver() == "1 withdrawn" and anns_row() == "1 - up to date"
+    expect counts("deliver") == "1 withdrawn" and row_of("ann") == "1 - up to date"
     expect send("## Days\n25\n") == "leave, version 2: 1 corrected\n"
     expect read_file(moved) is not none
   })
@@ -117,8 +107,10 @@ test "a message that's marked unread again is kept when its folder is someone el
   after_opening(opened => {
     unmarked = opened.trim_suffix("S")
     expect move(opened, unmarked)
-    ann = each("ann,ann@example.com,ann2,\n", "")  // She moves, or she leaves.
-    write_file("hr/staff.csv", "name,address,folder,groups\nbo,bo@example.com,ann,\n{ann}")
+    has_left = each(true, false)
+    list_staff(
+      if has_left { [("bo", "ann", "")] } else { [("bo", "ann", ""), ("ann", "ann2", "")] }
+    )
     _ = send("## Days\n25\n")
     expect read_file(unmarked) is not none
     expect errata("report").stdout.lines()[2] == "bo      -       2       yet to read"
@@ -128,12 +120,11 @@ test "a message that's marked unread again is kept when its folder is someone el
 test "so is one that was only seen opened while its folder was someone else's" with scenarios {
   after_opening(_ => {
     _ = send("## Days\n25\n")
-    list = text_of("hr/staff.csv")
-    write_file("hr/staff.csv", list.replace(",ann,", ",ann2,") + "bo,bo@example.com,ann,\n")
+    list_staff([("ann", "ann2", ""), ("bo", "ann", "")])
     opened = open_unread("ann")[0]
     expect errata("report").exit_code == 0
     expect move(opened, opened.trim_suffix("S"))
-    if each(true, false) { write_file("hr/staff.csv", list) }
+    if each(true, false) { list_staff([("ann", "ann", "")]) }
     _ = send("## Days\n30\n")
     expect read_file(opened.trim_suffix("S")) is not none
   })
@@ -142,35 +133,32 @@ test "so is one that was only seen opened while its folder was someone else's" w
 test "someone else's letter isn't withdrawn while a history can't be read" with scenarios {
   after_opening(opened => {
     expect move(opened, opened.trim_suffix("S"))
-    history = main_host().run_function(() => io.list_names("hr/people/ann"))[0]
-    write_file("hr/people/ann/{history}", "damaged")
+    history = history_of("ann")
+    write_file(history, "damaged")
     write_file("hr/people/notes.txt", "This isn't a person.")
-    write_file(
-      "hr/staff.csv",
-      "name,address,folder,groups\nbo,bo@example.com,ann,\ncy,cy@example.com,ann2,\n",
-    )
+    list_staff([("bo", "ann", ""), ("cy", "ann2", "")])
     ran = errata("deliver")
     expect (ran.exit_code, ran.stdout) == (1, "leave, version 1: 1 delivered, 1 failed\n")
-    expect ran.stderr.starts_with("errata: leave: bo: hr/people/ann/{history}: ")
+    expect ran.stderr.starts_with("errata: leave: bo: {history}: ")
     expect read_file(opened.trim_suffix("S")) is not none
 
-    remove_file("hr/people/ann/{history}")
-    expect deliver() == "1 swapped, 1 unchanged"
+    remove_file(history)
+    expect counts("deliver") == "1 swapped, 1 unchanged"
   })
 }
 
 test "a history that the last release saved is checked against a new folder too" with scenarios {
   after_opening(opened => {
-    history = main_host().run_function(() => io.list_names("hr/people/ann"))[0]
+    history = history_of("ann")
     name = opened.trim_prefix("mail/ann/cur/").trim_suffix(":2,S")
     saved = `{"letters":[{"name":"NAME","version":1,"groups":[],"fate":"opened"}],"folder":"old"}`
-    write_file("hr/people/ann/{history}", saved.replace("NAME", name))
+    write_file(history, saved.replace("NAME", name))
     (to, row) = each(
       (opened.replace("/ann/", "/ann2/"), "- - needs delivery"),
       (opened.trim_suffix("S"), "1 - up to date"),
     )
     expect move(opened, to)
-    expect anns_row() == row
+    expect row_of("ann") == row
   })
 }
 
@@ -191,7 +179,7 @@ test "she gets the whole notice once, if runs overlap or one is killed" with sce
       expect [first, second, report].all(ran => ran.exit_code == 0)
     }
 
-    expect waiting_for("ann2") == whole_second and anns_row() == "- 2 yet to read"
+    expect waiting_for("ann2") == whole_second and row_of("ann") == "- 2 yet to read"
     expect read_file(opened) is not none
   })
 }
@@ -200,13 +188,14 @@ test "an opened message is kept if her folder was lent while she couldn't be vis
     with scenarios {
   after_opening(_ => {
     _ = send("## Days\n25\n")
-    list = text_of("hr/staff.csv")
-    ann = each("ann,ann@example.com,missing,\n", "")
-    write_file("hr/staff.csv", "name,address,folder,groups\nbo,bo@example.com,ann,\n{ann}")
+    has_left = each(true, false)
+    list_staff(
+      if has_left { [("bo", "ann", "")] } else { [("bo", "ann", ""), ("ann", "missing", "")] }
+    )
     opened = open_unread("ann")[0]
     _ = errata("report")
     expect move(opened, opened.trim_suffix("S"))
-    write_file("hr/staff.csv", list)
+    list_staff([("ann", "ann", "")])
     expect send("## Days\n30\n") == "leave, version 3: 1 corrected\n"
     expect read_file(opened.trim_suffix("S")) is not none
   })
@@ -214,12 +203,11 @@ test "an opened message is kept if her folder was lent while she couldn't be vis
 
 test "one run keeps her opened message of each notice, in a folder that's now Bo's" with scenarios {
   after_opening(leave => {
-    write_file("other", "Notice: pay\nSubject: Pay\nFrom: hr@example.com\n## Day\nFriday\n")
-    expect errata("send other").exit_code == 0
+    _ = send_pay_notice()
     opened = [leave, open_unread("ann")[0]]
     expect errata("report").exit_code == 0
     for path in opened { expect move(path, path.trim_suffix("S")) }
-    write_file("hr/staff.csv", "name,address,folder,groups\nbo,bo@example.com,ann,\n")
+    list_staff([("bo", "ann", "")])
     expect errata("deliver").stdout
       == "leave, version 1: 1 delivered\npay, version 1: 1 delivered\n"
     for path in opened { expect read_file(path.trim_suffix("S")) is not none }

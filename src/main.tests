@@ -1,8 +1,9 @@
 // These tests run the real main on a simulated machine.
 import server/scenarios { CommandResult, main_host, read_file, remove_file, write_file }
 import ./workplace {
-  errata, files_in, flag_unread, hire, make_folder, move, open_unread, relocate, send, text_of,
-  unread_of, waiting_for, write_draft,
+  delete_unread, errata, files_in, flag_unread, hire, history_of, list_staff, make_folder,
+  make_maildir, move, open_unread, relocate, send, send_pay_notice, text_of, unread_of, waiting_for,
+  write_draft,
 }
 
 const first = "## Days\n20\n## Keys [depot]\nAsk.\n"
@@ -75,7 +76,7 @@ test "an unread copy is withdrawn from a subfolder, and other mail is left alone
 
 test "a deleted copy is sent again only when its sections change, and then whole" with scenarios {
   after_first_version(() => {
-    remove_file(unread_of("bo")[0])
+    delete_unread("bo")
     expect send(new_keys) == "leave, version 2: 1 swapped, 1 unchanged\n"
     expect send(more_days) == "leave, version 3: 1 delivered, 1 swapped\n"
     expect waiting_for("bo").starts_with("This is version 3 ")
@@ -95,10 +96,7 @@ test "deliver catches up with the staff list" with scenarios {
 
 test "two people whose folders were mixed up get their own once that's put right" with scenarios {
   after_first_version(() => {
-    write_file(
-      "hr/staff.csv",
-      "name,address,folder,groups\nann,ann@example.com,bo,depot\nbo,bo@example.com,ann,\n",
-    )
+    list_staff([("ann", "bo", "depot"), ("bo", "ann", "")])
     expect errata("deliver") == CommandResult { stdout: "leave, version 1: 2 swapped\n" }
     expect waiting_for("bo") == "## Days\n\n20\n\n## Keys\n\nAsk.\n"
     expect waiting_for("ann") == "## Days\n\n20\n"
@@ -109,12 +107,9 @@ test "a Maildir that's renamed keeps its letters and their fates" with scenarios
   after_first_version(() => {
     _ = open_unread("ann")
     for name in ["ann", "bo"] { expect move("mail/{name}", "mail/{name}2") }
-    write_file(
-      "hr/staff.csv",
-      text_of("hr/staff.csv").replace(",ann,", ",ann2,").replace(",bo,", ",bo2,"),
-    )
+    list_staff([("ann", "ann2", "depot"), ("bo", "bo2", "")])
     expect errata("deliver").stdout == "leave, version 1: 2 unchanged\n"
-    remove_file(unread_of("bo2")[0])
+    delete_unread("bo2")
     expect errata("report").stdout.lines()[2..4]
       == ["ann     1       -       up to date", "bo      -       -       deleted, perhaps unread"]
   })
@@ -122,11 +117,10 @@ test "a Maildir that's renamed keeps its letters and their fates" with scenarios
 
 test "someone whose folder is changed and changed back reads the notice once" with scenarios {
   after_first_version(() => {
-    list = text_of("hr/staff.csv")
-    for place in ["tmp", "new", "cur"] { make_folder("mail/other/{place}") }
-    write_file("hr/staff.csv", list.replace(",bo,", ",other,"))
+    make_maildir("other")
+    relocate("bo", "other")
     expect errata("deliver").stdout == "leave, version 1: 1 delivered, 1 unchanged\n"
-    write_file("hr/staff.csv", list)
+    relocate("other", "bo")
     expect errata("deliver").exit_code == 0
     expect open_unread("bo").size == 1
     expect errata("deliver").stdout == "leave, version 1: 2 unchanged\n"
@@ -137,7 +131,7 @@ test "someone who deleted a correction and then moved hears when it's undone" wi
   after_first_version(() => {
     _ = open_unread("ann")
     _ = send(more_days)
-    remove_file(unread_of("ann")[0])
+    delete_unread("ann")
     if each(true, false) { expect errata("report").exit_code == 0 }
     expect move("mail/ann", "mail/ann2")
     relocate("ann", "ann2")
@@ -269,7 +263,7 @@ test "the report shows who has opened which version" with scenarios {
     _ = open_unread("ann") + open_unread("bo")
     _ = send(more_days)
     _ = open_unread("ann")
-    remove_file(unread_of("di")[0])
+    delete_unread("di")
     hire([("ann", "depot"), ("bo", ""), ("cy", ""), ("di", ""), ("ed", ""), ("flo", "")])
     expect move("mail/ed", "mail/away")
     shown = errata(each("report", "report leave"))
@@ -303,7 +297,7 @@ test "someone who deleted their last correction unread isn't up to date" with sc
   after_first_version(() => {
     _ = open_unread("ann")
     _ = send(more_days)
-    remove_file(unread_of("ann")[0])
+    delete_unread("ann")
     expect errata("report").stdout.lines()[2] == "ann     1       -       deleted, perhaps unread"
   })
 }
@@ -322,8 +316,7 @@ test "a letter that a report saw opened stays opened, deleted or marked unread" 
 
 test "each notice has its own letters" with scenarios {
   after_first_version(() => {
-    write_file("other", "Notice: pay\nSubject: Pay\nFrom: hr@example.com\n## Day\nFriday\n")
-    expect errata("send other").stdout == "pay, version 1: 2 delivered\n"
+    expect send_pay_notice() == "pay, version 1: 2 delivered\n"
     _ = send(more_days)
     expect unread_of("ann").size == 2
     expect errata("deliver").stdout
@@ -333,8 +326,7 @@ test "each notice has its own letters" with scenarios {
 
 test "one broken Maildir doesn't keep the later notices from the others" with scenarios {
   after_first_version(() => {
-    write_file("other", "Notice: pay\nSubject: Pay\nFrom: hr@example.com\n## Day\nFriday\n")
-    expect errata("send other").exit_code == 0
+    _ = send_pay_notice()
     hire([("ann", "depot"), ("bo", ""), ("cy", "")])
     expect move("mail/ann/cur", "mail/ann/away")
     complaint = "ann: \"mail/ann/cur\": no such file or folder\n"
@@ -352,21 +344,19 @@ test "one broken Maildir doesn't keep the later notices from the others" with sc
 
 test "a failure for one notice isn't hidden by a later one that succeeds" with scenarios {
   after_first_version(() => {
-    history = main_host().run_function(() => io.list_names("hr/people/ann"))[0]
-    write_file("hr/people/ann/{history}", "damaged")
-    write_file("other", "Notice: pay\nSubject: Pay\nFrom: hr@example.com\n## Day\nFriday\n")
-    expect errata("send other").exit_code == 0
+    history = history_of("ann")
+    write_file(history, "damaged")
+    _ = send_pay_notice()
     ran = errata(each("deliver", "report"))
     expect ran.exit_code == 1 and ran.stderr.lines().size == 1
-    expect ran.stderr.starts_with("errata: leave: ann: hr/people/ann/{history}: ")
+    expect ran.stderr.starts_with("errata: leave: ann: {history}: ")
     expect ran.stdout.contains("pay, version 1: ") and unread_of("ann").size == 2
   })
 }
 
 test "a damaged notice doesn't hold up the later ones" with scenarios {
   after_first_version(() => {
-    write_file("other", "Notice: pay\nSubject: Pay\nFrom: hr@example.com\n## Day\nFriday\n")
-    expect errata("send other").exit_code == 0
+    _ = send_pay_notice()
     write_file("hr/notices/leave.json", "")
     hire([("ann", "depot"), ("bo", ""), ("cy", "")])
     stderr = "errata: hr/notices/leave.json: must be JSON, but is empty\n"

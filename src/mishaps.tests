@@ -6,29 +6,20 @@ import tasks
 import server/scenarios { main_host, power_loss, remove_file, write_file }
 import ./main
 import ./workplace {
-  copy_folder, copy_maildir, counts, errata, hire, leave, make_maildir, move, open_unread, relocate,
-  row_of, send, start_example, text_of, unread_of, waiting_for,
+  copy_folder, copy_maildir, counts, delete_unread, errata, hire, leave, list_staff, make_maildir,
+  move, open_unread, relocate, row_of, send, text_of, unread_of, waiting_for, with_example,
 }
 
-const list_file = "hr/staff.csv"
-const header = "name,address,folder,groups\n"
-const swapped = header + "ann,ann@example.com,bo,depot\nbo,bo@example.com,ann,\n"
-
-fn after_first_send(scene: fn()) {
-  scenarios.run(main.main, autostart: false, () => {
-    start_example()
-    scene()
-  })
-}
-
-fn with_list(wrong: Str, meanwhile: fn()) {
-  right = text_of(list_file)
-  write_file(list_file, wrong)
+// The staff list has these rows while `meanwhile` runs, and is then put back.
+fn with_list(wrong: [(Str, Str, Str)], meanwhile: fn()) {
+  right = text_of("hr/staff.csv")
+  list_staff(wrong)
   meanwhile()
-  write_file(list_file, right)
+  write_file("hr/staff.csv", right)
 }
 
-fn mistyped() -> Text { text_of(list_file).replace("ann,ann@", "anne,anne@") }
+const swapped = [("ann", "bo", "depot"), ("bo", "ann", "")]
+const mistyped = [("anne", "ann", "depot drivers"), ("bo", "bo", "")]
 
 fn remove_folder(path: Str) {
   inside = Path.inside(".", path) else panic("a test's paths are relative")
@@ -53,10 +44,10 @@ fn expect_whole(outcomes: Str, days: Int, folder: Str = "ann") {
 }
 
 test "she gets the notice back after her name was mistyped" with scenarios {
-  after_first_send(() => {
+  with_example(() => {
     if each(true, false) { _ = open_unread("ann") }
     _ = send(leave(25))
-    with_list(mistyped(), () => { expect counts("deliver") == "1 swapped, 1 unchanged" })
+    with_list(mistyped, () => { expect counts("deliver") == "1 swapped, 1 unchanged" })
     if each(true, false) {
       expect_whole("1 swapped, 1 unchanged", 25)
     } else {
@@ -68,7 +59,7 @@ test "she gets the notice back after her name was mistyped" with scenarios {
 
 test "both get it back after a deliver with their folders swapped is stopped" with scenarios {
   set_time_limit(120s)
-  after_first_send(() => {
+  with_example(() => {
     with_list(swapped, () => { _ = simulate(() => errata("deliver")) })
     if each(true, false) { expect not errata("report").stdout.contains("deleted") }
     expect errata("deliver").exit_code == 0
@@ -78,14 +69,14 @@ test "both get it back after a deliver with their folders swapped is stopped" wi
 
 test "she gets it back after a resend to Bo in her folder, while her row was missing"
     with scenarios {
-  after_first_send(() => {
-    with_list(header + "bo,bo@example.com,ann,\n", () => { _ = counts("resend leave bo") })
+  with_example(() => {
+    with_list([("bo", "ann", "")], () => { _ = counts("resend leave bo") })
     expect_whole("2 swapped", 20)
   })
 }
 
 test "she gets the newest version after the mail is restored" with scenarios {
-  after_first_send(() => {
+  with_example(() => {
     back_up("mail")
     _ = send(leave(25))
     restore("mail")
@@ -94,7 +85,7 @@ test "she gets the newest version after the mail is restored" with scenarios {
 }
 
 test "she keeps an unread message after the office is restored" with scenarios {
-  after_first_send(() => {
+  with_example(() => {
     back_up("hr")
     expect counts("remind --days 0") == "2 reminded"
     restore("hr")
@@ -103,7 +94,7 @@ test "she keeps an unread message after the office is restored" with scenarios {
 }
 
 test "she keeps one when her mail follows her to a folder that was delivered to" with scenarios {
-  after_first_send(() => {
+  with_example(() => {
     make_maildir("ann2")
     relocate("ann", "ann2")
     expect counts("deliver") == "1 delivered, 1 unchanged"
@@ -114,11 +105,11 @@ test "she keeps one when her mail follows her to a folder that was delivered to"
 }
 
 test "a message that was taken for deleted is replaced once an older one turns up" with scenarios {
-  after_first_send(() => {
+  with_example(() => {
     back_up("mail/ann")
     _ = send(leave(25))
-    remove_file(unread_of("ann")[0])
-    remove_file(unread_of("bo")[0])
+    delete_unread("ann")
+    delete_unread("bo")
     expect row_of("ann") == "- - deleted, perhaps unread"
     restore("mail/ann")
     expect_whole("1 swapped, 1 unchanged", 25)
@@ -127,7 +118,7 @@ test "a message that was taken for deleted is replaced once an older one turns u
 }
 
 test "a message that's moved to Bo's Maildir, and withdrawn there, is sent again" with scenarios {
-  after_first_send(() => {
+  with_example(() => {
     path = unread_of("ann")[0]
     expect move(path, path.replace("/ann/", "/bo/"))
     expect counts("deliver") == "1 delivered, 1 withdrawn" and row_of("ann") == "- 1 yet to read"
@@ -136,7 +127,7 @@ test "a message that's moved to Bo's Maildir, and withdrawn there, is sent again
 
 test "one that she deletes still counts as deleted after a copy of it was withdrawn"
     with scenarios {
-  after_first_send(() => {
+  with_example(() => {
     copy_maildir("ann", "bo/.Ann")
     if each(true, false) {
       expect counts("deliver") == "1 withdrawn, 1 unchanged"
@@ -144,15 +135,15 @@ test "one that she deletes still counts as deleted after a copy of it was withdr
       expect counts("resend leave bo") == "resent to bo" and row_of("ann") == "- 1 yet to read"
     }
 
-    remove_file(unread_of("ann")[0])
+    delete_unread("ann")
     expect counts("deliver") == "2 unchanged" and row_of("ann") == "- - deleted, perhaps unread"
   })
 }
 
 test "so does one that a run saw opened while her name was mistyped" with scenarios {
-  after_first_send(() => {
+  with_example(() => {
     opened = open_unread("ann")[0]
-    with_list(mistyped(), () => { _ = counts("deliver") })
+    with_list(mistyped, () => { _ = counts("deliver") })
     remove_file(opened)
     expect counts("deliver") == "1 withdrawn, 1 unchanged"
     expect row_of("ann") == "- - deleted, perhaps unread"
@@ -160,8 +151,8 @@ test "so does one that a run saw opened while her name was mistyped" with scenar
 }
 
 test "so does an earlier one, if her latest is withdrawn along with a stray" with scenarios {
-  after_first_send(() => {
-    remove_file(unread_of("ann")[0])
+  with_example(() => {
+    delete_unread("ann")
     _ = send(leave(25))
     copy_maildir("bo", "ann/.Bo")
     expect send(leave(20)) == "leave, version 3: 1 swapped, 1 withdrawn\n"
@@ -174,7 +165,7 @@ test "whatever stops a run that withdraws hers and sends nothing, she gets it ba
   scenarios.run(main.main, autostart: false, () => {
     hire([("ann", "depot")])
     _ = send("## Days [depot]\n0\n")
-    with_list(header + "cy,cy@example.com,ann,\n", () => { _ = simulate(() => errata("deliver")) })
+    with_list([("cy", "ann", "")], () => { _ = simulate(() => errata("deliver")) })
     power_loss()
     expect errata("deliver").exit_code == 0 and waiting_for("ann") == "## Days\n\n0\n"
   })
@@ -182,9 +173,9 @@ test "whatever stops a run that withdraws hers and sends nothing, she gets it ba
 
 test "runs that overlap after a mishap leave each person one message" with scenarios {
   set_time_limit(120s)
-  after_first_send(() => {
+  with_example(() => {
     if each(true, false) {
-      with_list(mistyped(), () => { _ = counts("deliver") })
+      with_list(mistyped, () => { _ = counts("deliver") })
     } else {
       path = unread_of("ann")[0]
       expect move(path, path.replace("/ann/", "/bo/"))
@@ -202,12 +193,12 @@ test "runs that overlap after a mishap leave each person one message" with scena
 }
 
 // A wrong staff list. The notice is for the group `staff`, so a row without it is sent nothing.
-table Slip  | rows: Str {
-  typo      | "anne,anne@example.com,ann,staff\nbo,bo@example.com,bo,staff\n"
-  stranger  | "cy,cy@example.com,ann,\n"
-  swap      | "ann,ann@example.com,bo,staff\nbo,bo@example.com,ann,staff\n"
-  only_bo   | "bo,bo@example.com,ann,staff\n"
-  ungrouped | "bo,bo@example.com,ann,\n"
+table Slip  | rows: [(Str, Str, Str)] {
+  typo      | [("anne", "ann", "staff"), ("bo", "bo", "staff")]
+  stranger  | [("cy", "ann", "")]
+  swap      | [("ann", "bo", "staff"), ("bo", "ann", "staff")]
+  only_bo   | [("bo", "ann", "staff")]
+  ungrouped | [("bo", "ann", "")]
 }
 
 table Errand | words: Str {
@@ -241,7 +232,7 @@ fn play(events: [Event]) {
     for step, event in [Event.revise, :back_up] + events + [Event.run(:deliver)] {
       match event {
         :run(errand) => expect errata(errand.words).exit_code == 0
-        :run_with(slip, errand) => with_list(header + slip.rows, () => { _ = errata(errand.words) })
+        :run_with(slip, errand) => with_list(slip.rows, () => { _ = errata(errand.words) })
         :carry => for path in unread_of("ann") { expect move(path, path.replace("/ann/", "/bo/")) }
         :revise => {
           days = step

@@ -1,7 +1,7 @@
 // The staff list gives people other Maildirs, with or without their mail. Nobody deletes anything.
-import server/scenarios { write_file }
+import server/scenarios
 import ./main
-import ./workplace { errata, make_folder, move, send, text_of, unread_of }
+import ./workplace { errata, list_staff, make_maildir, move, send, text_of, unread_of }
 
 const people = ["ann", "bo"]
 
@@ -15,10 +15,8 @@ type Event =
   | deliver
   | report
 
-fn list_staff(folders: [Text]) {
-  var list = "name,address,folder,groups\n"
-  for slot, name in people { list.add("{name},{name}@example.com,{folders[slot]},\n") }
-  write_file("hr/staff.csv", list)
+fn assign(folders: [Text]) {
+  list_staff([0, 1].map(slot => (people[slot], folders[slot][..], "")))
 }
 
 fn expect_own_letters(folders: [Text], version: Int) {
@@ -35,11 +33,8 @@ test "wherever the staff list says that someone's mail is, their letter is waiti
   set_time_limit(120s)
   scenarios.run(main.main, autostart: false, () => {
     var folders: List<Text> = ["a", "b", "c"], version = 1
-    for folder in folders {
-      for place in ["tmp", "new", "cur"] { make_folder("mail/{folder}/{place}") }
-    }
-
-    list_staff(folders)
+    for folder in folders { make_maildir(folder) }
+    assign(folders)
     _ = send("## Days\n1\n")
     for step, event in events + [Event.deliver] {
       match event {
@@ -59,7 +54,7 @@ test "wherever the staff list says that someone's mail is, their letter is waiti
         }
       }
 
-      if event is :reassign(_, _) | :rename(_) { list_staff(folders) }
+      if event is :reassign(_, _) | :rename(_) { assign(folders) }
       if event is :revise | :deliver { expect_own_letters(folders, version) }
     }
   })

@@ -3,9 +3,10 @@ import sim
 import tasks
 import server/scenarios { day, move_clock, power_loss, read_file, remove_file, write_file }
 import ./main
-import ./readers { Beliefs, Reader, after_reading, is_correction, is_reminder }
+import ./readers { Beliefs, Reader, believing, after_reading, is_correction, is_reminder }
 import ./workplace {
-  errata, files_in, flag_unread, hire, make_folder, move, send, text_of, unread_of, write_draft,
+  delete_unread, errata, files_in, flag_unread, hire, make_folder, move, send, text_of, unread_of,
+  write_draft,
 }
 
 // More than any command makes, which each test that uses it checks.
@@ -15,7 +16,6 @@ const file_operations = 350
 const longest_pause = 500ms
 
 fn days(count: Int) -> Text { "## Days\n{count}\n## Keys [depot]\nCode {count}.\n" }
-fn believing(count: Int) -> Beliefs { Map.of_pairs([("Days", "{count}")]) }
 
 // Ann has version 2 waiting, either whole or as a correction. The files 30 and 40 are later drafts.
 fn with_letter_waiting(scene: fn(edit Reader)) {
@@ -225,7 +225,7 @@ test "a reader who deletes a letter at any moment of a remind gets it whole" wit
 test "a second remind can start at any moment, and nobody is reminded twice" with scenarios {
   set_time_limit(120s)
   with_letter_waiting((edit ann) => {
-    remove_file(unread_of("bo")[0])
+    delete_unread("bo")
     move_clock(day * 8)
     expect interrupt("remind", () => errata("remind")).exit_code == 0
     expect errata("report").stdout.count("yet to read (1 reminder)") == 2

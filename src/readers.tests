@@ -5,6 +5,8 @@ import ./workplace { files_in, open_unread, text_of, unread_of }
 
 pub type Beliefs = Map<Text, Text>  // the one line of text under each heading
 
+pub fn believing(days: Int) -> Beliefs { Map.of_pairs([("Days", "{days}")]) }
+
 pub data Reader {
   name: Text,
   beliefs: Beliefs = Map(),

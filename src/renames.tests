@@ -1,13 +1,9 @@
 // Readers give their messages names that no Maildir program would.
 import server/scenarios { read_file }
-import ./main
-import ./workplace {
-  counts, files_in, leave, move, row_of, send, start_example, text_of, unread_of,
-}
+import ./workplace { counts, files_in, leave, move, row_of, send, text_of, unread_of, with_example }
 
 test "a message with words added to the front or middle of its name is other mail" with scenarios {
-  scenarios.run(main.main, autostart: false, () => {
-    start_example()
+  with_example(() => {
     (anns, bos) = (unread_of("ann")[0], unread_of("bo")[0])
     texts = (text_of(anns), text_of(bos))
     (read, seen) = (anns.replace("/new/", "/new/read-"), bos.replace(".errata", "-seen.errata"))
@@ -21,8 +17,7 @@ test "a message with words added to the front or middle of its name is other mai
 // Ann renames her message within new/. It stays through a new version, and counts as opened only
 // if it still begins with the delivered name.
 fn expect_kept(renamed: fn(Str) -> Text) {
-  scenarios.run(main.main, autostart: false, () => {
-    start_example()
+  with_example(() => {
     from = unread_of("ann")[0]
     (text, to) = (text_of(from), "mail/ann/new/{renamed(from.trim_prefix("mail/ann/new/"))}")
     expect move(from, to)

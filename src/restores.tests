@@ -1,16 +1,14 @@
 // A notice's saved file is restored from a backup, and the histories aren't.
 import server/scenarios { remove_file, write_file }
-import ./main
 import ./workplace {
-  errata, hire, history_of, leave, open_unread, send, start_example, text_of, unread_of,
-  waiting_for, write_draft,
+  errata, hire, history_of, leave, open_unread, send, text_of, unread_of, waiting_for, with_example,
+  write_draft,
 }
 
 const saved = "hr/notices/leave.json"
 
 test "a new version is refused while people have had a later one than is saved" with scenarios {
-  scenarios.run(main.main, autostart: false, () => {
-    start_example()
+  with_example(() => {
     backup = text_of(saved)
     _ = send(leave(25))
     _ = open_unread("ann")
@@ -38,8 +36,7 @@ test "whatever is restored, a send reaches everyone, or is refused for someone w
   events: List<Event>,
 ) with scenarios {
   set_time_limit(120s)
-  scenarios.run(main.main, autostart: false, () => {
-    start_example()
+  with_example(() => {
     var copies: List<Text> = [text_of(saved)], version = 1
     var is_listed = [true, true], latest_sent = [1, 1]
     for step, event in events + [Event.revise] {
@@ -84,8 +81,7 @@ test "whatever is restored, a send reaches everyone, or is refused for someone w
 }
 
 test "the refusal needs a new version, and a readable history of this very notice" with scenarios {
-  scenarios.run(main.main, autostart: false, () => {
-    start_example()
+  with_example(() => {
     backup = text_of(saved)
     _ = send(leave(25))
     write_file(saved, backup)

@@ -2,7 +2,9 @@
 // them, just one of the office's records has the answer.
 import server/scenarios { read_file, write_file }
 import ./main
-import ./workplace { counts, errata, hire, make_folder, row_of, text_of, unread_of, write_draft }
+import ./workplace {
+  counts, errata, hire, list_staff, make_folder, row_of, text_of, unread_of, write_draft,
+}
 
 const tag = "38000afc76a937d7"
 const anns = "1790000000.{tag}_aaaaaaaaaaaaaaaa.errata"
@@ -106,7 +108,7 @@ test "a newcomer to Ann's folder fails while her history is damaged" with scenar
   with_office(() => {
     write_file("mail/ann/new/{anns}", "letter\n")
     write_file("hr/people/ann/leave.{tag}.json", "damaged\n")
-    write_file("hr/staff.csv", text_of("hr/staff.csv").replace("ann,ann@", "cy,cy@"))
+    list_staff([("cy", "ann", ""), ("bo", "bo", "")])
     ran = errata("deliver")
     expect (ran.exit_code, ran.stdout) == (1, "leave, version 1: 1 unchanged, 1 failed\n")
     expect ran.stderr.starts_with("errata: leave: cy: hr/people/ann/")

@@ -1,20 +1,12 @@
 // Ann's unread message is copied to other Maildirs, and opened there.
 import server/scenarios { read_file, write_file }
-import ./main
 import ./workplace {
-  copy_maildir, counts, errata, hire, history_of, leave, make_folder, move, open_unread, relocate,
-  row_of, send, start_example, text_of, unread_of,
-}
-
-fn after_first_send(scene: fn()) {
-  scenarios.run(main.main, autostart: false, () => {
-    start_example()
-    scene()
-  })
+  copy_maildir, counts, errata, hire, history_of, leave, list_staff, make_folder, move, open_unread,
+  relocate, row_of, send, text_of, unread_of, with_example,
 }
 
 test "a copy that Bo opens in his subfolder doesn't count for Ann" with scenarios {
-  after_first_send(() => {
+  with_example(() => {
     copy_maildir("ann", "bo/.Ann")
     opened = open_unread("bo/.Ann")[0]
     for _ in 0..2 { expect row_of("ann") == "- 1 yet to read" }
@@ -24,10 +16,9 @@ test "a copy that Bo opens in his subfolder doesn't count for Ann" with scenario
 }
 
 test "nor does the original, if a newcomer opens it after her mail is copied" with scenarios {
-  after_first_send(() => {
+  with_example(() => {
     copy_maildir("ann", "ann2")
-    relocate("ann", "ann2")
-    write_file("hr/staff.csv", text_of("hr/staff.csv") + "cy,cy@example.com,ann,\n")
+    list_staff([("ann", "ann2", "depot drivers"), ("bo", "bo", ""), ("cy", "ann", "")])
     _ = open_unread("ann")
     expect counts("deliver") == "1 delivered, 2 unchanged"
     expect row_of("ann") == "- 1 yet to read"
@@ -36,7 +27,7 @@ test "nor does the original, if a newcomer opens it after her mail is copied" wi
 }
 
 test "a copy that Bo marks unread again is kept, and still doesn't count for Ann" with scenarios {
-  after_first_send(() => {
+  with_example(() => {
     copy_maildir("ann", "bo/.Ann")
     opened = open_unread("bo/.Ann")[0]
     expect errata("report").exit_code == 0 and move(opened, opened.trim_suffix("S"))
@@ -46,9 +37,9 @@ test "a copy that Bo marks unread again is kept, and still doesn't count for Ann
 }
 
 test "a Maildir is the same one after it's renamed, or restored in its place" with scenarios {
-  after_first_send(() => {
+  with_example(() => {
     opened = open_unread("ann")[0]
-    write_file("hr/staff.csv", "name,address,folder,groups\ncy,cy@example.com,ann,\n")
+    list_staff([("cy", "ann", "")])
     expect errata("report").exit_code == 0 and move(opened, opened.trim_suffix("S"))
     hire([("ann", "depot")])
     expect move("mail/ann", "mail/ann2")
@@ -59,7 +50,7 @@ test "a Maildir is the same one after it's renamed, or restored in its place" wi
 
 test "a note from the last release counts in the Maildir of the history that has it"
     with scenarios {
-  after_first_send(() => {
+  with_example(() => {
     letter = unread_of("ann")[0].trim_prefix("mail/ann/new/")
     make_folder("hr/strays/{letter}")
     (strays, folder, row) = each(

@@ -1,7 +1,7 @@
 // The first reminders, and the first fresh copies, in offices that earlier releases kept.
 import server/scenarios { CommandResult, day, move_clock, write_file }
 import ./main
-import ./workplace { errata, hire, text_of }
+import ./workplace { errata, hire, list_staff }
 
 const tag = "86ecc1adc00ee4c6"
 
@@ -170,7 +170,9 @@ test "people with histories from before resend get fresh copies" with scenarios 
 
     refused = errata("resend leave dora")
     expect (refused.exit_code, refused.stdout) == (2, "") and refused.stderr.contains("dora")
-    write_file("hr/staff.csv", text_of("hr/staff.csv") + "emil,emil@example.com,emil,staff\n")
+    list_staff(
+      staff.map(((person, groups)) => (person, person, groups)) + [("emil", "emil", "staff")]
+    )
     failed = errata("resend leave emil")
     expect (failed.exit_code, failed.stdout) == (1, "") and failed.stderr.contains("emil")
   })

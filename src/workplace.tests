@@ -1,20 +1,25 @@
 // Helpers that play the staff and their mail programs on a simulated machine.
 import io
-import server/scenarios { CommandResult, main_host, read_file, run_command, write_file }
+import server/scenarios {
+  CommandResult, main_host, read_file, remove_file, run_command, write_file,
+}
+import ./main
 
 pub const folders = "--office hr --mail mail"
 
 pub fn errata(command: Str) -> CommandResult { run_command("{folders} {command}") }
 
+// Each row is a person's name, their folder and their groups.
+pub fn list_staff(rows: [(Str, Str, Str)]) {
+  var list = "name,address,folder,groups\n"
+  for (name, folder, groups) in rows { list.add("{name},{name}@example.com,{folder},{groups}\n") }
+  write_file("hr/staff.csv", list)
+}
+
 // Lists each person with their groups, and gives them a Maildir.
 pub fn hire(people: [(Str, Str)]) {
-  var list = "name,address,folder,groups\n"
-  for (name, groups) in people {
-    list.add("{name},{name}@example.com,{name},{groups}\n")
-    make_maildir(name)
-  }
-
-  write_file("hr/staff.csv", list)
+  for (name, _) in people { make_maildir(name) }
+  list_staff(people.map(((name, groups)) => (name, name, groups)))
 }
 
 // Changes a person's folder on the staff list, and moves none of their mail.
@@ -42,6 +47,14 @@ pub fn write_draft(file: Str, sections: Str) {
 pub fn send(sections: Str) -> Text {
   write_draft("draft", sections)
   ran = errata("send draft")
+  expect ran.exit_code == 0
+  ran.stdout
+}
+
+// Sends a second notice, whose name comes after the first's, and returns what the sender printed.
+pub fn send_pay_notice() -> Text {
+  write_file("other", "Notice: pay\nSubject: Pay\nFrom: hr@example.com\n## Day\nFriday\n")
+  ran = errata("send other")
   expect ran.exit_code == 0
   ran.stdout
 }
@@ -82,6 +95,19 @@ pub fn flag_unread(person: Str, flags: Str) -> List<Text> {
 
 pub fn open_unread(person: Str) -> List<Text> { flag_unread(person, "S") }
 
+pub fn delete_unread(person: Str) { remove_file(unread_of(person)[0]) }
+
+// A header of a person's one unread message.
+pub fn header_of(person: Str, name: Str) -> Text? {
+  [path] = unread_of(person) else panic("{person} should have one unread message")
+  line = try text_of(path).lines().first_where(line => line.starts_with("{name}: "))
+  "{line.trim_prefix("{name}: ")}"
+}
+
+// The body of a whole version 2 whose one section gives 25 days.
+pub const whole_second =
+  "This is version 2 of this notice. It replaces any earlier one.\n\n## Days\n\n25\n"
+
 // The body of a person's one unread message.
 pub fn waiting_for(person: Str) -> Text {
   unread = unread_of(person)
@@ -94,10 +120,22 @@ pub fn leave(days: Int, shift: Str = "your") -> Text {
   "## Allowance\nYou have {days} days a year.\n## Cover [depot]\nFind someone to take {shift} shift.\n"
 }
 
-// Does what README.md's example does, as far as its first `send`.
-pub fn start_example() {
-  hire([("ann", "depot drivers"), ("bo", "")])
-  expect send(leave(20)) == "leave, version 1: 2 delivered\n"
+// Plays the scene after README.md's example has got as far as its first `send`.
+pub fn with_example(scene: fn()) {
+  scenarios.run(main.main, autostart: false, () => {
+    hire([("ann", "depot drivers"), ("bo", "")])
+    expect send(leave(20)) == "leave, version 1: 2 delivered\n"
+    scene()
+  })
+}
+
+// Plays the scene after Bo, who's in no group, has been sent these sections.
+pub fn with_bo(sections: Str, scene: fn()) {
+  scenarios.run(main.main, autostart: false, () => {
+    hire([("bo", "")])
+    _ = send(sections)
+    scene()
+  })
 }
 
 // What a command that succeeds prints after the notice's name and version.
