@@ -1,7 +1,10 @@
-// The first reminders, and the first fresh copies, in offices that earlier releases kept.
+// Offices that earlier releases kept. Each test names the feature that its release came before.
 import server/scenarios { CommandResult, day, move_clock, write_file }
 import ./main
-import ./workplace { errata, hire, list_staff }
+import ./workplace {
+  errata, hire, history_of, list_staff, make_folder, make_maildir, move, open_unread, row_of,
+  text_of, unread_of, with_bo, with_example,
+}
 
 const tag = "86ecc1adc00ee4c6"
 
@@ -175,5 +178,39 @@ test "people with histories from before resend get fresh copies" with scenarios 
     )
     failed = errata("resend leave emil")
     expect (failed.exit_code, failed.stdout) == (1, "") and failed.stderr.contains("emil")
+  })
+}
+
+test "a history from before `Letter.absence` is checked against a new folder too" with scenarios {
+  with_bo("## Days\n20\n", () => {
+    make_maildir("elsewhere")
+    opened = open_unread("bo")[0]
+    expect row_of("bo") == "1 - up to date"
+    sent = letter(
+      opened.trim_prefix("mail/bo/cur/").trim_suffix(":2,S"),
+      `"version":1,"groups":[],"fate":"opened"`,
+    )
+    write_file(history_of("bo"), "\{\"letters\":[{sent}],\"folder\":\"old\"}")
+    (to, row) = each(
+      (opened.replace("/bo/", "/elsewhere/"), "- - needs delivery"),
+      (opened.trim_suffix("S"), "1 - up to date"),
+    )
+    expect move(opened, to)
+    expect row_of("bo") == row
+  })
+}
+
+test "a note from before opened/ counts in the Maildir of the history that has it" with scenarios {
+  with_example(() => {
+    anns = unread_of("ann")[0].trim_prefix("mail/ann/new/")
+    make_folder("hr/strays/{anns}")
+    (strays, folder, row) = each(
+      ("\"{anns}\"", "bo", "- 1 yet to read"),
+      ("\"{anns}\"", "ann", "1 - up to date"),
+      ("", "bo", "1 - up to date"),  // No history says where, so it may have been hers.
+    )
+    saved = text_of(history_of("bo")).cut_text(`"folder"`).0
+    write_file(history_of("bo"), "{saved}\"folder\":\"{folder}\",\"strays\":[{strays}]}")
+    for _ in 0..2 { expect row_of("ann") == row }
   })
 }

@@ -1,4 +1,5 @@
-// The staff list gives people other Maildirs, with or without their mail. Nobody deletes anything.
+// The staff list gives people other Maildirs, with or without their mail. Nobody opens or deletes
+// anything, so each should always have an unread letter.
 import server/scenarios
 import ./main
 import ./workplace { errata, list_staff, make_maildir, move, send, text_of, unread_of }

@@ -1,8 +1,8 @@
 // Ann's unread message is copied to other Maildirs, and opened there.
-import server/scenarios { read_file, write_file }
+import server/scenarios { read_file }
 import ./workplace {
-  copy_maildir, counts, errata, hire, history_of, leave, list_staff, make_folder, move, open_unread,
-  relocate, row_of, send, text_of, unread_of, with_example,
+  copy_maildir, counts, errata, hire, leave, list_staff, move, open_unread, relocate, row_of, send,
+  unread_of, with_example,
 }
 
 test "a copy that Bo opens in his subfolder doesn't count for Ann" with scenarios {
@@ -45,21 +45,5 @@ test "a Maildir is the same one after it's renamed, or restored in its place" wi
     expect move("mail/ann", "mail/ann2")
     if each(true, false) { relocate("ann", "ann2") } else { copy_maildir("ann2", "ann") }
     expect row_of("ann") == "1 - up to date"
-  })
-}
-
-test "a note from the last release counts in the Maildir of the history that has it"
-    with scenarios {
-  with_example(() => {
-    letter = unread_of("ann")[0].trim_prefix("mail/ann/new/")
-    make_folder("hr/strays/{letter}")
-    (strays, folder, row) = each(
-      ("\"{letter}\"", "bo", "- 1 yet to read"),
-      ("\"{letter}\"", "ann", "1 - up to date"),
-      ("", "bo", "1 - up to date"),  // No history says where, so it may have been hers.
-    )
-    saved = text_of(history_of("bo")).cut_text(`"folder"`).0
-    write_file(history_of("bo"), "{saved}\"folder\":\"{folder}\",\"strays\":[{strays}]}")
-    for _ in 0..2 { expect row_of("ann") == row }
   })
 }

@@ -1,5 +1,5 @@
-// The staff list is wrong for a while, or mail is moved or restored. Nobody deletes a message
-// unless a test says so.
+// A letter goes missing because the staff list is wrong for a while, or because mail or the office
+// is moved or restored. Nobody deletes a message unless a test says so.
 import io
 import random
 import tasks

@@ -147,21 +147,6 @@ test "someone else's letter isn't withdrawn while a history can't be read" with 
   })
 }
 
-test "a history that the last release saved is checked against a new folder too" with scenarios {
-  after_opening(opened => {
-    history = history_of("ann")
-    name = opened.trim_prefix("mail/ann/cur/").trim_suffix(":2,S")
-    saved = `{"letters":[{"name":"NAME","version":1,"groups":[],"fate":"opened"}],"folder":"old"}`
-    write_file(history, saved.replace("NAME", name))
-    (to, row) = each(
-      (opened.replace("/ann/", "/ann2/"), "- - needs delivery"),
-      (opened.trim_suffix("S"), "1 - up to date"),
-    )
-    expect move(opened, to)
-    expect row_of("ann") == row
-  })
-}
-
 test "she gets the whole notice once, if runs overlap or one is killed" with scenarios {
   set_time_limit(120s)
   after_opening(opened => {
