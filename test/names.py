@@ -1,10 +1,9 @@
 #!/usr/bin/env python3
 """On a real disk, a notice's name of any length either works or is refused with no trace."""
-import os
 import subprocess
 from pathlib import Path
 
-ERRATA = [os.environ["PROGRAM"], "--office", "hr", "--mail", "mail"]
+from workplace import ERRATA, hire
 
 
 def run(*command):
@@ -15,11 +14,7 @@ def files():
     return sorted([*Path("hr").rglob("*"), *Path("mail").rglob("*")])
 
 
-Path("hr").mkdir()
-Path("hr/staff.csv").write_text("name,address,folder,groups\nann,ann@example.com,ann,\n")
-for place in ["tmp", "new", "cur"]:
-    Path("mail/ann", place).mkdir(parents=True)
-
+hire(["ann"])
 for size in [*range(300, 180, -1), 1]:
     name, before = "a" * size, files()
     Path("draft").write_text(f"Notice: {name}\nSubject: S\nFrom: hr@example.com\n## Days\n20\n")
