@@ -50,7 +50,7 @@
 - A Maildir that's missing isn't created. That person fails, as does one whose Maildir keeps changing through 100 tries, or whose history is damaged.
 - One person's failure holds up nobody else, and no other notice. The exception is that while any history of a notice is damaged, whoever has an unexpected unread message of it fails too, since that history may say that it was opened.
 - A notice whose saved file is damaged doesn't hold up the others, though the exit code is then 2. A copy of that file under another name in notices/ counts as damaged.
-- `resend` refuses an unknown notice, someone who isn't on the staff list, and someone whom no section applies to, before their mail is looked at. For `resend` alone, a `--mail` that can't be opened is that person's failure, and gives 1.
+- `resend` gives 2 for an unknown notice, someone who isn't on the staff list, and someone whom no section applies to, before their mail is looked at. For `resend` alone, a `--mail` that can't be opened is that person's failure, and gives 1.
 
 ### Reminders
 - A day is 24 hours. A message's age comes from the time in its name, and counts from the end of that second. One that was later withdrawn or deleted still counts, and one that never left tmp/ doesn't. One that's dated in the future, or has no date, holds back every reminder but those of `--days 0`.
@@ -61,6 +61,6 @@
 - If a `remind` or a `resend` is killed or fails after withdrawing the old message, the next sender sends an ordinary one, if they need it. A reminder or a fresh copy that never left tmp/ leaves nobody owed the whole notice.
 
 ### Fresh copies
-- A fresh copy goes to the inbox, even if they open the old message first. They're owed the whole notice until they open or delete the copy, or a message that took its place. That holds even if an earlier message turns up opened, or no section applies to them any more.
-- Sending a copy doesn't restart the count of reminders, even if the message that it replaces was no longer needed. Once it's delivered, a copy or a reminder is a message like any other. So someone who had read everything, and deletes their copy unread, is `deleted, perhaps unread`.
+- A fresh copy goes to the inbox, even if they open the old message first. They're owed the whole notice until they open or delete the copy, or a message that took its place, so each new version comes whole even if none of their sections changed. That holds even if an earlier message turns up opened, or no section applies to them any more.
+- Sending a copy leaves the count of reminders as it was, even if the message that it replaces was no longer needed. Once it's delivered, a copy or a reminder is a message like any other. So someone who had read everything, and deletes their copy unread, is `deleted, perhaps unread`.
 - If their folder has just been someone else's, that person is noted as having moved, but is sent nothing. So if the staff list is put back, the next sender replaces a message that the `resend` withdrew.
